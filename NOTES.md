@@ -1,0 +1,15 @@
+# Notes
+
+## Open questions
+- **Does a substitution change a recipe's yield or density?** The files can't say, so a sauce made with oil is taken to have the yield and density that were stated for it with butter. A chef who knows better can write a second recipe and substitute that.
+- **Should a substitution that changes nothing stop the command?** It does. A chef who replaces "butter" in a dish that uses "unsalted butter" would otherwise believe that the butter is gone.
+- **Should substitutions chain?** With `butter -> margarine` and `margarine -> oil` in one dish, the butter could become either, so the command stops and asks for the final one.
+
+## Rules that must always hold
+1. What I substitute out of a dish is gone from every level of it, however deep.
+2. A substitution in one dish never changes another dish, even one that shares its sauce.
+3. A card lists every allergen of everything that really goes into the dish, and no others.
+4. If an ingredient's allergens aren't known, the card says so. It never passes for allergen-free.
+5. Volume never becomes weight, or weight volume, without a density that I stated. The command stops, and names the ingredient and the line.
+6. The sheets make exactly enough for my guests. Only what's printed is rounded, and never to nothing.
+7. Everything is made before the step that needs it.
