@@ -4,6 +4,7 @@ import unicode
 
 // Always above zero, so dividing by one can't fail, and in lowest terms, so `==` compares values.
 pub type Fraction { numerator: Nat, denominator: Nat }
+pub Fraction is Equal
 
 pub fn whole(number: Int) -> Fraction { ratio(number, 1) }
 
