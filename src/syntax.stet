@@ -1,0 +1,155 @@
+// Reads one line of a chef's file. README.md describes the format.
+import unicode
+import ./amount { Amount, Density, Unit }
+import ./book { Allergens }
+import ./fraction { Fraction }
+
+pub type Statement =
+  | ingredient(name: Text)
+  | recipe(name: Text)
+  | dish(name: Text)
+  | component(Measured)
+  | allergens(Allergens)
+  | density(Density)
+  | yield(Amount)
+  | guests(Int)
+
+// Such as "100 g butter".
+pub data Measured { amount: Amount, name: Text }
+
+// What's wrong with a line, for the chef to read.
+pub data Mistake { message: Text }
+
+// Returns none for a line that's blank, or has only a comment.
+pub fn parse_line(line: Str) -> Statement? {
+  // This includes comments, or one that ends in a bare CR would hide the lines after it.
+  if line.char_list().any(c => c != '\t' and c.is_unsafe_to_print()) {
+    fail Mistake { message: "this line has a control character in it" }
+  }
+
+  words = without_comment(unicode.words(line))
+  [first, ..] = words else return none
+  after_first = words[1..].join(" ")
+  match first.lower_ascii() {
+    "ingredient" => :ingredient(parse_name(after_first))
+    "recipe" => :recipe(parse_name(after_first))
+    "dish" => :dish(parse_name(after_first))
+    else => parse_detail(words.join(" "))
+  }
+}
+
+// A # inside a line only begins a comment if it stands alone, since "flour #1" is a name.
+fn without_comment(words: [Str]) -> List<Str> {
+  if words.first() is some(first) and first.starts_with("#") { return [] }
+  copy words[..(words.find("#") else words.size)]
+}
+
+fn parse_detail(text: Str) -> Statement {
+  if text[0].is_digit() or text[0] == '.' { return :component(parse_measured(text)) }
+
+  (field, after_colon) = text.cut(':')
+  match (field.trim().lower_ascii(), after_colon?.trim()) {
+    ("allergens", some(value)) => :allergens(parse_allergens(value))
+    ("density", some(value)) => :density(parse_density(value))
+    ("yield", some(value)) => :yield(parse_yield(value))
+    ("guests", some(value)) => :guests(parse_guests(value))
+    else => fail Mistake {
+      message: "can't read \"{text}\". A line begins with an amount, or with one of: ingredient, "
+        + "recipe, dish, allergens:, density:, yield:, guests:",
+    }
+  }
+}
+
+fn parse_name(text: Str) -> Text {
+  if text.is_empty() { fail Mistake { message: "a name is missing" } }
+  text
+}
+
+fn parse_measured(text: Str) -> Measured {
+  leading_measured(text) else fail Mistake {
+    message: "expected a number above zero, a unit and a name, as in \"100 g butter\" or "
+      + "\"3 each egg\", but found \"{text}\". The units are "
+      + Unit.all.map(unit => unit.symbol).join(", "),
+  }
+}
+
+fn parse_allergens(text: Str) -> Allergens {
+  if text.lower_ascii() == "none" { return Allergens { listed: [], is_complete: true } }
+  if text.is_empty() { return Allergens { listed: [], is_complete: false } }
+
+  var allergens = Allergens { listed: [], is_complete: true }
+  for entry in text.split(',') {
+    allergen = unicode.name_key(entry)
+    match allergen {
+      "" => fail Mistake { message: "an allergen is missing beside a comma" }
+      "none" => fail Mistake { message: "\"none\" can't be listed with other allergens" }
+      "unknown" | "?" => allergens.is_complete = false
+      else => allergens.listed.push(allergen)
+    }
+  }
+
+  allergens
+}
+
+fn parse_density(text: Str) -> Density {
+  whole_density(text) else fail Mistake {
+    message: "a density is a weight for a volume, as in \"0.92 g/ml\" or \"125 g per cup\", "
+      + "but found \"{text}\"",
+  }
+}
+
+fn parse_yield(text: Str) -> Amount {
+  if leading_amount(text) is some((amount, "")) and amount.measure is not :batches { return amount }
+  fail Mistake {
+    message: "a yield is one amount, as in \"2 l\", \"1.5 kg\" or \"10 portions\", "
+      + "but found \"{text}\"",
+  }
+}
+
+fn parse_guests(text: Str) -> Int {
+  if text.parse_digits(10) is some(guests) and guests >= 1 { return guests }
+  fail Mistake { message: "guests has to be a whole number from 1 up, but found \"{text}\"" }
+}
+
+fn whole_density(text: Str) -> Density? {
+  (above, rest) = try leading_amount(text)
+  below = (try (rest.strip_prefix(" per ") else rest.trim().strip_prefix("/"))).trim()
+  (number, after_number) = leading_number(below) else (fraction.whole(1), below)
+  (unit, "") = try leading_unit(after_number.trim()) else return none
+  Density.of(above, Amount(number, unit))
+}
+
+fn leading_measured(text: Str) -> Measured? {
+  (amount, rest) = try leading_amount(text)
+  Measured { amount, name: try rest.strip_prefix(" ") }
+}
+
+// This and the next two functions also return the text that follows what they read.
+fn leading_amount(text: Str) -> (Amount, Str)? {
+  (number, after_number) = try leading_number(text)
+  (unit, rest) = try leading_unit(after_number.trim())
+  (Amount(number, unit), rest)
+}
+
+fn leading_number(text: Str) -> (Fraction, Str)? {
+  (first, rest) = split_numeral(text)
+  number = try fraction.parse(first)
+
+  // A whole number may be followed by a fraction, as in "1 1/2".
+  (second, after_second) = split_numeral(rest.trim())
+  if first.bytes.all(byte => byte.is_digit()) and second.has('/') {
+    return (number.plus(try fraction.parse(second)), after_second)
+  }
+
+  (number, rest)
+}
+
+fn leading_unit(text: Str) -> (Unit, Str)? {
+  start = if text.lower_ascii().starts_with("fl oz") { "fl ".size } else { 0 }
+  (_, rest) = unicode.split_prefix_where(text[start..], c => unicode.is_letter(c))
+  (try Unit.named(text[..text.size - rest.size]), rest)
+}
+
+fn split_numeral(text: Str) -> (Str, Str) {
+  unicode.split_prefix_where(text, c => c is '0'..='9' | '.' | '/')
+}

@@ -1,0 +1,78 @@
+fn amount_of(numerator: Int, denominator: Int, unit: Unit) -> Amount {
+  Amount(fraction.ratio(numerator, denominator), unit)
+}
+
+fn component(amount: Amount, name: Str) -> Statement { :component(Measured { amount, name }) }
+
+fn allergens(listed: List<Text>, is_complete: Bool) -> Statement {
+  :allergens(Allergens { listed, is_complete })
+}
+
+test "a heading's name keeps its case, and loses extra spaces" {
+  expect parse_line("Recipe \t Crème\u{a0} anglaise ") == :recipe("Crème anglaise")
+  expect parse_line("dish Course 1: soup") == :dish("Course 1: soup")
+  expect parse_line("ingredient 00 flour") == :ingredient("00 flour")
+}
+
+test "comments are skipped, but a name can have a # in it" {
+  expect parse_line(each("", "  ", "#note", "  # note")) is none
+  expect parse_line("ingredient flour #1 # strong") == :ingredient("flour #1")
+}
+
+test "a component is a number, a unit and a name" {
+  expect parse_line(each("  1 1/2 kg beef", "1.5kg beef", "3/2 KG beef", "1500 grams beef"))
+    == component(amount_of(3, 2, :kilogram), "beef")
+  expect parse_line("2 fl oz rum") == component(amount_of(2, 1, :fluid_ounce), "rum")
+  expect parse_line(".5 cup 00 flour") == component(amount_of(1, 2, :cup), "00 flour")
+}
+
+test "allergens are only complete if the chef says what they are" {
+  expect parse_line("allergens: Milk,  tree nuts") == allergens(["milk", "tree nuts"], true)
+  expect parse_line("allergens: None") == allergens([], true)
+  expect parse_line(each("allergens:", "allergens: unknown", "allergens: ?", "allergens: # ask"))
+    == allergens([], false)
+  expect parse_line("allergens: soy, unknown") == allergens(["soy"], false)
+}
+
+test "a density is a weight for a volume" {
+  density =
+    Density.of(amount_of(4, 5, :gram), amount_of(1, 1, :milliliter)) else panic("no density")
+  written = each("0.8 g/ml", "800g / l", "4/5 kg per l", "80 g per 100 ml", "1.25 ml/g")
+  expect parse_line("density: {written}") == :density(density)
+}
+
+test "yields and guest counts are read" {
+  expect parse_line("yield: 10 portions") == :yield(amount_of(10, 1, :portion))
+  expect parse_line("Guests : 120") == :guests(120)
+}
+
+test "a line that's unclear is refused" {
+  line = each(
+    "recipe",
+    "salt to taste",
+    "alergens: milk",
+    "3 eggs",
+    "2 large eggs",
+    "100 g",
+    "0 g salt",
+    "-5 g salt",
+    "1,5 kg beef",
+    "1.5 1/2 kg beef",
+    "2 l'orange",
+    "allergens: none, milk",
+    "allergens: ,",
+    "density: 0.9",
+    "density: 0 g/ml",
+    "density: 1 g/0 ml",
+    "density: 1 g/kg",
+    "density: 1 g/ml or so",
+    "yield: 2 l, 8 portions",
+    "yield: 2 batches",
+    "guests: 0",
+    "guests: 2.5",
+    "guests: 99999999999999999999",
+    "# note\r10 g peanuts",
+    "recipe \u{1b}[2J",
+  )
+  expect parse_line(line) fails Mistake { .. }
+}
