@@ -1,4 +1,38 @@
 // What the chef's files say, once they've been read.
+import ./amount { Amount, Density }
+
+pub data Book { items: List<Item> = [], dishes: List<Dish> = [] }
+
+pub type ItemId = index of Book.items
+
+// Anything that a line can call for. `place` is its heading, or the first line that names it if it
+// has none.
+pub data Item { name: Text, place: Place, kind: Kind, density: Density? = none }
+
+pub type Kind = ingredient(Allergens) | recipe(Recipe) | undeclared
 
 // `is_complete` is false if there may be others besides those that are listed.
 pub data Allergens { listed: List<Text>, is_complete: Bool }
+
+// The lines make one batch.
+pub data Recipe { yield: Amount?, lines: List<Line> }
+
+// The lines are what one guest is served.
+pub data Dish { name: Text, place: Place, guests: Int, lines: List<Line> }
+
+pub data Line { amount: Amount, item: ItemId, place: Place }
+
+pub data Place { file: Text, line: Int }
+
+pub Place is Shown {
+  fn text(self) -> Text { "{@file}:{@line}" }
+}
+
+// Something in the files that the chef should look at.
+pub data Problem { place: Place, message: Text }
+
+pub Problem is Shown {
+  fn text(self) -> Text { "{@place}: {@message}" }
+}
+
+pub fn Book.name(self, item: ItemId) -> Str { @items[item].name }

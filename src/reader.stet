@@ -1,0 +1,158 @@
+// Gathers the lines of the chef's files into a Book. The files and their sections can be in any
+// order, so a name gets its id when it's first seen, and its meaning when its section is read.
+import unicode
+import ./amount { Amount, Density }
+import ./book { Allergens, Book, Dish, Item, ItemId, Kind, Line, Place, Problem, Recipe }
+import ./syntax { Statement }
+
+const byte_order_mark = "\u{feff}"
+
+pub data Source { name: Text, contents: List<u8> }
+
+pub fn read(sources: [Source]) -> Book {
+  var reader = Reader {}
+  for source in sources { reader.read_file(source) }
+  reader.book
+}
+
+table Heading | takes: Str {
+  ingredient  | "an ingredient takes only allergens: and density:"
+  recipe      | "a recipe takes only yield:, density: and what goes into it"
+  dish        | "a dish takes only guests: and what each guest is served"
+}
+
+table allows(heading: Heading, statement: Statement) -> Bool {
+  :ingredient | :allergens(_) or :density(_)              => true
+  :recipe     | :component(_) or :yield(_) or :density(_) => true
+  :dish       | :component(_) or :guests(_)               => true
+  _           | _                                         => false
+}
+
+// A heading, and what has been read below it so far.
+type Section {
+  heading: Heading,
+  name: Text,
+  place: Place,
+  lines: List<Line> = [],
+  allergens: Allergens? = none,
+  density: Density? = none,
+  yield: Amount? = none,
+  guests: Int? = none,
+}
+
+// Both Maps are keyed by `unicode.name_key`. A dish may have the same name as a recipe.
+type Reader {
+  book: Book = Book {},
+  item_ids: Map<Text, ItemId> = Map(),
+  dish_places: Map<Text, Place> = Map(),
+  section: Section? = none,
+}
+
+fn Reader.read_file(edit self, source: Source) {
+  var place = Place { file: source.name, line: 0 }
+  contents = source.contents.strip_prefix(byte_order_mark) else source.contents[..]
+  for bytes in contents.split('\n') {
+    place.line += 1
+    line = bytes.trim_end().utf8()
+      else fail Problem { place, message: "this line isn't UTF-8 text" }
+    statement = syntax.parse_line(line) catch mistake {
+      fail Problem { place, message: mistake.message }
+    }
+
+    if statement is some(found) { @add(found, place) }
+  }
+
+  @end_section()
+}
+
+fn Reader.add(edit self, statement: Statement, place: Place) {
+  match statement {
+    :ingredient(name) => @begin_section(Section { heading: :ingredient, name, place })
+    :recipe(name) => @begin_section(Section { heading: :recipe, name, place })
+    :dish(name) => @begin_section(Section { heading: :dish, name, place })
+    :component(measured) => {
+      line = Line { amount: measured.amount, item: @id_of(measured.name, place), place }
+      @section_for(statement, place).lines.push(line)
+    }
+    :allergens(value) => set_once(edit @section_for(statement, place).allergens, value, place)
+    :density(value) => set_once(edit @section_for(statement, place).density, value, place)
+    :yield(value) => set_once(edit @section_for(statement, place).yield, value, place)
+    :guests(value) => set_once(edit @section_for(statement, place).guests, value, place)
+  }
+}
+
+// Returns the section that's being read, if the statement belongs in it.
+fn Reader.section_for(edit self, statement: Statement, place: Place) -> edit Section fails Problem {
+  edit section = @section else fail Problem {
+    place,
+    message: "this line needs an ingredient, recipe or dish heading above it",
+  }
+
+  if not allows(section.heading, statement) {
+    fail Problem { place, message: section.heading.takes }
+  }
+
+  section
+}
+
+fn set_once<T>(edit field: T?, take value: T, place: Place) {
+  if field is not none {
+    fail Problem { place, message: "this is already given in this section" }
+  }
+
+  field = value
+}
+
+fn Reader.id_of(edit self, name: Str, place: Place) -> ItemId {
+  key = unicode.name_key(name)
+  if @item_ids.get(key) is some(known) { return known }
+
+  @book.items.push(Item { name, place, kind: :undeclared })
+  id = ItemId.at(@book.items, @book.items.size - 1)
+  @item_ids[key] = id
+  id
+}
+
+fn Reader.begin_section(edit self, take section: Section) {
+  @end_section()
+  @section = section
+}
+
+fn Reader.end_section(edit self) {
+  section = @section.take() else return
+
+  // If this were allowed, its card would say that it has no allergens.
+  if section.heading is not :ingredient and section.lines.is_empty() {
+    fail Problem { place: section.place, message: "nothing goes into \"{section.name}\"" }
+  }
+
+  match section.heading {
+    :ingredient => {
+      unknown = Allergens { listed: [], is_complete: false }
+      @declare(section, :ingredient(section.allergens else unknown))
+    }
+    :recipe => @declare(section, :recipe(Recipe { yield: section.yield, lines: section.lines }))
+    :dish => @add_dish(section)
+  }
+}
+
+fn Reader.declare(edit self, section: Section, take kind: Kind) {
+  id = @id_of(section.name, section.place)
+  edit item = @book.items[id]
+  if item.kind is not :undeclared { fail duplicate(section, item.place) }
+  item = Item { name: section.name, place: section.place, kind, density: section.density }
+}
+
+fn Reader.add_dish(edit self, section: Section) {
+  Section { name, place, lines, .. } = section
+  key = unicode.name_key(name)
+  if @dish_places.get(key) is some(first) { fail duplicate(section, first) }
+  guests = section.guests else fail Problem { place, message: "\"{name}\" needs a guests: line" }
+
+  @dish_places[key] = place
+  @book.dishes.push(Dish { name, place, guests, lines })
+}
+
+fn duplicate(section: Section, first: Place) -> Problem {
+  Problem { place: section.place, message: "\"{section.name}\" is already defined at {first}" }
+}

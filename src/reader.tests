@@ -1,0 +1,60 @@
+import ./helpers { book_of }
+
+fn source(name: Str, contents: [u8]) -> Source { Source { name, contents } }
+
+fn refusal(text: Str) -> Text {
+  _ = book_of(text) catch problem { return "{problem}" }
+  "accepted"
+}
+
+test "a name can be used before its section, in another file and another case" {
+  found = read([
+    source("menu", "dish Soup\nguests: 4\n1 l CRE\u{300}ME"),
+    source("pantry", "\u{feff}# Dairy\r\n\r\ningredient crème\r\n  allergens: milk\r\n"),
+  ])
+  expect found.items.size == 1 and found.dishes[0].guests == 4
+
+  item = found.items[found.dishes[0].lines[0].item]
+  expect item.name == "crème" and "{item.place}" == "pantry:3"
+  expect item.kind is :ingredient(Allergens { listed: ["milk"], is_complete: true })
+}
+
+test "an ingredient that has no allergens line has unknown allergens" {
+  expect book_of("ingredient salt").items[0].kind
+    is :ingredient(Allergens { listed: [], is_complete: false })
+}
+
+test "a section ends with its file" {
+  expect read([source("a", "ingredient flour"), source("b", "allergens: none")]) fails Problem {
+    place: Place { file: "b", line: 1 },
+    ..,
+  }
+}
+
+test "a line that isn't UTF-8 is named" {
+  expect read([source("a", ['\n', 0xe9])]) fails Problem { place: Place { line: 2, .. }, .. }
+}
+
+test "nothing can be said twice" {
+  expect refusal("ingredient stock; recipe Stock; 1 l water")
+    == "in:2: \"Stock\" is already defined at in:1"
+  expect refusal("dish a; guests: 1; 1 g x; dish A; guests: 1; 1 g x")
+    == "in:4: \"A\" is already defined at in:1"
+  expect refusal("ingredient flour; allergens: wheat; allergens: none")
+    == "in:3: this is already given in this section"
+  expect refusal("recipe soup; 1 l water; dish soup; guests: 1; 1 batch soup") == "accepted"
+}
+
+test "a line has to suit its section" {
+  expect refusal("recipe sauce; allergens: none")
+    == "in:2: a recipe takes only yield:, density: and what goes into it"
+  expect refusal("ingredient pesto; 10 g pine nuts")
+    == "in:2: an ingredient takes only allergens: and density:"
+  expect refusal("dish soup; yield: 1 l").starts_with("in:2: a dish takes only guests:")
+}
+
+test "a section that lacks what it needs is refused" {
+  expect refusal("recipe sauce; yield: 1 l") == "in:1: nothing goes into \"sauce\""
+  expect refusal("dish soup; guests: 4") == "in:1: nothing goes into \"soup\""
+  expect refusal("dish soup; 1 l water") == "in:1: \"soup\" needs a guests: line"
+}
