@@ -36,3 +36,8 @@ pub Problem is Shown {
 }
 
 pub fn Book.name(self, item: ItemId) -> Str { @items[item].name }
+
+// Returns a recipe's lines. Anything else has none.
+pub fn Book.lines(self, item: ItemId) -> [Line] {
+  if @items[item].kind is :recipe(recipe) { recipe.lines } else { [] }
+}

@@ -1,0 +1,39 @@
+import ./helpers { book_of }
+
+const pantry = "ingredient butter; allergens: milk; ingredient cream; allergens: Milk; "
+  + "ingredient flour; allergens: wheat; ingredient water; allergens: none; "
+
+fn first_card(text: Str) -> Text {
+  found = book_of(pantry + text)
+  written(found, found.dishes[0])
+}
+
+test "a card has the allergens from every level, and none from other recipes" {
+  card = first_card(
+    "recipe roux; 1 g butter; 1 g flour; recipe sauce; 1 batch roux; 1 l cream; "
+      + "ingredient prawns; allergens: shellfish; recipe bisque; 1 kg prawns; 1 batch roux; "
+      + "dish Gratin; guests: 1; 1 batch sauce"
+  )
+  expect card == """
+    Gratin
+      Allergens:
+        milk   in butter, cream
+        wheat  in flour
+      Ingredients: butter, cream, flour
+
+    """
+}
+
+test "a card only says none if every ingredient does" {
+  expect first_card("dish Ice; guests: 1; 1 l water")
+    == "Ice\n  Allergens: none\n  Ingredients: water\n"
+
+  spice = each("", "ingredient spice; ", "ingredient spice; allergens: unknown; ")
+  expect first_card("{spice}recipe tea; 1 l water; 1 g spice; dish Tea; guests: 1; 1 batch tea")
+    == "Tea\n  Allergens:\n    UNKNOWN  may be in spice\n  Ingredients: spice, water\n"
+}
+
+test "an ingredient that's partly known shows both ways" {
+  expect first_card("ingredient miso; allergens: soy, unknown; dish Soup; guests: 1; 9 g miso")
+    == "Soup\n  Allergens:\n    soy      in miso\n    UNKNOWN  may be in miso\n  Ingredients: miso\n"
+}
