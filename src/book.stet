@@ -1,5 +1,6 @@
 // What the chef's files say, once they've been read.
 import ./amount { Amount, Density }
+import ./fraction { Fraction }
 
 pub data Book { items: List<Item> = [], dishes: List<Dish> = [] }
 
@@ -40,4 +41,28 @@ pub fn Book.name(self, item: ItemId) -> Str { @items[item].name }
 // Returns a recipe's lines. Anything else has none.
 pub fn Book.lines(self, item: ItemId) -> [Line] {
   if @items[item].kind is :recipe(recipe) { recipe.lines } else { [] }
+}
+
+// Returns how many times `basis` goes into the line's amount, both being amounts of the line's
+// item. `basis_name` and `basis_place` tell the chef about `basis` if the two can't be compared.
+pub fn Book.multiple(
+  self,
+  line: Line,
+  basis: Amount,
+  basis_name: Str,
+  basis_place: Place,
+) -> Fraction {
+  item = @items[line.item]
+  line.amount.multiple_of(basis, item.density) catch mismatch {
+    obstacle = match mismatch {
+      :no_density => "no density is stated for it"
+      :unrelated_measures => "one can't be converted to the other"
+    }
+
+    fail Problem {
+      place: line.place,
+      message: "\"{item.name}\" is measured {line.amount.measure.description} here, but "
+        + "{basis_name} ({basis_place}) is {basis.measure.description}, and {obstacle}",
+    }
+  }
 }

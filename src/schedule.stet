@@ -1,0 +1,79 @@
+// Decides what's made and in which order. How much is made is left to totals.stet.
+import ./amount { Amount, Mismatch, Unit }
+import ./book { Book, Dish, ItemId, Line, Problem, Recipe }
+import ./expansion
+import ./fraction { Fraction }
+
+// One batch of a recipe.
+pub data Step { recipe: ItemId, parts: List<Part> }
+
+// What one guest is served, and the step that makes each recipe in it, at any level.
+pub data Plate { parts: List<Part>, step_of: Map<ItemId, Size> }
+
+// A line, ready to be cooked from. An ingredient has no supply.
+pub data Part { item: ItemId, amount: Amount, supply: Supply? }
+
+// The step that makes a part, and how many of its batches the part takes.
+pub data Supply { step: Size, batches: Fraction }
+
+// There's a plate for each of the book's dishes.
+pub type Schedule {
+  pub readonly steps: List<Step> = [],
+  pub readonly plates: List<Plate> = [],
+  positions: Map<Step, Size> = Map(),
+}
+
+pub fn for_menu(book: Book) -> Schedule {
+  var schedule = Schedule {}
+  for dish in book.dishes { schedule.add_dish(book, dish) }
+  schedule
+}
+
+fn Schedule.add_dish(edit self, book: Book, dish: Dish) {
+  var step_of = Map<ItemId, Size>()
+  for item in expansion.cooking_order(book, dish) {
+    if book.items[item].kind is :recipe(recipe) {
+      step = Step { recipe: item, parts: parts_for(book, recipe.lines, step_of) }
+      step_of[item] = @find_or_add(step)
+    }
+  }
+
+  @plates.push(Plate { parts: parts_for(book, dish.lines, step_of), step_of })
+}
+
+// Dishes share a step only if it's the same in every part, down to the steps that supply it.
+fn Schedule.find_or_add(edit self, step: Step) -> Size {
+  if @positions.get(step) is some(position) { return position }
+
+  position = @steps.size
+  @steps.push(step)
+  @positions[step] = position
+  position
+}
+
+fn parts_for(book: Book, lines: [Line], step_of: Map<ItemId, Size>) -> List<Part> {
+  lines.map(line => part_for(book, line, step_of))
+}
+
+fn part_for(book: Book, line: Line, step_of: Map<ItemId, Size>) -> Part {
+  :recipe(recipe) = book.items[line.item].kind
+    else return Part { item: line.item, amount: line.amount, supply: none }
+
+  step = step_of.get(line.item) else panic("a recipe comes before those that call for it")
+  supply = Supply { step, batches: batches_taken(book, line, recipe) }
+  Part { item: line.item, amount: line.amount, supply }
+}
+
+// Returns how many batches of its recipe a line calls for.
+fn batches_taken(book: Book, line: Line, recipe: Recipe) -> Fraction {
+  one_batch = if line.amount.measure is :batches {
+    Amount(fraction.whole(1), :batch)
+  } else {
+    recipe.yield else fail Problem {
+      place: line.place,
+      message: "\"{book.name(line.item)}\" has no yield, so it can only be called for in batches",
+    }
+  }
+
+  book.multiple(line, one_batch, "its yield", book.items[line.item].place)
+}

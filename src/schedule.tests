@@ -1,0 +1,53 @@
+import ./helpers { book_of }
+
+fn recipes_made(text: Str) -> List<Text> {
+  found = book_of(text)
+  for_menu(found).steps.map(step => found.items[step.recipe].name)
+}
+
+fn refusal(text: Str) -> Text {
+  _ = for_menu(book_of(text)) catch problem { return "{problem}" }
+  "accepted"
+}
+
+test "each recipe on the menu is made once, after what goes into it" {
+  text = "dish a; guests: 1; 1 batch stock; 1 batch sauce; dish b; guests: 1; 1 batch sauce; "
+    + "recipe sauce; 1 batch stock; 1 batch glaze; recipe glaze; 1 batch stock; "
+    + "recipe stock; 1 l water; recipe unused; 1 l water"
+  expect recipes_made(text) == ["stock", "glaze", "sauce"]
+}
+
+test "a recipe can't go into itself" {
+  expect refusal("recipe a; 1 batch a; dish d; guests: 1; 1 batch a")
+    == "in:2: \"a\" goes into itself: a needs a"
+  expect refusal("recipe a; 1 batch b; recipe b; 1 g x; 1 batch a; dish d; guests: 1; 1 batch a")
+    == "in:5: \"a\" goes into itself: a needs b needs a"
+}
+
+test "weight and volume are only compared by a stated density" {
+  expect refusal("recipe stock; yield: 2 l; 2 l water; dish d; guests: 1; 200 g stock")
+    == "in:6: \"stock\" is measured by weight here, but its yield (in:1) is by volume, and no "
+      + "density is stated for it"
+  expect refusal("recipe roux; yield: 1 lb; 1 lb fat; dish d; guests: 1; 1 tbsp roux")
+    == "in:6: \"roux\" is measured by volume here, but its yield (in:1) is by weight, and no "
+      + "density is stated for it"
+
+  found =
+    book_of("recipe syrup; yield: 1 l; density: 1.25 g/ml; 1 kg x; dish d; guests: 1; 250 g syrup")
+  expect for_menu(found).plates[0].parts[0].supply
+    == Supply { step: 0, batches: fraction.ratio(1, 5) }
+}
+
+test "a recipe doesn't borrow the density of what's in it" {
+  text = "ingredient water; density: 1 g/ml; recipe ice; yield: 1 l; 1 l water; "
+    + "dish d; guests: 1; 5 g ice"
+  expect refusal(text).ends_with("no density is stated for it")
+}
+
+test "a yield that's missing, or in another measure, isn't guessed" {
+  expect refusal("recipe stock; 2 l water; dish d; guests: 1; 1 l stock")
+    == "in:5: \"stock\" has no yield, so it can only be called for in batches"
+  expect refusal("recipe soup; yield: 2 l; 2 l water; dish d; guests: 1; 1 portion soup")
+    == "in:6: \"soup\" is measured in portions here, but its yield (in:1) is by volume, and one "
+      + "can't be converted to the other"
+}
