@@ -43,6 +43,10 @@ pub fn Book.lines(self, item: ItemId) -> [Line] {
   if @items[item].kind is :recipe(recipe) { recipe.lines } else { [] }
 }
 
+pub fn Book.yield(self, item: ItemId) -> Amount? {
+  if @items[item].kind is :recipe(recipe) { recipe.yield } else { none }
+}
+
 // Returns how many times `basis` goes into the line's amount, both being amounts of the line's
 // item. `basis_name` and `basis_place` tell the chef about `basis` if the two can't be compared.
 pub fn Book.multiple(

@@ -2,17 +2,20 @@
 import cli
 import io
 import system
+import ./amount
 import ./reader { Source }
 import ./report
 
 // Expands banquet recipes into prep sheets and allergen cards.
 data Options {
-  files: Files,  // ingredients, recipes and the menu's dishes, in any order
+  files: Files,                    // ingredients, recipes and the menu's dishes, in any order
+  only: report.Section?,           // print just the prep sheets, or just the allergen cards
+  units: amount.System = :metric,  // the units to print amounts in
 }
 
 type Files = List<cli.File> where it.size > 0
 
-Options is cli.Cli { files as "FILE" }
+Options is cli.Cli { files as "FILE", only as "--only", units as "--units" }
 
 const mistake_in_files: u8 = 1
 const unreadable_file: u8 = 2
@@ -40,7 +43,10 @@ fn main() -> u8 {
     Log.line("banquet: warning: {system.unquoted_line("{warning}")}")
   }
 
-  output = report.written(book)
+  output = report.written(book, options.units, options.only) catch problem {
+    return stop(mistake_in_files, "{problem}")
+  }
+
   io.with_stdout(add => add(output)) catch e {
     return stop(lost_output, "the output is incomplete: {e}")
   }

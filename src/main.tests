@@ -27,6 +27,31 @@ fn stopped(exit_code: u8, message: Str) -> CommandResult {
   CommandResult { exit_code, stderr: "banquet: {message}\n" }
 }
 
+const sheets = """
+  PULL LIST
+  =========
+
+    150 g  butter
+    150 g  flour
+
+  PREP, IN ORDER
+  ==============
+
+  Step 1: roux
+    For: Gravy
+    Make: 300 g (1.5 batches)
+      150 g  butter
+      150 g  flour
+
+  PLATING
+  =======
+
+  Gravy: 30 guests
+    per guest  in all
+         10 g   300 g  roux, from step 1
+
+  """
+
 const cards = """
   ALLERGEN CARDS
   ==============
@@ -42,7 +67,26 @@ const cards = """
 test "the files can come in any order" with scenarios {
   arguments = each("recipes menu", "menu recipes")
   with_tool(() => {
-    expect run_command(arguments) == CommandResult { stdout: cards }
+    expect run_command(arguments) == CommandResult { stdout: "{sheets}\n{cards}" }
+  })
+}
+
+test "options choose what's printed, and in which units" with scenarios {
+  with_tool(() => {
+    expect run_command("recipes menu --only sheets") == CommandResult { stdout: sheets }
+    expect run_command("recipes menu --only cards") == CommandResult { stdout: cards }
+    expect run_command("recipes menu --units us").stdout.contains("Make: 10.58 oz (1.5 batches)")
+  })
+}
+
+test "a missing density stops the command, which names the ingredient and the line" with scenarios {
+  options = each("", "--only cards", "--only sheets")
+  with_tool(() => {
+    write_file("soup", "dish Soup\n  guests: 8\n  1 tbsp roux\n")
+    message =
+      "soup:3: \"roux\" is measured by volume here, but its yield (recipes:6) is by weight, "
+        + "and no density is stated for it"
+    expect run_command("recipes menu soup {options}") == stopped(1, message)
   })
 }
 

@@ -1,10 +1,29 @@
 // Puts together all that the command prints.
+import ./amount { System }
 import ./book { Book, Problem }
 import ./card
 import ./expansion
+import ./sheets { Sheets }
 
-pub fn written(book: Book) -> Text {
-  chapter("ALLERGEN CARDS", book.dishes.map(dish => card.written(book, dish)))
+pub type Section = sheets | cards
+
+pub fn written(book: Book, units: System, only: Section?) -> Text {
+  // These are worked out even if they aren't printed, so that a mistake always stops the command.
+  prep = Sheets(book, units)
+
+  var chapters = List<Text>()
+  if only != :cards {
+    chapters.push(chapter("PULL LIST", [prep.pull_list()]))
+    steps = prep.steps()
+    if not steps.is_empty() { chapters.push(chapter("PREP, IN ORDER", steps)) }
+    chapters.push(chapter("PLATING", prep.plates()))
+  }
+
+  if only != :sheets {
+    chapters.push(chapter("ALLERGEN CARDS", book.dishes.map(dish => card.written(book, dish))))
+  }
+
+  chapters.join("\n")
 }
 
 fn chapter(title: Str, entries: [Text]) -> Text {

@@ -1,0 +1,72 @@
+// Lays out the prep sheets: what to pull from stores, what to make, and how to plate it.
+import unicode
+import ./amount { Amount, System }
+import ./book { Book }
+import ./fraction
+import ./schedule { Part, Schedule }
+import ./totals { Totals }
+
+pub type Sheets { book: read Book, schedule: Schedule, totals: Totals, units: System }
+
+pub fn Sheets.new(book: Book, units: System) -> Sheets {
+  steps = schedule.for_menu(book)
+  Sheets { book, totals: totals.for_schedule(book, steps), schedule: steps, units }
+}
+
+pub fn Sheets.pull_list(self) -> Text {
+  entries =
+    @totals.ingredients.entry_list().sorted_by(entry => unicode.name_key(@book.name(entry.key)))
+  rows = entries.map(entry => {
+    amounts = entry.value.map(total => total.written(@units)).join(" + ")
+    row: List<Text> = ["  {amounts}", @book.name(entry.key)]
+    row
+  })
+
+  unicode.format_table(rows, [:right])
+}
+
+pub fn Sheets.steps(self) -> List<Text> {
+  var dishes_served = List.filled(@schedule.steps.size, List<Text>())
+  for at, plate in @schedule.plates {
+    for _, step in plate.step_of { dishes_served[step].push(@book.dishes[at].name) }
+  }
+
+  List.filled_by(@schedule.steps.size, at => @step(at, dishes_served[at]))
+}
+
+fn Sheets.step(self, at: Int, dishes: [Text]) -> Text {
+  step = @schedule.steps[at]
+  batches = @totals.batches[at]
+  in_batches = Amount(batches, :batch).written(@units)
+  output = if @book.yield(step.recipe) is some(yield) {
+    "{yield.scaled(batches).written(@units)} ({in_batches})"
+  } else {
+    in_batches
+  }
+
+  var rows = List<List<Text>>()
+  for part in step.parts {
+    rows.push(["    {part.amount.scaled(batches).written(@units)}", @label(part)])
+  }
+
+  "Step {at + 1}: {@book.name(step.recipe)}\n  For: {dishes.join("; ")}\n  Make: {output}\n"
+    + unicode.format_table(rows, [:right])
+}
+
+pub fn Sheets.plates(self) -> List<Text> { List.filled_by(@schedule.plates.size, at => @plate(at)) }
+
+fn Sheets.plate(self, at: Int) -> Text {
+  dish = @book.dishes[at]
+  var rows: List<List<Text>> = [["  per guest", "in all"]]
+  for part in @schedule.plates[at].parts {
+    in_all = part.amount.scaled(fraction.whole(dish.guests))
+    rows.push(["  {part.amount.written(@units)}", in_all.written(@units), @label(part)])
+  }
+
+  "{dish.name}: {dish.guests.with_noun("guest")}\n" + unicode.format_table(rows, [:right, :right])
+}
+
+fn Sheets.label(self, part: Part) -> Text {
+  name = @book.name(part.item)
+  if part.supply is some(supply) { "{name}, from step {supply.step + 1}" } else { name }
+}
