@@ -1,6 +1,7 @@
 // What the chef's files say, once they've been read.
 import ./amount { Amount, Density }
 import ./fraction { Fraction }
+import ./substitutions { Substitutions }
 
 pub data Book { items: List<Item> = [], dishes: List<Dish> = [] }
 
@@ -19,7 +20,13 @@ pub data Allergens { listed: List<Text>, is_complete: Bool }
 pub data Recipe { yield: Amount?, lines: List<Line> }
 
 // The lines are what one guest is served.
-pub data Dish { name: Text, place: Place, guests: Int, lines: List<Line> }
+pub data Dish {
+  name: Text,
+  place: Place,
+  guests: Int,
+  lines: List<Line>,
+  substitutions: Substitutions,
+}
 
 pub data Line { amount: Amount, item: ItemId, place: Place }
 

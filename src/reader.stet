@@ -3,6 +3,7 @@
 import unicode
 import ./amount { Amount, Density }
 import ./book { Allergens, Book, Dish, Item, ItemId, Kind, Line, Place, Problem, Recipe }
+import ./substitutions { Conflict, Substitution, Substitutions }
 import ./syntax { Statement }
 
 const byte_order_mark = "\u{feff}"
@@ -18,13 +19,13 @@ pub fn read(sources: [Source]) -> Book {
 table Heading | takes: Str {
   ingredient  | "an ingredient takes only allergens: and density:"
   recipe      | "a recipe takes only yield:, density: and what goes into it"
-  dish        | "a dish takes only guests: and what each guest is served"
+  dish        | "a dish takes only guests:, replace: and what each guest is served"
 }
 
 table allows(heading: Heading, statement: Statement) -> Bool {
   :ingredient | :allergens(_) or :density(_)              => true
   :recipe     | :component(_) or :yield(_) or :density(_) => true
-  :dish       | :component(_) or :guests(_)               => true
+  :dish       | :component(_) or :guests(_) or :replace(_) => true
   _           | _                                         => false
 }
 
@@ -38,6 +39,7 @@ type Section {
   density: Density? = none,
   yield: Amount? = none,
   guests: Int? = none,
+  substitutions: Substitutions = Substitutions(),
 }
 
 // Both Maps are keyed by `unicode.name_key`. A dish may have the same name as a recipe.
@@ -78,6 +80,28 @@ fn Reader.add(edit self, statement: Statement, place: Place) {
     :density(value) => set_once(edit @section_for(statement, place).density, value, place)
     :yield(value) => set_once(edit @section_for(statement, place).yield, value, place)
     :guests(value) => set_once(edit @section_for(statement, place).guests, value, place)
+    :replace(names) => {
+      original = @id_of(names.original, place)
+      substitution = Substitution {
+        replacement: @id_of(names.replacement, place),
+        rate: names.rate,
+        place,
+      }
+
+      @section_for(statement, place).substitutions
+          .add(original, substitution) catch Conflict(conflict) {
+        fail Problem { place, message: @describe(conflict, names.original) }
+      }
+    }
+  }
+}
+
+fn Reader.describe(self, conflict: Conflict, original: Str) -> Text {
+  match conflict {
+    :replaces_itself => "\"{original}\" can't replace itself"
+    :already_replaced(other) => "\"{original}\" is already replaced at {other}"
+    :chained(item, other) => "\"{@book.name(item)}\" is both put in and taken out, here and at "
+      + "{other}. Name the final replacement in each line"
   }
 }
 
@@ -144,13 +168,13 @@ fn Reader.declare(edit self, section: Section, take kind: Kind) {
 }
 
 fn Reader.add_dish(edit self, section: Section) {
-  Section { name, place, lines, .. } = section
+  Section { name, place, lines, substitutions, .. } = section
   key = unicode.name_key(name)
   if @dish_places.get(key) is some(first) { fail duplicate(section, first) }
   guests = section.guests else fail Problem { place, message: "\"{name}\" needs a guests: line" }
 
   @dish_places[key] = place
-  @book.dishes.push(Dish { name, place, guests, lines })
+  @book.dishes.push(Dish { name, place, guests, lines, substitutions })
 }
 
 fn duplicate(section: Section, first: Place) -> Problem {

@@ -50,11 +50,26 @@ test "a line has to suit its section" {
     == "in:2: a recipe takes only yield:, density: and what goes into it"
   expect refusal("ingredient pesto; 10 g pine nuts")
     == "in:2: an ingredient takes only allergens: and density:"
-  expect refusal("dish soup; yield: 1 l").starts_with("in:2: a dish takes only guests:")
+  expect refusal("dish soup; yield: 1 l").starts_with("in:2: a dish takes only guests:, replace:")
 }
 
 test "a section that lacks what it needs is refused" {
   expect refusal("recipe sauce; yield: 1 l") == "in:1: nothing goes into \"sauce\""
   expect refusal("dish soup; guests: 4") == "in:1: nothing goes into \"soup\""
   expect refusal("dish soup; 1 l water") == "in:1: \"soup\" needs a guests: line"
+}
+
+test "substitutions that contradict each other are refused" {
+  expect refusal("dish d; replace: butter -> Butter") == "in:2: \"butter\" can't replace itself"
+  expect refusal("dish d; replace: butter -> oil; replace: butter -> lard")
+    == "in:3: \"butter\" is already replaced at in:2"
+
+  chain = each(
+    "replace: butter -> lard; replace: lard -> oil",
+    "replace: lard -> oil; replace: butter -> lard",
+  )
+  expect refusal("dish d; {chain}")
+    == "in:3: \"lard\" is both put in and taken out, here and at in:2. Name the final replacement in each line"
+  expect refusal("dish d; guests: 1; 1 g x; replace: butter -> oil; replace: lard -> oil")
+    == "accepted"
 }

@@ -3,6 +3,7 @@ import unicode
 import ./amount { Amount, Density, Unit }
 import ./book { Allergens }
 import ./fraction { Fraction }
+import ./substitutions { Rate }
 
 pub type Statement =
   | ingredient(name: Text)
@@ -13,9 +14,12 @@ pub type Statement =
   | density(Density)
   | yield(Amount)
   | guests(Int)
+  | replace(Replacement)
 
 // Such as "100 g butter".
 pub data Measured { amount: Amount, name: Text }
+
+pub data Replacement { original: Text, replacement: Text, rate: Rate? }
 
 // What's wrong with a line, for the chef to read.
 pub data Mistake { message: Text }
@@ -53,9 +57,10 @@ fn parse_detail(text: Str) -> Statement {
     ("density", some(value)) => :density(parse_density(value))
     ("yield", some(value)) => :yield(parse_yield(value))
     ("guests", some(value)) => :guests(parse_guests(value))
+    ("replace", some(value)) => :replace(parse_replacement(value))
     else => fail Mistake {
       message: "can't read \"{text}\". A line begins with an amount, or with one of: ingredient, "
-        + "recipe, dish, allergens:, density:, yield:, guests:",
+        + "recipe, dish, allergens:, density:, yield:, guests:, replace:",
     }
   }
 }
@@ -109,6 +114,29 @@ fn parse_yield(text: Str) -> Amount {
 fn parse_guests(text: Str) -> Int {
   if text.parse_digits(10) is some(guests) and guests >= 1 { return guests }
   fail Mistake { message: "guests has to be a whole number from 1 up, but found \"{text}\"" }
+}
+
+fn parse_replacement(text: Str) -> Replacement {
+  [left, right] = text.split_text("->").map(side => side.trim()) else fail Mistake {
+    message: "expected one arrow, as in \"replace: butter -> olive oil\", but found \"{text}\"",
+  }
+
+  match (leading_measured(left), leading_measured(right)) {
+    (none, none) => Replacement {
+      original: parse_name(left),
+      replacement: parse_name(right),
+      rate: none,
+    }
+    (some(taken_out), some(put_in)) => Replacement {
+      original: taken_out.name,
+      replacement: put_in.name,
+      rate: Rate { original: taken_out.amount, replacement: put_in.amount },
+    }
+    else => fail Mistake {
+      message: "give an amount on both sides or on neither, as in "
+        + "\"replace: 100 g butter -> 80 ml olive oil\"",
+    }
+  }
 }
 
 fn whole_density(text: Str) -> Density? {

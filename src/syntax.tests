@@ -46,6 +46,15 @@ test "yields and guest counts are read" {
   expect parse_line("Guests : 120") == :guests(120)
 }
 
+test "a substitution has amounts on both sides, or on neither" {
+  expect parse_line("replace: 00 flour->rice flour")
+    == :replace(Replacement { original: "00 flour", replacement: "rice flour", rate: none })
+
+  rate = Rate { original: amount_of(1, 1, :piece), replacement: amount_of(3, 1, :tablespoon) }
+  expect parse_line("replace: 1 each egg -> 3 tbsp aquafaba")
+    == :replace(Replacement { original: "egg", replacement: "aquafaba", rate })
+}
+
 test "a line that's unclear is refused" {
   line = each(
     "recipe",
@@ -68,6 +77,10 @@ test "a line that's unclear is refused" {
     "density: 1 g/ml or so",
     "yield: 2 l, 8 portions",
     "yield: 2 batches",
+    "replace: oil for butter",
+    "replace: butter ->",
+    "replace: butter -> oil -> lard",
+    "replace: butter -> 80 ml oil",
     "guests: 0",
     "guests: 2.5",
     "guests: 99999999999999999999",
