@@ -57,6 +57,10 @@ pub fn Amount.plus(self, other: Amount) -> Amount {
   Amount { measure: @measure, size: @size.plus(other.size) }
 }
 
+pub fn Amount.batch_count(self) -> Fraction? {
+  if @measure is :batches { @size } else { none }
+}
+
 pub type Density { grams_per_milliliter: Fraction }
 
 // Returns none unless one amount is a weight and the other is a volume.

@@ -54,6 +54,12 @@ pub fn Book.yield(self, item: ItemId) -> Amount? {
   if @items[item].kind is :recipe(recipe) { recipe.yield } else { none }
 }
 
+// Turns batches of an item into so much of its yield, or returns none if it has no yield.
+pub fn Book.without_batches(self, item: ItemId, amount: Amount) -> Amount? {
+  batches = amount.batch_count() else return amount
+  @yield(item)?.scaled(batches)
+}
+
 // Returns how many times `basis` goes into the line's amount, both being amounts of the line's
 // item. `basis_name` and `basis_place` tell the chef about `basis` if the two can't be compared.
 pub fn Book.multiple(
@@ -64,7 +70,9 @@ pub fn Book.multiple(
   basis_place: Place,
 ) -> Fraction {
   item = @items[line.item]
-  line.amount.multiple_of(basis, item.density) catch mismatch {
+  wanted = @without_batches(line.item, line.amount) else line.amount
+  unit = @without_batches(line.item, basis) else basis
+  wanted.multiple_of(unit, item.density) catch mismatch {
     obstacle = match mismatch {
       :no_density => "no density is stated for it"
       :unrelated_measures => "one can't be converted to the other"
@@ -72,8 +80,8 @@ pub fn Book.multiple(
 
     fail Problem {
       place: line.place,
-      message: "\"{item.name}\" is measured {line.amount.measure.description} here, but "
-        + "{basis_name} ({basis_place}) is {basis.measure.description}, and {obstacle}",
+      message: "\"{item.name}\" is measured {wanted.measure.description} here, but "
+        + "{basis_name} ({basis_place}) is {unit.measure.description}, and {obstacle}",
     }
   }
 }

@@ -37,3 +37,24 @@ test "an ingredient that's partly known shows both ways" {
   expect first_card("ingredient miso; allergens: soy, unknown; dish Soup; guests: 1; 9 g miso")
     == "Soup\n  Allergens:\n    soy      in miso\n    UNKNOWN  may be in miso\n  Ingredients: miso\n"
 }
+
+test "a card follows substitutions, even into a replacement" {
+  card = first_card(
+    "ingredient oil; allergens: peanut; recipe roux; 1 g butter; 1 g flour; "
+      + "recipe sauce; 1 g cream; dish Gravy; guests: 1; 1 batch sauce; "
+      + "replace: 1 g cream -> 1 batch roux; replace: butter -> oil"
+  )
+  expect card == """
+    Gravy
+      Allergens:
+        peanut  in oil
+        wheat   in flour
+      Ingredients: flour, oil
+
+    """
+}
+
+test "an allergen stays on the card while anything still has it" {
+  expect first_card("dish Mash; guests: 1; 1 g butter; 1 g cream; replace: butter -> lard")
+    == "Mash\n  Allergens:\n    milk     in cream\n    UNKNOWN  may be in lard\n  Ingredients: cream, lard\n"
+}

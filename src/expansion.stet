@@ -1,31 +1,80 @@
-// Works out what goes into one dish, at every level.
+// Works out what goes into one dish, at every level, with its substitutions. Nothing here changes
+// the book, so one dish's substitutions can't reach another.
 import graph
 import ./book { Book, Dish, ItemId, Line, Problem }
 
 // Returns every recipe and ingredient that goes into the dish.
 pub fn contents(book: Book, dish: Dish) -> Set<ItemId> {
-  graph.reachable(items_used(dish.lines), item => items_used(book.lines(item)))
+  graph.reachable(items_used(dish, dish.lines), item => items_used(dish, book.lines(item)))
 }
 
-fn items_used(lines: [Line]) -> List<ItemId> { lines.map(line => line.item) }
+fn items_used(dish: Dish, lines: [Line]) -> List<ItemId> {
+  lines.map(line => dish.substitutions.stand_in(line.item))
+}
+
+// Returns the line as it's cooked in this dish.
+pub fn substituted(book: Book, dish: Dish, line: Line) -> Line {
+  claim if succeeds { result.item == dish.substitutions.stand_in(line.item) }
+  claim if not dish.substitutions.by_original.has(line.item) { succeeds and result == line }
+
+  substitution = dish.substitutions.by_original.get(line.item) else return line
+  amount = if substitution.rate is some(rate) {
+    rate.replacement.scaled(
+      book.multiple(line, rate.original, "its substitution", substitution.place)
+    )
+  } else {
+    // A batch of the replacement may be any size, so it's the yield that carries over.
+    book.without_batches(line.item, line.amount) else fail Problem {
+      place: line.place,
+      message: "\"{book.name(line.item)}\" has no yield, so its substitution ({substitution.place}) "
+        + "needs an amount on each side",
+    }
+  }
+
+  Line { amount, item: substitution.replacement, place: line.place }
+}
+
+// A substitution that changes nothing probably names the wrong thing, which is then still served.
+pub fn refuse_idle_substitutions(book: Book, dish: Dish) {
+  var called_for = Set.of(dish.lines.map(line => line.item))
+  for item in contents(book, dish) { called_for.extend(book.lines(item).map(line => line.item)) }
+
+  for original, substitution in dish.substitutions.by_original {
+    if not called_for.has(original) {
+      fail Problem {
+        place: substitution.place,
+        message: "nothing that goes into \"{dish.name}\" calls for \"{book.name(original)}\"",
+      }
+    }
+  }
+}
 
 // Returns the dish's contents with each one after all that goes into it.
 pub fn cooking_order(book: Book, dish: Dish) -> List<ItemId> {
   items = contents(book, dish).keys()
-  needs = items.flat_map(item => items_used(book.lines(item)).map(used => (item, used)))
+  needs = items.flat_map(item => items_used(dish, book.lines(item)).map(used => (item, used)))
   match graph.dependency_order(items, needs) {
     :sorted(order) => order
-    :cycle(cycle) => fail endless_recipe(book, cycle)
+    :cycle(cycle) => fail endless_recipe(book, dish, cycle)
   }
 }
 
-fn endless_recipe(book: Book, cycle: [ItemId]) -> Problem {
-  first = cycle[0]
-  closing = book.lines(cycle[cycle.size - 1]).first_where(line => line.item == first)
-    else panic("the last recipe of a cycle calls for the first")
+// Blames a substitution if the cycle has one, and otherwise the line that closes the cycle.
+fn endless_recipe(book: Book, dish: Dish, cycle: [ItemId]) -> Problem {
+  links = List.filled_by(cycle.size, at => {
+    next = cycle[(at + 1) % cycle.size]
+    copy book.lines(cycle[at]).first_where(line => dish.substitutions.stand_in(line.item) == next)
+      else panic("each recipe of a cycle calls for the next")
+  })
+
+  first = book.name(cycle[0])
   path = cycle.map(item => book.name(item)).join(" needs ")
-  Problem {
-    place: closing.place,
-    message: "\"{book.name(first)}\" goes into itself: {path} needs {book.name(first)}",
+  message = "\"{first}\" goes into itself: {path} needs {first}"
+  for line in links {
+    if dish.substitutions.by_original.get(line.item) is some(substitution) {
+      return Problem { place: substitution.place, message: "with this substitution, {message}" }
+    }
   }
+
+  Problem { place: links[links.size - 1].place, message }
 }

@@ -35,3 +35,20 @@ test "an ingredient's volume and weight are only added by its density" {
   expect total(oil + menu, "oil") == [of(110, :gram), of(10, :piece)]
   expect total(oil + "dish d; guests: 10; 10 ml oil", "oil") == [of(100, :milliliter)]
 }
+
+test "a substitution keeps the amount, unless it gives a rate" {
+  menu = "ingredient butter; density: 0.9 g/ml; dish d; guests: 10; 9 g butter; 10 ml butter; "
+  expect total(menu + "replace: butter -> oil", "oil") == [of(90, :gram), of(100, :milliliter)]
+  expect total(menu + "replace: 90 g butter -> 80 ml oil", "oil") == [of(160, :milliliter)]
+  expect total(menu + "replace: butter -> oil", "butter") == []
+}
+
+test "a replaced batch is as much as its recipe yields" {
+  stocks = "recipe stock; yield: 2 l; 1 kg bones; recipe broth; yield: 10 l; 5 kg leeks; "
+  lines = each(
+    "1 batch stock; replace: stock -> broth",
+    "1 batch stock; replace: 1 l stock -> 1 l broth",
+    "2 l stock; replace: 5 batches stock -> 1 batch broth",
+  )
+  expect total("{stocks}dish d; guests: 1; {lines}", "leeks") == [of(1, :kilogram)]
+}
