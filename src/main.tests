@@ -71,6 +71,19 @@ test "the files can come in any order" with scenarios {
   })
 }
 
+const example_recipes: [u8] = embed "../example/recipes.txt"
+const example_menu: [u8] = embed "../example/menu.txt"
+const example_output: [u8] = embed "../example/output.txt"
+
+test "the example prints its output, with a version of each recipe for the dish without butter"
+    with scenarios {
+  with_tool(() => {
+    write_file("recipes", example_recipes)
+    write_file("menu", example_menu)
+    expect run_command("recipes menu") == CommandResult { stdout: example_output.utf8_lossy() }
+  })
+}
+
 test "options choose what's printed, and in which units" with scenarios {
   with_tool(() => {
     expect run_command("recipes menu --only sheets") == CommandResult { stdout: sheets }

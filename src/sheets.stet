@@ -1,16 +1,46 @@
 // Lays out the prep sheets: what to pull from stores, what to make, and how to plate it.
 import unicode
 import ./amount { Amount, System }
-import ./book { Book }
+import ./book { Book, ItemId }
 import ./fraction
 import ./schedule { Part, Schedule }
 import ./totals { Totals }
 
-pub type Sheets { book: read Book, schedule: Schedule, totals: Totals, units: System }
+// `changes` has the substitutions that affect each step, which tell a recipe's versions apart.
+pub type Sheets {
+  book: read Book,
+  schedule: Schedule,
+  totals: Totals,
+  changes: List<List<Change>>,
+  units: System,
+}
+
+type Change { original: ItemId, replacement: ItemId }
 
 pub fn Sheets.new(book: Book, units: System) -> Sheets {
   steps = schedule.for_menu(book)
-  Sheets { book, totals: totals.for_schedule(book, steps), schedule: steps, units }
+  Sheets {
+    book,
+    totals: totals.for_schedule(book, steps),
+    changes: changes_by_step(steps),
+    schedule: steps,
+    units,
+  }
+}
+
+fn changes_by_step(steps: Schedule) -> List<List<Change>> {
+  var changes = List<List<Change>>()
+  for step in steps.steps {
+    var found = Set<Change>()
+    for part in step.parts {
+      if part.replaces is some(original) { found.add(Change { original, replacement: part.item }) }
+      if part.supply is some(supply) { found.extend(changes[supply.step]) }
+    }
+
+    changes.push(found.keys())
+  }
+
+  changes
 }
 
 pub fn Sheets.pull_list(self) -> Text {
@@ -49,7 +79,7 @@ fn Sheets.step(self, at: Int, dishes: [Text]) -> Text {
     rows.push(["    {part.amount.scaled(batches).written(@units)}", @label(part)])
   }
 
-  "Step {at + 1}: {@book.name(step.recipe)}\n  For: {dishes.join("; ")}\n  Make: {output}\n"
+  "Step {at + 1}: {@title(at)}\n  For: {dishes.join("; ")}\n  Make: {output}\n"
     + unicode.format_table(rows, [:right])
 }
 
@@ -66,7 +96,22 @@ fn Sheets.plate(self, at: Int) -> Text {
   "{dish.name}: {dish.guests.with_noun("guest")}\n" + unicode.format_table(rows, [:right, :right])
 }
 
+fn Sheets.title(self, step: Int) -> Text {
+  name = @book.name(@schedule.steps[step].recipe)
+  changes = @changes[step].map(
+    change => "{@book.name(change.replacement)} for {@book.name(change.original)}"
+  )
+  if changes.is_empty() { name } else { "{name} [{changes.join("; ")}]" }
+}
+
 fn Sheets.label(self, part: Part) -> Text {
-  name = @book.name(part.item)
-  if part.supply is some(supply) { "{name}, from step {supply.step + 1}" } else { name }
+  var label: Text = if part.supply is some(supply) {
+    "{@title(supply.step)}, from step {supply.step + 1}"
+  } else {
+    @book.name(part.item)
+  }
+
+  if part.replaces is some(original) { label.add(" (in place of {@book.name(original)})") }
+
+  label
 }
