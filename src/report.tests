@@ -1,0 +1,159 @@
+// Cooks from the printed text, as a kitchen would, and compares the result with the model's.
+import ./helpers { book_of }
+import ./model { Kitchen, Measured, Usage }
+
+data Row { measured: Measured, step: Int? }
+
+// A step, or a dish with `batches` of 1.
+data Sheet { recipe: Int?, batches: F64, rows: List<Row> }
+
+fn number(text: Str) -> F64 { text.to_float() else panic("not a number: {text}") }
+
+fn numbered(word: Str) -> Int {
+  word.trim_chars(ascii_set("x,")).to_int() else panic("no number in {word}")
+}
+
+fn measured(item: Int, digits: Str, unit: Str) -> Measured {
+  match unit {
+    "kg" => Measured { item, number: number(digits) * 1000.0, unit: "g" }
+    "l" => Measured { item, number: number(digits) * 1000.0, unit: "ml" }
+    "batches" => Measured { item, number: number(digits), unit: "batch" }
+    else => Measured { item, number: number(digits), unit }
+  }
+}
+
+// Reads a row whose amount follows `skipped` words.
+fn row(line: Str, skipped: Int) -> Row {
+  words = line.words().list()[skipped..]
+  step = words.find("step").map(at => numbered(words[at + 1]) - 1)
+  Row { measured: measured(numbered(words[2]), words[0], words[1]), step }
+}
+
+// Returns the lines of each entry in a chapter.
+fn entries(output: Str, title: Str) -> List<List<Str>> {
+  paragraphs = output.split_text("\n\n").list()
+  start = paragraphs.find_where(text => text.starts_with(title)) else return []
+  rest = paragraphs[start + 1..]
+  rest[..(rest.find_where(text => text.ends_with("=")) else rest.size)].map(text => text.lines())
+}
+
+fn step_sheet(kitchen: Kitchen, lines: [Str]) -> Sheet {
+  recipe = numbered(lines[0].words().list()[2])
+  made = lines[2].words().list()
+  batches = number(made[3].trim_prefix("("))
+  expect is_near(kitchen.batches(measured(recipe, made[1], made[2])), batches, 2)
+  Sheet { recipe, batches, rows: lines[3..].map(line => row(line, 0)) }
+}
+
+// Each number that was read from the sheets may have been rounded by 0.05%.
+fn is_near(found: F64, expected: F64, roundings: Int) -> Bool {
+  (found - expected).abs() <= expected * 0.000501 * F64(roundings)
+}
+
+// The longest path reads a row of the plate, and then two numbers at each of four steps.
+const roundings_on_a_path = 9
+
+fn cook(kitchen: Kitchen, steps: [Sheet], rows: [Row], share: F64, edit usage: Usage) {
+  for Row { measured: line, step } in rows {
+    if step is some(at) {
+      // Only the steps before this one are passed on, so a row can't draw on a later step.
+      expect steps[at].recipe == line.item
+      cook(
+        kitchen,
+        steps[..at],
+        steps[at].rows,
+        share * kitchen.batches(line) / steps[at].batches,
+        edit usage,
+      )
+    } else {
+      usage.get_or_insert((line.item, line.unit), 0.0) += line.number * share
+    }
+  }
+}
+
+fn expect_same(found: Usage, expected: Usage, roundings: Int) {
+  expect Set.of(found.keys()) == Set.of(expected.keys())
+  for key, amount in expected { expect is_near(found.get(key) else 0.0, amount, roundings) }
+}
+
+fn expect_no_shortage_or_waste(kitchen: Kitchen, steps: [Sheet], plates: [Sheet]) {
+  rows = steps.flat_map(sheet => sheet.rows) + plates.flat_map(sheet => sheet.rows)
+  for at, step in steps {
+    drawn = rows.filter(row => row.step == at).map(row => kitchen.batches(row.measured)).sum()
+    expect is_near(drawn, step.batches, 2)
+  }
+}
+
+fn expect_pull_list(kitchen: Kitchen, lines: [Str], usages: [Usage]) {
+  var expected = Map<(Int, Text), F64>(), found = Map<(Int, Text), F64>()
+  for usage in usages {
+    for (item, unit), number in usage {
+      is_weighed =
+        kitchen.entries[item].density is not none and usages.any(other => other.has((item, "g")))
+      listed: Text = if is_weighed { "g" } else { unit }
+      expected.get_or_insert((item, listed), 0.0) += kitchen.number_in(
+        Measured { item, number, unit },
+        listed,
+      )
+    }
+  }
+
+  for line in lines {
+    words = line.words().list()
+    for amount in words.chunks(3) {
+      total = measured(numbered(words[words.size - 1]), amount[0], amount[1])
+      found[(total.item, total.unit)] = total.number
+    }
+  }
+
+  expect_same(found, expected, 1)
+}
+
+fn printed(kitchen: Kitchen) -> Text { written(book_of(kitchen.text()), :metric, none) }
+
+// Returns false if the kitchen is one that has to be refused.
+fn check_kitchen(kitchen: Kitchen) -> Bool {
+  usages = kitchen.courses.map(course => kitchen.usage(course)) catch _ {
+    expect printed(kitchen) fails Problem { .. }
+    return false
+  }
+
+  output = printed(kitchen)
+  steps = entries(output, "PREP").map(lines => step_sheet(kitchen, lines))
+  plates = entries(output, "PLATING")
+    .map(lines => Sheet { recipe: none, batches: 1.0, rows: lines[2..].map(line => row(line, 2)) })
+  cards = entries(output, "ALLERGEN CARDS")
+  for at, expected in usages {
+    var cooked = Map<(Int, Text), F64>()
+    cook(kitchen, steps, plates[at].rows, 1.0, edit cooked)
+    expect_same(cooked, expected, roundings_on_a_path)
+
+    listed = cards[at][2..cards[at].size - 1].map(line => "{line.words().list()[0]}")
+    expect Set.of(listed) == kitchen.allergens(expected)
+    expect cards[at][1].ends_with("none") == listed.is_empty()
+  }
+
+  expect_no_shortage_or_waste(kitchen, steps, plates)
+  expect_pull_list(kitchen, entries(output, "PULL LIST")[0], usages)
+  true
+}
+
+test "cooking from the sheets gives each dish what it would have had alone" {
+  var accepted = 0, with_substitutions = 0
+  for seed in 0..1500 {
+    kitchen = model.random_kitchen(u64(seed))
+    if check_kitchen(kitchen) {
+      accepted += 1
+      if kitchen.courses.size > 1 and kitchen.courses.any(course => not course.swaps.is_empty()) {
+        with_substitutions += 1
+      }
+    }
+  }
+
+  // The test would show little if nearly every kitchen were refused, or none.
+  expect 400 < accepted < 1100 and with_substitutions > 150
+}
+
+test "any other kitchen agrees with the model too" (seed: u64) {
+  _ = check_kitchen(model.random_kitchen(seed))
+}
