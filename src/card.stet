@@ -7,12 +7,37 @@ import ./expansion
 pub data Card { ingredients: List<ItemId>, allergens: Set<Text>, unknown: List<ItemId> }
 
 pub fn for_dish(book: Book, dish: Dish) -> Card {
+  claim every item in expansion.contents(book, dish) {
+    if book.items[item].kind is :ingredient(stated) {
+      every allergen in stated.listed { result.allergens.has(allergen) }
+    }
+  }
+
+  claim every allergen in result.allergens {
+    any item in result.ingredients { states(book.items[item].kind, allergen) }
+  }
+
+  claim every item in result.ingredients { expansion.contents(book, dish).has(item) }
+  claim every item in expansion.contents(book, dish) {
+    result.unknown.has(item) == not is_accounted_for(book.items[item].kind)
+  }
+
+  claim every item in result.unknown { expansion.contents(book, dish).has(item) }
+
   contents = expansion.contents(book, dish).keys()
   Card {
     ingredients: contents.filter(item => book.items[item].kind is not :recipe(_)),
     allergens: Set.of(contents.flat_map(item => listed_allergens(book.items[item].kind))),
     unknown: contents.filter(item => has_unknown_allergens(book.items[item].kind)),
   }
+}
+
+spec fn states(kind: Kind, allergen: Text) -> Bool {
+  kind is :ingredient(stated) and stated.listed.has(allergen)
+}
+
+spec fn is_accounted_for(kind: Kind) -> Bool {
+  kind is :recipe(_) or (kind is :ingredient(stated) and stated.is_complete)
 }
 
 // A recipe has no allergens of its own, since its ingredients are among the dish's contents too.

@@ -5,7 +5,38 @@ import ./book { Book, Dish, ItemId, Line, Problem }
 
 // Returns every recipe and ingredient that goes into the dish.
 pub fn contents(book: Book, dish: Dish) -> Set<ItemId> {
+  // Nothing is left out, at any level.
+  claim every line in dish.lines { result.has(dish.substitutions.stand_in(line.item)) }
+  claim every item in result {
+    every line in book.lines(item) { result.has(dish.substitutions.stand_in(line.item)) }
+  }
+
+  // Each is called for by the plate, or by a recipe that was found before it.
+  claim every at, item in result.keys() {
+    calls_for(dish, dish.lines, item)
+      or any earlier in 0..at { calls_for(dish, book.lines(result.keys()[earlier]), item) }
+  }
+
+  // Nothing that the dish replaces is left in it.
+  claim every item in result { not dish.substitutions.by_original.has(item) }
+
   graph.reachable(items_used(dish, dish.lines), item => items_used(dish, book.lines(item)))
+}
+
+// However long a chain of recipes leads from the plate to an item, that item is among the contents.
+pub proof fn reaches_every_level(book: Book, dish: Dish, found: Set<ItemId>, chain: [ItemId]) {
+  require identical(found, contents(book, dish))
+  require chain.size > 0, calls_for(dish, dish.lines, chain[0])
+  require every at in 1..chain.size { calls_for(dish, book.lines(chain[at - 1]), chain[at]) }
+  claim found.has(chain[chain.size - 1])
+
+  if chain.size > 1 {
+    reaches_every_level(book, dish, found, chain[..chain.size - 1])
+  }
+}
+
+pub spec fn calls_for(dish: Dish, lines: [Line], item: ItemId) -> Bool {
+  any line in lines { dish.substitutions.stand_in(line.item) == item }
 }
 
 fn items_used(dish: Dish, lines: [Line]) -> List<ItemId> {
