@@ -1,6 +1,6 @@
 // Decides what's made and in which order. How much is made is left to totals.stet.
 import ./amount { Amount }
-import ./book { Book, Dish, ItemId, Line, Problem }
+import ./book { Book, Dish, ItemId, Line, Problem, Recipe }
 import ./expansion
 import ./fraction { Fraction }
 
@@ -22,18 +22,102 @@ pub type Schedule {
   pub readonly plates: List<Plate> = [],
   positions: Map<Step, Size> = Map(),
 }
+  // Everything is made before the step that needs it.
+  claim every at, step in @steps { is_supplied(step.parts, at) }
+  claim every step, at in @positions { at < @steps.size and @steps[at] == step }
+
+spec fn is_supplied(parts: [Part], steps_done: Int) -> Bool {
+  every part in parts {
+    if part.supply is some(supply) { supply.step < steps_done }
+  }
+}
+
+// Whether the parts are just what the lines call for in this dish, with each recipe among them
+// drawn from the step that makes it for this dish.
+spec fn follows(
+  book: Book,
+  dish: Dish,
+  parts: [Part],
+  lines: [Line],
+  step_of: Map<ItemId, Size>,
+) -> Bool {
+  parts.size == lines.size
+    and every at, part in parts { is_part_for(book, dish, part, lines[at], step_of) }
+}
+
+spec fn is_part_for(
+  book: Book,
+  dish: Dish,
+  part: Part,
+  line: Line,
+  step_of: Map<ItemId, Size>,
+) -> Bool {
+  part.item == dish.substitutions.stand_in(line.item)
+    and (dish.substitutions.by_original.has(line.item) or part.amount == line.amount)
+    and match part.supply {
+      some(supply) => step_of.has(part.item) and step_of[part.item] == supply.step
+      none => recipe_of(book, part.item) is none
+    }
+}
+
+spec fn recipe_of(book: Book, item: ItemId) -> Recipe? {
+  if book.items.get(Int(item)) is some(found) and found.kind is :recipe(recipe) {
+    recipe
+  } else {
+    none
+  }
+}
+
+// Whether every step that the dish draws on is its recipe with this dish's substitutions alone.
+spec fn are_steps_for(book: Book, dish: Dish, steps: [Step], step_of: Map<ItemId, Size>) -> Bool {
+  every item, at in step_of {
+    at < steps.size
+      and steps[at].recipe == item
+      and recipe_of(book, item) is some(recipe)
+      and follows(book, dish, steps[at].parts, recipe.lines, step_of)
+  }
+}
+
+spec fn serves(book: Book, dish: Dish, steps: [Step], plate: Plate) -> Bool {
+  follows(book, dish, plate.parts, dish.lines, plate.step_of)
+    and are_steps_for(book, dish, steps, plate.step_of)
+}
 
 pub fn for_menu(book: Book) -> Schedule {
+  // Each dish gets its own substitutions at every level, and none of any other dish's.
+  claim if succeeds {
+    result.plates.size == book.dishes.size
+      and every at, plate in result.plates { serves(book, book.dishes[at], result.steps, plate) }
+  }
+
   var schedule = Schedule {}
-  for dish in book.dishes { schedule.add_dish(book, dish) }
+  for done, dish in book.dishes {
+    invariant schedule.plates.size == done
+    invariant every at, plate in schedule.plates {
+      serves(book, book.dishes[at], schedule.steps, plate)
+    }
+
+    schedule.add_dish(book, dish)
+  }
+
   schedule
 }
 
 fn Schedule.add_dish(edit self, book: Book, dish: Dish) {
+  claim @steps.size >= (old @steps).size and every at, step in old @steps { @steps[at] == step }
+  claim if succeeds {
+    @plates.last() is some(plate)
+      and identical(@plates, old @plates + [plate])
+      and serves(book, dish, @steps, plate)
+  }
+
   expansion.refuse_idle_substitutions(book, dish)
 
   var step_of = Map<ItemId, Size>()
   for item in expansion.cooking_order(book, dish) {
+    invariant are_steps_for(book, dish, @steps, step_of)
+
+    if step_of.has(item) { panic("the cooking order has each item once") }
     if book.items[item].kind is :recipe(recipe) {
       step = Step { recipe: item, parts: parts_for(book, dish, recipe.lines, step_of) }
       step_of[item] = @find_or_add(step)
@@ -45,6 +129,10 @@ fn Schedule.add_dish(edit self, book: Book, dish: Dish) {
 
 // Dishes share a step only if it's the same in every part, down to the steps that supply it.
 fn Schedule.find_or_add(edit self, step: Step) -> Size {
+  proved require is_supplied(step.parts, @steps.size)
+  claim result < @steps.size and @steps[result] == step
+  claim @steps.size >= (old @steps).size and every at, kept in old @steps { @steps[at] == kept }
+
   if @positions.get(step) is some(position) { return position }
 
   position = @steps.size
@@ -54,10 +142,14 @@ fn Schedule.find_or_add(edit self, step: Step) -> Size {
 }
 
 fn parts_for(book: Book, dish: Dish, lines: [Line], step_of: Map<ItemId, Size>) -> List<Part> {
+  claim if succeeds { follows(book, dish, result, lines, step_of) }
+
   lines.map(line => part_for(book, dish, line, step_of))
 }
 
 fn part_for(book: Book, dish: Dish, written: Line, step_of: Map<ItemId, Size>) -> Part {
+  claim if succeeds { is_part_for(book, dish, result, written, step_of) }
+
   line = expansion.substituted(book, dish, written)
   substitution = dish.substitutions.by_original.get(written.item)
   supply = supply_for(book, line, step_of) catch problem {
