@@ -1,0 +1,44 @@
+#!/bin/sh
+# Runs the built program, $PROGRAM, on files far larger than any kitchen's.
+set -eu
+
+expect_line() {
+  grep -qx -- " *$1" out || { echo "expected the line '$1', but got: $(head out)"; exit 1; }
+}
+
+# Each recipe calls for the next one twice, so the plate reaches the butter by 2^20000 paths.
+awk 'BEGIN {
+  print "ingredient butter\nallergens: milk\nrecipe r0\nyield: 2 g\n2 g butter"
+  for (n = 1; n <= 20000; n++) print "recipe r" n "\nyield: 2 g\n1 g r" n - 1 "\n1 g r" n - 1
+  print "dish plain\nguests: 300\n1 g r20000"
+  print "dish oily\nguests: 7\n1 g r20000\nreplace: butter -> oil\ningredient oil\nallergens: none"
+}' > deep
+"$PROGRAM" deep > out
+expect_line '300 g  butter'
+expect_line '7 g  oil'
+expect_line 'Step 40002: r20000 \[oil for butter\]'
+
+# Nothing cancels here, so the exact amounts grow to thousands of digits.
+awk 'BEGIN {
+  print "ingredient salt\nrecipe r0\nyield: 1 g\n1 g salt"
+  for (n = 1; n <= 1000; n++) print "recipe r" n "\nyield: 1000 g\n999 g r" n - 1 "\n1 g salt"
+  print "dish d\nguests: 100\n1 g r1000"
+}' > uneven
+"$PROGRAM" uneven > out
+expect_line '100 g  salt'
+
+# 2,000 dishes share 100 sauces, and each replaces the butter with one of 10 oils.
+awk 'BEGIN {
+  print "ingredient butter\nrecipe base\nyield: 1 l\n100 g butter"
+  for (n = 0; n < 10; n++) print "ingredient oil" n
+  for (n = 0; n < 100; n++) {
+    print "recipe sauce" n "\nyield: 1 l\n1 l base"
+    for (k = 0; k < 50; k++) print "1 g spice" n "-" k
+    for (k = 0; k < 50; k++) print "ingredient spice" n "-" k "\nallergens: a" k
+  }
+  for (n = 0; n < 2000; n++)
+    print "dish d" n "\nguests: 50\n100 ml sauce" int(n / 20) "\nreplace: butter -> oil" n % 10
+}' > wide
+"$PROGRAM" wide > out
+expect_line '100 kg  oil9'
+expect_line 'Step 1010: sauce99 \[oil9 for butter\]'
