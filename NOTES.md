@@ -13,3 +13,15 @@
 5. Volume never becomes weight, or weight volume, without a density that I stated. The command stops, and names the ingredient and the line.
 6. The sheets make exactly enough for my guests. Only what's printed is rounded, and never to nothing.
 7. Everything is made before the step that needs it.
+
+## Other rules
+- Only recipes that the menu uses are checked for loops, yields and densities. A line that can't be read stops the command wherever it is.
+- The command stops at the first mistake. `--only cards` stops for the same mistakes as a full run.
+- A name or a field can't be defined twice, even in different files. A dish may share its name with a recipe.
+- A recipe or a dish with nothing in it is refused, and so are files with no dish.
+- A recipe can't state allergens. They always come from its ingredients.
+- Allergens are free text, compared without case, so "milk" and "dairy" are two allergens. `?` means `unknown`.
+- Pieces and portions never convert to each other, or to weight or volume. Counts aren't rounded up, so a sheet may ask for 7.5 eggs.
+- When a line calls for batches of a recipe that's replaced, the replacement matches the original's yield, and not its number of batches.
+- Units can also be spelled out, as in `grams` or `tablespoons`, and can touch their number, as in `100g`.
+- A line with a control character other than a tab is refused.
