@@ -47,6 +47,12 @@ pub fn Book.name(self, item: ItemId) -> Str { @items[item].name }
 
 // Returns a recipe's lines. Anything else has none.
 pub fn Book.lines(self, item: ItemId) -> [Line] {
+  claim if @items[item].kind is :recipe(recipe) {
+    result == recipe.lines
+  } else {
+    result.is_empty()
+  }
+
   if @items[item].kind is :recipe(recipe) { recipe.lines } else { [] }
 }
 

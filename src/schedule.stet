@@ -93,6 +93,8 @@ pub fn for_menu(book: Book) -> Schedule {
   var schedule = Schedule {}
   for done, dish in book.dishes {
     invariant schedule.plates.size == done
+
+    // Later dishes only add steps, so they can't disturb the plates that are done.
     invariant every at, plate in schedule.plates {
       serves(book, book.dishes[at], schedule.steps, plate)
     }

@@ -18,6 +18,9 @@ pub type Conflict = replaces_itself | already_replaced(Place) | chained(ItemId, 
 
 pub fn Substitutions.add(edit self, original: ItemId, substitution: Substitution) {
   claim if succeeds { @stand_in(original) == substitution.replacement }
+  claim every other: ItemId {
+    if other != original { @stand_in(other) == (old self).stand_in(other) }
+  }
 
   replacement = substitution.replacement
   if replacement == original { fail Conflict.replaces_itself }
@@ -36,7 +39,11 @@ pub fn Substitutions.add(edit self, original: ItemId, substitution: Substitution
 // Returns what really goes in where a line calls for `item`.
 pub fn Substitutions.stand_in(self, item: ItemId) -> ItemId {
   claim not @by_original.has(result)
-  claim if not @by_original.has(item) { result == item }
+  claim if @by_original.get(item) is some(stated) {
+    result == stated.replacement
+  } else {
+    result == item
+  }
 
   if @by_original.get(item) is some(substitution) { substitution.replacement } else { item }
 }
