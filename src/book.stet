@@ -20,13 +20,7 @@ pub data Allergens { listed: List<Text>, is_complete: Bool }
 pub data Recipe { yield: Amount?, lines: List<Line> }
 
 // The lines are what one guest is served.
-pub data Dish {
-  name: Text,
-  place: Place,
-  guests: Int,
-  lines: List<Line>,
-  substitutions: Substitutions,
-}
+pub data Dish { name: Text, guests: Int, lines: List<Line>, substitutions: Substitutions }
 
 pub data Line { amount: Amount, item: ItemId, place: Place }
 

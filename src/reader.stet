@@ -174,7 +174,7 @@ fn Reader.add_dish(edit self, section: Section) {
   guests = section.guests else fail Problem { place, message: "\"{name}\" needs a guests: line" }
 
   @dish_places[key] = place
-  @book.dishes.push(Dish { name, place, guests, lines, substitutions })
+  @book.dishes.push(Dish { name, guests, lines, substitutions })
 }
 
 fn duplicate(section: Section, first: Place) -> Problem {
