@@ -8,10 +8,39 @@ const item_count = 9
 
 pub data Measured { item: Int, number: F64, unit: Text }
 
-// An ingredient has `allergens` and no lines, and a recipe has lines and a yield.
+// Each unit is `size` of the base unit of its measure.
+table Unit | base: Str | size: F64 {
+  mg       | "g"       | 0.001
+  g        | "g"       | 1.0
+  kg       | "g"       | 1000.0
+  oz       | "g"       | 28.349523125
+  lb       | "g"       | 453.59237
+  ml       | "ml"      | 1.0
+  cl       | "ml"      | 10.0
+  dl       | "ml"      | 100.0
+  l        | "ml"      | 1000.0
+  tsp      | "ml"      | 4.92892159375
+  tbsp     | "ml"      | 14.78676478125
+  floz     | "ml"      | 29.5735295625
+  cup      | "ml"      | 236.5882365
+  pt       | "ml"      | 473.176473
+  qt       | "ml"      | 946.352946
+  gal      | "ml"      | 3785.411784
+  each     | "each"    | 1.0
+  portion  | "portion" | 1.0
+  batch    | "batch"   | 1.0
+}
+
+pub fn Measured.in_base_unit(self) -> Measured {
+  unit = Unit.from_name(@unit) else panic("not a unit: {@unit}")
+  Measured { item: @item, number: @number * unit.size, unit: unit.base }
+}
+
+// An ingredient has `allergens` and no lines. A recipe has lines, and usually a yield.
 pub data Entry {
+  is_defined: Bool = true,
   allergens: Text? = none,
-  density: F64?,
+  density: F64? = none,
   yield: Measured? = none,
   lines: List<Measured> = [],
 }
@@ -21,67 +50,101 @@ pub data Course { guests: Int, lines: List<Measured>, swaps: List<Swap> }
 pub data Kitchen { entries: List<Entry>, courses: List<Course> }
 pub data Refused {}
 
-// How many grams or milliliters of each ingredient, by its number and "g" or "ml".
+// How much of each ingredient, by its number and a base unit.
 pub type Usage = Map<(Int, Text), F64>
 
-fn random_measured(edit rng: Rng, item: Int) -> Measured {
-  Measured {
-    item,
-    number: F64(1 + rng.below(40)) / 4.0,
-    unit: if rng.below(3) == 0 { "ml" } else { "g" },
-  }
+fn random_base(edit rng: Rng) -> Text {
+  bases: List<Text> = ["g", "g", "g", "ml", "ml", "each", "portion"]
+  bases[rng.below(bases.size)]
 }
 
-fn random_lines(edit rng: Rng, from: Int, to: Int) -> List<Measured> {
+fn random_measured(edit rng: Rng, item: Int, base: Str) -> Measured {
+  units = Unit.all.filter(unit => unit.base == base)
+  Measured { item, number: F64(1 + rng.below(40)) / 4.0, unit: units[rng.below(units.size)].name }
+}
+
+// Returns an amount that can usually be compared with one in `base`, though it may take a density.
+fn random_comparable(edit rng: Rng, item: Int, base: Str) -> Measured {
+  chosen: Text = match (rng.below(60), base) {
+    (0, _) => random_base(edit rng)
+    (1, _) => "batch"
+    (2..=21, "g") => "ml"
+    (2..=21, "ml") => "g"
+    else => base
+  }
+
+  random_measured(edit rng, item, chosen)
+}
+
+fn random_line(edit rng: Rng, entries: [Entry], item: Int) -> Measured {
+  base: Text = match entries[item].yield {
+    some(yield) if rng.below(5) > 0 => yield.in_base_unit().unit
+    _ if item >= ingredient_count => "batch"
+    else => random_base(edit rng)
+  }
+
+  random_comparable(edit rng, item, base)
+}
+
+fn random_lines(edit rng: Rng, entries: [Entry], from: Int) -> List<Measured> {
   var lines = List<Measured>()
   for _ in 0..=rng.below(3) {
-    item = from + rng.below(to - from)
-    var line = random_measured(edit rng, item)
-    if item >= ingredient_count and rng.below(5) == 0 { line.unit = "batch" }
-    lines.push(line)
+    item = from + rng.below(entries.size - from)
+    lines.push(random_line(edit rng, entries, item))
   }
 
   lines
 }
 
-pub fn random_kitchen(seed: u64) -> Kitchen {
-  var rng = random.new(seed), kitchen = Kitchen { entries: [], courses: [] }
-  allergens: List<Text?> = [none, "none", "milk", "milk, egg", "soy", "egg, unknown"]
-  for item in 0..item_count {
-    density: F64? = if rng.below(8) == 0 { none } else { F64(2 + rng.below(5)) / 4.0 }
-    kitchen.entries.push(
-      if item < ingredient_count {
-        Entry { allergens: allergens[rng.below(allergens.size)], density }
-      } else {
-        Entry {
-          density,
-          yield: random_measured(edit rng, item),
-          lines: random_lines(edit rng, 0, item),
-        }
-      }
-    )
+// Returns the entry that follows `earlier`, which are all that it can call for.
+fn random_entry(edit rng: Rng, earlier: [Entry]) -> Entry {
+  item = earlier.size
+  density: F64? = if rng.below(8) == 0 { none } else { F64(2 + rng.below(5)) / 4.0 }
+  if item < ingredient_count {
+    if rng.below(8) == 0 { return Entry { is_defined: false } }
+    allergens: List<Text?> = [none, "none", "milk", "milk, egg", "soy", "egg, unknown"]
+    return Entry { allergens: allergens[rng.below(allergens.size)], density }
   }
 
-  for _ in 0..=rng.below(3) {
-    lines = random_lines(edit rng, ingredient_count - 1, item_count)
-    var course = Course { guests: 1 + rng.below(200), lines, swaps: [] }
-    for _ in 0..rng.below(3) {
-      // This walks down from the plate, so that most substitutions change something.
-      var below = lines[rng.below(lines.size)].item
-      while below >= ingredient_count and rng.below(4) > 0 {
-        below = kitchen.entries[below].lines[rng.below(kitchen.entries[below].lines.size)].item
-      }
+  base = random_base(edit rng)
+  yield: Measured? = if rng.below(8) == 0 { none } else { random_measured(edit rng, item, base) }
+  Entry { density, yield, lines: random_lines(edit rng, earlier, 0) }
+}
 
-      other = rng.below(item_count)
-      original = random_measured(edit rng, below)
-      replacement = random_measured(edit rng, other)
-      course.swaps.push(Swap { original, replacement, has_rate: rng.below(2) == 0 })
+fn random_swap(edit rng: Rng, entries: [Entry], plate: [Measured]) -> Swap {
+  // This walks down from the plate, so that most substitutions change something.
+  var below = plate[rng.below(plate.size)]
+  while below.item >= ingredient_count and rng.below(4) > 0 {
+    lines = entries[below.item].lines
+    below = lines[rng.below(lines.size)]
+  }
+
+  // With so many measures, a recipe is often refused as a replacement, so this favors ingredients.
+  other = rng.below(if rng.below(2) == 0 { ingredient_count } else { item_count })
+  Swap {
+    original: random_comparable(edit rng, below.item, below.in_base_unit().unit),
+    replacement: random_line(edit rng, entries, other),
+    has_rate: rng.below(2) == 0,
+  }
+}
+
+pub fn random_kitchen(seed: u64) -> Kitchen {
+  var rng = random.new(seed), entries = List<Entry>(), courses = List<Course>()
+  for _ in 0..item_count { entries.push(random_entry(edit rng, entries)) }
+
+  // A long menu has fewer substitutions to a dish, or nearly all long menus would be refused.
+  is_long = rng.below(5) == 0
+  for _ in 0..(if is_long { 4 + rng.below(5) } else { 1 + rng.below(3) }) {
+    lines = random_lines(edit rng, entries, ingredient_count - 1)
+    var course = Course { guests: 1 + rng.below(200), lines, swaps: [] }
+    for _ in 0..(if is_long { rng.below(8) / 7 } else { rng.below(3) }) {
+      course.swaps.push(random_swap(edit rng, entries, lines))
     }
 
-    kitchen.courses.push(course)
+    courses.push(course)
   }
 
-  kitchen
+  Kitchen { entries, courses }
 }
 
 fn Measured.text(self) -> Text { "{@number} {@unit} x{@item}" }
@@ -103,6 +166,7 @@ pub fn Kitchen.text(self) -> Text {
   }
 
   for item, entry in @entries {
+    if not entry.is_defined { continue }
     text.add(if item < ingredient_count { "ingredient x{item}\n" } else { "recipe x{item}\n" })
     if entry.allergens is some(allergens) { text.add("allergens: {allergens}\n") }
     if entry.density is some(density) { text.add("density: {density} g/ml\n") }
@@ -113,22 +177,32 @@ pub fn Kitchen.text(self) -> Text {
   text
 }
 
-fn Kitchen.yield(self, item: Int) -> Measured { @entries[item].yield else panic("not a recipe") }
-
+// Returns the amount in a base unit, which is only "batch" if the item has no yield.
 fn Kitchen.unbatched(self, line: Measured) -> Measured {
-  if line.unit != "batch" { return line }
-  Measured { ..@yield(line.item), number: line.number * @yield(line.item).number }
+  if line.unit == "batch" and @entries[line.item].yield is some(yield) {
+    return Measured { ..yield, number: line.number * yield.number }.in_base_unit()
+  }
+
+  line.in_base_unit()
 }
 
-pub fn Kitchen.number_in(self, line: Measured, unit: Str) -> F64 {
+pub fn Kitchen.number_in(self, line: Measured, base: Str) -> F64 {
   plain = @unbatched(line)
-  if plain.unit == unit { return plain.number }
-  density = @entries[line.item].density else fail Refused {}
-  if unit == "g" { plain.number * density } else { plain.number / density }
+  if plain.unit == base { return plain.number }
+  match (plain.unit, base, @entries[line.item].density) {
+    ("ml", "g", some(density)) => plain.number * density
+    ("g", "ml", some(density)) => plain.number / density
+    else => fail Refused {}
+  }
+}
+
+fn Kitchen.multiple(self, line: Measured, basis: Measured) -> F64 {
+  plain = @unbatched(basis)
+  @number_in(line, plain.unit) / plain.number
 }
 
 pub fn Kitchen.batches(self, line: Measured) -> F64 {
-  @number_in(line, @yield(line.item).unit) / @yield(line.item).number
+  @multiple(line, Measured { item: line.item, number: 1.0, unit: "batch" })
 }
 
 // Returns all that goes into a course, or fails if the program should stop.
@@ -162,9 +236,10 @@ fn Kitchen.cook(
     if course.swaps.first_where(swap => swap.original.item == written.item) is some(swap) {
       replaced.add(written.item)
       line = if swap.has_rate {
-        multiple = @number_in(line, swap.original.unit) / swap.original.number
-        Measured { ..swap.replacement, number: swap.replacement.number * multiple }
+        multiple = @multiple(line, swap.original)
+        Measured { ..swap.replacement, number: swap.replacement.number * multiple }.in_base_unit()
       } else {
+        if line.unit == "batch" { fail Refused {} }
         Measured { ..line, item: swap.replacement.item }
       }
     }

@@ -14,12 +14,13 @@ fn numbered(word: Str) -> Int {
 }
 
 fn measured(item: Int, digits: Str, unit: Str) -> Measured {
-  match unit {
-    "kg" => Measured { item, number: number(digits) * 1000.0, unit: "g" }
-    "l" => Measured { item, number: number(digits) * 1000.0, unit: "ml" }
-    "batches" => Measured { item, number: number(digits), unit: "batch" }
-    else => Measured { item, number: number(digits), unit }
+  singular: Text = match unit {
+    "batches" => "batch"
+    "cups" | "portions" => unit.trim_suffix("s")
+    else => unit
   }
+
+  Measured { item, number: number(digits), unit: singular }.in_base_unit()
 }
 
 // Reads a row whose amount follows `skipped` words.
@@ -40,7 +41,9 @@ fn entries(output: Str, title: Str) -> List<List<Str>> {
 fn step_sheet(kitchen: Kitchen, lines: [Str]) -> Sheet {
   recipe = numbered(lines[0].words().list()[2])
   made = lines[2].words().list()
-  batches = number(made[3].trim_prefix("("))
+  has_yield = kitchen.entries[recipe].yield is not none
+  expect made.size == if has_yield { 5 } else { 3 }
+  batches = number(made[made.size - 2].trim_prefix("("))
   expect is_near(kitchen.batches(measured(recipe, made[1], made[2])), batches, 2)
   Sheet { recipe, batches, rows: lines[3..].map(line => row(line, 0)) }
 }
@@ -88,8 +91,9 @@ fn expect_pull_list(kitchen: Kitchen, lines: [Str], usages: [Usage]) {
   var expected = Map<(Int, Text), F64>(), found = Map<(Int, Text), F64>()
   for usage in usages {
     for (item, unit), number in usage {
-      is_weighed =
-        kitchen.entries[item].density is not none and usages.any(other => other.has((item, "g")))
+      is_weighed = unit == "ml"
+        and kitchen.entries[item].density is not none
+        and usages.any(other => other.has((item, "g")))
       listed: Text = if is_weighed { "g" } else { unit }
       expected.get_or_insert((item, listed), 0.0) += kitchen.number_in(
         Measured { item, number, unit },
@@ -102,6 +106,7 @@ fn expect_pull_list(kitchen: Kitchen, lines: [Str], usages: [Usage]) {
     words = line.words().list()
     for amount in words.chunks(3) {
       total = measured(numbered(words[words.size - 1]), amount[0], amount[1])
+      expect not found.has((total.item, total.unit))
       found[(total.item, total.unit)] = total.number
     }
   }
@@ -109,16 +114,18 @@ fn expect_pull_list(kitchen: Kitchen, lines: [Str], usages: [Usage]) {
   expect_same(found, expected, 1)
 }
 
-fn printed(kitchen: Kitchen) -> Text { written(book_of(kitchen.text()), :metric, none) }
+fn printed(kitchen: Kitchen, units: System) -> Text {
+  written(book_of(kitchen.text()), units, none)
+}
 
 // Returns false if the kitchen is one that has to be refused.
-fn check_kitchen(kitchen: Kitchen) -> Bool {
+fn check_kitchen(kitchen: Kitchen, units: System) -> Bool {
   usages = kitchen.courses.map(course => kitchen.usage(course)) catch _ {
-    expect printed(kitchen) fails Problem { .. }
+    expect printed(kitchen, units) fails Problem { .. }
     return false
   }
 
-  output = printed(kitchen)
+  output = printed(kitchen, units)
   steps = entries(output, "PREP").map(lines => step_sheet(kitchen, lines))
   plates = entries(output, "PLATING")
     .map(lines => Sheet { recipe: none, batches: 1.0, rows: lines[2..].map(line => row(line, 2)) })
@@ -139,11 +146,13 @@ fn check_kitchen(kitchen: Kitchen) -> Bool {
 }
 
 test "cooking from the sheets gives each dish what it would have had alone" {
-  var accepted = 0, with_substitutions = 0
+  units = each(System.all)
+  var accepted = 0, with_substitutions = 0, long_menus = 0
   for seed in 0..1500 {
     kitchen = model.random_kitchen(u64(seed))
-    if check_kitchen(kitchen) {
+    if check_kitchen(kitchen, units) {
       accepted += 1
+      if kitchen.courses.size > 3 { long_menus += 1 }
       if kitchen.courses.size > 1 and kitchen.courses.any(course => not course.swaps.is_empty()) {
         with_substitutions += 1
       }
@@ -151,9 +160,9 @@ test "cooking from the sheets gives each dish what it would have had alone" {
   }
 
   // The test would show little if nearly every kitchen were refused, or none.
-  expect 400 < accepted < 1100 and with_substitutions > 150
+  expect 400 < accepted < 1100 and with_substitutions > 150 and long_menus > 50
 }
 
-test "any other kitchen agrees with the model too" (seed: u64) {
-  _ = check_kitchen(model.random_kitchen(seed))
+test "any other kitchen agrees with the model too" (seed: u64, units: System) {
+  _ = check_kitchen(model.random_kitchen(seed), units)
 }
