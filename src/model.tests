@@ -259,13 +259,13 @@ fn Kitchen.cook(
   }
 }
 
-// Returns the allergens for a card, with "UNKNOWN" if any are unknown.
-pub fn Kitchen.allergens(self, usage: Usage) -> Set<Text> {
-  var found = Set<Text>()
+// Returns each of a card's allergens, including "UNKNOWN", with the ingredients that it comes from.
+pub fn Kitchen.allergens(self, usage: Usage) -> Map<Text, Set<Int>> {
+  var found = Map<Text, Set<Int>>()
   for (item, _), _ in usage {
     for word in (@entries[item].allergens else "unknown").split_text(", ") {
       if word != "none" {
-        found.add(if word == "unknown" { "UNKNOWN" } else { word })
+        found.get_or_insert(if word == "unknown" { "UNKNOWN" } else { word }, Set()).add(item)
       }
     }
   }

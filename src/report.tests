@@ -4,8 +4,8 @@ import ./model { Kitchen, Measured, Usage }
 
 data Row { measured: Measured, step: Int? }
 
-// A step, or a dish with `batches` of 1.
-data Sheet { recipe: Int?, batches: F64, rows: List<Row> }
+// A step and the dishes that it's for, or a dish with `batches` of 1.
+data Sheet { recipe: Int?, batches: F64, rows: List<Row>, dishes: List<Text> = [] }
 
 fn number(text: Str) -> F64 { text.to_float() else panic("not a number: {text}") }
 
@@ -45,7 +45,21 @@ fn step_sheet(kitchen: Kitchen, lines: [Str]) -> Sheet {
   expect made.size == if has_yield { 5 } else { 3 }
   batches = number(made[made.size - 2].trim_prefix("("))
   expect is_near(kitchen.batches(measured(recipe, made[1], made[2])), batches, 2)
-  Sheet { recipe, batches, rows: lines[3..].map(line => row(line, 0)) }
+  dishes = lines[1].trim_prefix("  For: ").split_text("; ").map(name => "{name}")
+  Sheet { recipe, batches, rows: lines[3..].map(line => row(line, 0)), dishes }
+}
+
+fn plate_sheet(lines: [Str], dish: Int, guests: Int) -> Sheet {
+  expect lines[0] == "d{dish}: {guests} {if guests == 1 { "guest" } else { "guests" }}"
+  for line in lines[2..] {
+    words = line.words().list()
+    per_guest = measured(0, words[0], words[1])
+    in_all = measured(0, words[2], words[3])
+    expect in_all.unit == per_guest.unit
+      and is_near(in_all.number, per_guest.number * F64(guests), 2)
+  }
+
+  Sheet { recipe: none, batches: 1.0, rows: lines[2..].map(line => row(line, 2)) }
 }
 
 // Each number that was read from the sheets may have been rounded by 0.05%.
@@ -114,6 +128,57 @@ fn expect_pull_list(kitchen: Kitchen, lines: [Str], usages: [Usage]) {
   expect_same(found, expected, 1)
 }
 
+// Whether the rows draw on a step, either themselves or through other steps.
+fn draws_on(steps: [Sheet], rows: [Row], step: Int) -> Bool {
+  rows.any(row => row.step is some(at) and (at == step or draws_on(steps, steps[at].rows, step)))
+}
+
+fn expect_dishes_named(steps: [Sheet], plates: [Sheet]) {
+  for at, step in steps {
+    var served = List<Text>()
+    for dish, plate in plates {
+      if draws_on(steps, plate.rows, at) { served.push("d{dish}") }
+    }
+
+    expect step.dishes == served
+  }
+}
+
+fn item_names(items: Set<Int>) -> Text { items.map(item => "x{item}").sorted().join(", ") }
+
+// Compares every word of a card, but not the spaces between them.
+fn expect_card(kitchen: Kitchen, lines: [Str], dish: Int, usage: Usage) {
+  allergens = kitchen.allergens(usage)
+  var expected: List<Text> = ["d{dish}"]
+  expected.push(if allergens.is_empty() { "Allergens: none" } else { "Allergens:" })
+  for allergen in ["egg", "milk", "soy"] {
+    if allergens.get(allergen) is some(items) { expected.push("{allergen} in {item_names(items)}") }
+  }
+
+  if allergens.get("UNKNOWN") is some(items) {
+    expected.push("UNKNOWN may be in {item_names(items)}")
+  }
+
+  expected.push("Ingredients: {item_names(Set.of(usage.keys().map(key => key.0)))}")
+  expect lines.map(line => line.words().list().join(" ")) == expected
+}
+
+fn expect_units(output: Str, units: System) {
+  foreign: List<Text> = match units {
+    :metric => ["lb", "oz", "gal", "qt", "cup", "cups", "tbsp", "tsp"]
+    :us => ["kg", "g", "l", "ml"]
+  }
+
+  expect output.words().first_where(word => foreign.has(word)) is none
+}
+
+fn expect_warnings(kitchen: Kitchen, usages: [Usage]) {
+  used = Set.of(usages.flat_map(usage => usage.keys().map(key => key.0)))
+  undefined = used.keys().filter(item => not kitchen.entries[item].is_defined)
+  named = warnings(book_of(kitchen.text())).map(warning => "{warning.message.cut(' ').0}")
+  expect named.sorted() == undefined.sorted().map(item => "\"x{item}\"")
+}
+
 fn printed(kitchen: Kitchen, units: System) -> Text {
   written(book_of(kitchen.text()), units, none)
 }
@@ -127,21 +192,24 @@ fn check_kitchen(kitchen: Kitchen, units: System) -> Bool {
 
   output = printed(kitchen, units)
   steps = entries(output, "PREP").map(lines => step_sheet(kitchen, lines))
-  plates = entries(output, "PLATING")
-    .map(lines => Sheet { recipe: none, batches: 1.0, rows: lines[2..].map(line => row(line, 2)) })
+  plating = entries(output, "PLATING")
   cards = entries(output, "ALLERGEN CARDS")
+  expect plating.size == usages.size and cards.size == usages.size
+
+  plates =
+    List.filled_by(plating.size, at => plate_sheet(plating[at], at, kitchen.courses[at].guests))
   for at, expected in usages {
     var cooked = Map<(Int, Text), F64>()
     cook(kitchen, steps, plates[at].rows, 1.0, edit cooked)
     expect_same(cooked, expected, roundings_on_a_path)
-
-    listed = cards[at][2..cards[at].size - 1].map(line => "{line.words().list()[0]}")
-    expect Set.of(listed) == kitchen.allergens(expected)
-    expect cards[at][1].ends_with("none") == listed.is_empty()
+    expect_card(kitchen, cards[at], at, expected)
   }
 
   expect_no_shortage_or_waste(kitchen, steps, plates)
   expect_pull_list(kitchen, entries(output, "PULL LIST")[0], usages)
+  expect_dishes_named(steps, plates)
+  expect_units(output, units)
+  expect_warnings(kitchen, usages)
   true
 }
 

@@ -36,6 +36,11 @@ test "an ingredient's volume and weight are only added by its density" {
   expect total(oil + "dish d; guests: 10; 10 ml oil", "oil") == [of(100, :milliliter)]
 }
 
+test "an ingredient that's never weighed keeps its volume, whatever else it's counted in" {
+  text = "ingredient egg; density: 1 g/ml; dish d; guests: 10; 1 each egg; 10 ml egg"
+  expect total(text, "egg") == [of(100, :milliliter), of(10, :piece)]
+}
+
 test "a substitution keeps the amount, unless it gives a rate" {
   menu = "ingredient butter; density: 0.9 g/ml; dish d; guests: 10; 9 g butter; 10 ml butter; "
   expect total(menu + "replace: butter -> oil", "oil") == [of(90, :gram), of(100, :milliliter)]
