@@ -118,6 +118,9 @@ test "a mistake stops the command with nothing printed" with scenarios {
     write_file("more", "\nrecipe roux\n1 g lard")
     expect run_command("recipes menu more")
       == stopped(1, "more:2: \"roux\" is already defined at recipes:6")
+    write_file("unclear", "dish Soup\n\nguests: many")
+    expect run_command("recipes unclear")
+      == stopped(1, "unclear:3: guests has to be a whole number from 1 up, but found \"many\"")
     expect run_command("recipes")
       == stopped(1, "these files have no dish, so there's nothing to make")
     expect run_command("recipes x") == stopped(2, "\"x\": no such file or folder")

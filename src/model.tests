@@ -48,7 +48,7 @@ pub data Entry {
 pub data Swap { original: Measured, replacement: Measured, has_rate: Bool }
 pub data Course { guests: Int, lines: List<Measured>, swaps: List<Swap> }
 pub data Kitchen { entries: List<Entry>, courses: List<Course> }
-pub data Refused {}
+pub data Refused { needs_density: Int? = none }
 
 // How much of each ingredient, by its number and a base unit.
 pub type Usage = Map<(Int, Text), F64>
@@ -152,8 +152,9 @@ fn Measured.text(self) -> Text { "{@number} {@unit} x{@item}" }
 pub fn Kitchen.text(self) -> Text {
   var text = ""
   for at, course in @courses {
-    text.add("dish d{at}\nguests: {course.guests}\n")
+    text.add("dish d{at}\n")
     for line in course.lines { text.add("{line.text()}\n") }
+    text.add("guests: {course.guests}\n")
     for swap in course.swaps {
       text.add(
         if swap.has_rate {
@@ -168,10 +169,10 @@ pub fn Kitchen.text(self) -> Text {
   for item, entry in @entries {
     if not entry.is_defined { continue }
     text.add(if item < ingredient_count { "ingredient x{item}\n" } else { "recipe x{item}\n" })
+    for line in entry.lines { text.add("{line.text()}\n") }
     if entry.allergens is some(allergens) { text.add("allergens: {allergens}\n") }
     if entry.density is some(density) { text.add("density: {density} g/ml\n") }
     if entry.yield is some(yield) { text.add("yield: {yield.number} {yield.unit}\n") }
-    for line in entry.lines { text.add("{line.text()}\n") }
   }
 
   text
@@ -192,6 +193,7 @@ pub fn Kitchen.number_in(self, line: Measured, base: Str) -> F64 {
   match (plain.unit, base, @entries[line.item].density) {
     ("ml", "g", some(density)) => plain.number * density
     ("g", "ml", some(density)) => plain.number / density
+    ("ml", "g", none) | ("g", "ml", none) => fail Refused { needs_density: line.item }
     else => fail Refused {}
   }
 }
@@ -221,6 +223,26 @@ pub fn Kitchen.usage(self, course: Course) -> Usage {
   usage
 }
 
+fn Course.swap_of(self, item: Int) -> Swap? {
+  @swaps.first_where(swap => swap.original.item == item)
+}
+
+// Returns the line as it's cooked for this course, in a base unit.
+fn Kitchen.swapped(self, course: Course, written: Measured) -> Measured {
+  line = @unbatched(written)
+  swap = course.swap_of(written.item) else return line
+  if swap.has_rate {
+    multiple = @multiple(line, swap.original)
+    return Measured {
+      ..swap.replacement,
+      number: swap.replacement.number * multiple,
+    }.in_base_unit()
+  }
+
+  if line.unit == "batch" { fail Refused {} }
+  Measured { ..line, item: swap.replacement.item }
+}
+
 fn Kitchen.cook(
   self,
   course: Course,
@@ -232,18 +254,8 @@ fn Kitchen.cook(
 ) {
   if depth > item_count { fail Refused {} }  // Only a loop goes this deep.
   for written in lines {
-    var line = @unbatched(written)
-    if course.swaps.first_where(swap => swap.original.item == written.item) is some(swap) {
-      replaced.add(written.item)
-      line = if swap.has_rate {
-        multiple = @multiple(line, swap.original)
-        Measured { ..swap.replacement, number: swap.replacement.number * multiple }.in_base_unit()
-      } else {
-        if line.unit == "batch" { fail Refused {} }
-        Measured { ..line, item: swap.replacement.item }
-      }
-    }
-
+    line = @swapped(course, written)
+    if line.item != written.item { replaced.add(written.item) }
     if line.item < ingredient_count {
       usage.get_or_insert((line.item, line.unit), 0.0) += line.number * times
     } else {
@@ -257,6 +269,46 @@ fn Kitchen.cook(
       )
     }
   }
+}
+
+// Returns each line of the text that can't be cooked for want of a density, by its number and the
+// item whose density it needs.
+pub fn Kitchen.missing_densities(self) -> Set<(Int, Int)> {
+  var found = Set<(Int, Int)>()
+  for at, course in @courses {
+    @find_missing_densities(course, "dish d{at}", course.lines, 0, edit found)
+  }
+
+  found
+}
+
+fn Kitchen.find_missing_densities(
+  self,
+  course: Course,
+  heading: Str,
+  lines: [Measured],
+  depth: Int,
+  edit found: Set<(Int, Int)>,
+) {
+  if lines.is_empty() or depth > item_count - ingredient_count { return }
+  first_line = (@text().lines().find(heading) else panic("no section {heading}")) + 2
+  for at, written in lines {
+    item = course.swap_of(written.item)?.replacement.item else written.item
+    @find_missing_densities(course, "recipe x{item}", @entries[item].lines, depth + 1, edit found)
+    {
+      line = @swapped(course, written)
+      if item >= ingredient_count { _ = @batches(line) }
+    } catch refused {
+      if refused.needs_density is some(needed) { found.add((first_line + at, needed)) }
+    }
+  }
+}
+
+// Whether the kitchen could be cooked if everything in it had a density.
+pub fn Kitchen.needs_only_densities(self) -> Bool {
+  stated = Kitchen { ..self, entries: @entries.map(entry => Entry { ..entry, density: 1.0 }) }
+  _ = stated.courses.map(course => stated.usage(course)) catch _ { return false }
+  true
 }
 
 // Returns each of a card's allergens, including "UNKNOWN", with the ingredients that it comes from.

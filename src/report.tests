@@ -183,10 +183,22 @@ fn printed(kitchen: Kitchen, units: System) -> Text {
   written(book_of(kitchen.text()), units, none)
 }
 
+fn expect_refusal(kitchen: Kitchen, units: System) {
+  expect printed(kitchen, units) fails Problem { .. }
+  _ = printed(kitchen, units) catch problem {
+    blames_density = problem.message.contains("no density is stated")
+    if kitchen.needs_only_densities() { expect blames_density }
+    if blames_density {
+      item = numbered(problem.message.split('"').list()[1])
+      expect kitchen.missing_densities().has((problem.place.line, item))
+    }
+  }
+}
+
 // Returns false if the kitchen is one that has to be refused.
 fn check_kitchen(kitchen: Kitchen, units: System) -> Bool {
   usages = kitchen.courses.map(course => kitchen.usage(course)) catch _ {
-    expect printed(kitchen, units) fails Problem { .. }
+    expect_refusal(kitchen, units)
     return false
   }
 
@@ -215,7 +227,7 @@ fn check_kitchen(kitchen: Kitchen, units: System) -> Bool {
 
 test "cooking from the sheets gives each dish what it would have had alone" {
   units = each(System.all)
-  var accepted = 0, with_substitutions = 0, long_menus = 0
+  var accepted = 0, with_substitutions = 0, long_menus = 0, short_of_a_density = 0
   for seed in 0..1500 {
     kitchen = model.random_kitchen(u64(seed))
     if check_kitchen(kitchen, units) {
@@ -224,11 +236,14 @@ test "cooking from the sheets gives each dish what it would have had alone" {
       if kitchen.courses.size > 1 and kitchen.courses.any(course => not course.swaps.is_empty()) {
         with_substitutions += 1
       }
+    } else if kitchen.needs_only_densities() {
+      short_of_a_density += 1
     }
   }
 
   // The test would show little if nearly every kitchen were refused, or none.
   expect 400 < accepted < 1100 and with_substitutions > 150 and long_menus > 50
+  expect short_of_a_density > 30
 }
 
 test "any other kitchen agrees with the model too" (seed: u64, units: System) {
