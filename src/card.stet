@@ -19,6 +19,10 @@ pub fn for_dish(book: Book, dish: Dish) -> Card {
 
   claim every item in result.ingredients { expansion.contents(book, dish).has(item) }
   claim every item in expansion.contents(book, dish) {
+    result.ingredients.has(item) == (book.items[item].kind is not :recipe(_))
+  }
+
+  claim every item in expansion.contents(book, dish) {
     result.unknown.has(item) == not is_accounted_for(book.items[item].kind)
   }
 
@@ -57,21 +61,55 @@ fn has_unknown_allergens(kind: Kind) -> Bool {
 }
 
 pub fn written(book: Book, dish: Dish) -> Text {
+  spec served = for_dish(book, dish)
+  spec warned = unicode.format_table(warnings(book, served), [])
+  spec ingredients = "  Ingredients: {names(book, served.ingredients)}\n"
+
+  // It only says "none" if there's nothing to warn of, and otherwise has every row.
+  claim if served.allergens.is_empty() and served.unknown.is_empty() {
+    result == "{dish.name}\n  Allergens: none\n" + ingredients
+  } else {
+    result == "{dish.name}\n  Allergens:\n" + warned + ingredients
+  }
+
   card = for_dish(book, dish)
-  var rows = List<List<Text>>()
-  for allergen in card.allergens.keys().sorted() {
-    sources = card.ingredients.filter(item => listed_allergens(book.items[item].kind).has(allergen))
-    rows.push(["    {allergen}", "in {names(book, sources)}"])
-  }
-
-  if not card.unknown.is_empty() {
-    rows.push(["    UNKNOWN", "may be in {names(book, card.unknown)}"])
-  }
-
+  rows = warnings(book, card)
   allergens = if rows.is_empty() { " none\n" } else { "\n" + unicode.format_table(rows, []) }
   "{dish.name}\n  Allergens:{allergens}  Ingredients: {names(book, card.ingredients)}\n"
 }
 
+// Returns a row for each allergen, and then one for all the unknowns.
+fn warnings(book: Book, card: Card) -> List<List<Text>> {
+  claim result.size == card.allergens.size + if card.unknown.is_empty() { 0 } else { 1 }
+  claim every allergen in card.allergens { result.has(allergen_row(book, card, allergen)) }
+  claim if not card.unknown.is_empty() {
+    result[result.size - 1] == ["    UNKNOWN", "may be in {names(book, card.unknown)}"]
+  }
+
+  var rows = card.allergens.keys().sorted().map(allergen => allergen_row(book, card, allergen))
+  if not card.unknown.is_empty() {
+    rows.push(["    UNKNOWN", "may be in {names(book, card.unknown)}"])
+  }
+
+  rows
+}
+
+fn allergen_row(book: Book, card: Card, allergen: Text) -> List<Text> {
+  spec stating = card.ingredients.filter(item => states(book.items[item].kind, allergen))
+  claim result == ["    {allergen}", "in {names(book, stating)}"]
+
+  sources = card.ingredients.filter(item => listed_allergens(book.items[item].kind).has(allergen))
+  ["    {allergen}", "in {names(book, sources)}"]
+}
+
 fn names(book: Book, items: [ItemId]) -> Text {
-  items.map(item => book.name(item)).sorted_by(name => unicode.name_key(name)).join(", ")
+  claim result == sorted_names(book, items).join(", ")
+
+  sorted_names(book, items).join(", ")
+}
+
+fn sorted_names(book: Book, items: [ItemId]) -> List<Text> {
+  claim is_permutation(result, items.map(item => book.items[item].name))
+
+  items.map(item => "{book.name(item)}").sorted_by(name => unicode.name_key(name))
 }
