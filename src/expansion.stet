@@ -82,10 +82,14 @@ pub fn refuse_idle_substitutions(book: Book, dish: Dish) {
 
 // Returns the dish's contents with each one after all that goes into it.
 pub fn cooking_order(book: Book, dish: Dish) -> List<ItemId> {
-  items = contents(book, dish).keys()
+  claim if succeeds { Set.of(result) == contents(book, dish) }
+
+  found = contents(book, dish)
+  items = found.keys()
   needs = items.flat_map(item => items_used(dish, book.lines(item)).map(used => (item, used)))
   match graph.dependency_order(items, needs) {
-    :sorted(order) => order
+    :sorted(order) if Set.of(order) == found => order
+    :sorted(_) => panic("ordering the contents neither adds nor drops any")
     :cycle(cycle) => fail endless_recipe(book, dish, cycle)
   }
 }

@@ -1,6 +1,9 @@
 // Decides what's made and in which order. How much is made is left to totals.stet.
+part proofs/schedule
+
 import ./amount { Amount }
 import ./book { Book, Dish, ItemId, Line, Problem, Recipe }
+import ./card
 import ./expansion
 import ./fraction { Fraction }
 
@@ -83,11 +86,24 @@ spec fn serves(book: Book, dish: Dish, steps: [Step], plate: Plate) -> Bool {
     and are_steps_for(book, dish, steps, plate.step_of)
 }
 
+// Whether the plate has a step for each recipe among the dish's contents, and for nothing else.
+spec fn makes_just(book: Book, contents: Set<ItemId>, plate: Plate) -> Bool {
+  (every item, _ in plate.step_of { contents.has(item) }) and every item in contents {
+    plate.step_of.has(item) == (recipe_of(book, item) is not none)
+  }
+}
+
 pub fn for_menu(book: Book) -> Schedule {
   // Each dish gets its own substitutions at every level, and none of any other dish's.
   claim if succeeds {
     result.plates.size == book.dishes.size
       and every at, plate in result.plates { serves(book, book.dishes[at], result.steps, plate) }
+  }
+
+  claim if succeeds {
+    every at, plate in result.plates {
+      makes_just(book, expansion.contents(book, book.dishes[at]), plate)
+    }
   }
 
   var schedule = Schedule {}
@@ -99,10 +115,36 @@ pub fn for_menu(book: Book) -> Schedule {
       serves(book, book.dishes[at], schedule.steps, plate)
     }
 
+    invariant every at, plate in schedule.plates {
+      makes_just(book, expansion.contents(book, book.dishes[at]), plate)
+    }
+
     schedule.add_dish(book, dish)
   }
 
   schedule
+}
+
+// A cook who follows a dish's sheets uses every ingredient on its card, and no other.
+pub proof fn sheets_match_card(book: Book, at: Size, item: ItemId) {
+  require at < book.dishes.size
+  claim if for_menu(book) returns schedule and card.for_dish(book, book.dishes[at]) returns served {
+    served.ingredients.has(item) == goes_into(schedule.steps, schedule.plates[at], item)
+  }
+
+  dish = book.dishes[at]
+  if for_menu(book) returns schedule and expansion.contents(book, dish) returns found {
+    pulls_just_contents(book, dish, found, schedule.steps, schedule.plates[at], item)
+  }
+}
+
+spec fn goes_into(steps: [Step], plate: Plate, item: ItemId) -> Bool {
+  pulls(plate.parts, item)
+    or any _, at in plate.step_of { at < steps.size and pulls(steps[at].parts, item) }
+}
+
+spec fn pulls(parts: [Part], item: ItemId) -> Bool {
+  any part in parts { part.item == item and part.supply is none }
 }
 
 fn Schedule.add_dish(edit self, book: Book, dish: Dish) {
@@ -111,13 +153,17 @@ fn Schedule.add_dish(edit self, book: Book, dish: Dish) {
     @plates.last() is some(plate)
       and identical(@plates, old @plates + [plate])
       and serves(book, dish, @steps, plate)
+      and makes_just(book, expansion.contents(book, dish), plate)
   }
 
   expansion.refuse_idle_substitutions(book, dish)
 
   var step_of = Map<ItemId, Size>()
-  for item in expansion.cooking_order(book, dish) {
+  order = expansion.cooking_order(book, dish)
+  for done, item in order {
     invariant are_steps_for(book, dish, @steps, step_of)
+    invariant every made, _ in step_of { order.has(made) }
+    invariant every at in 0..done { recipe_of(book, order[at]) is none or step_of.has(order[at]) }
 
     if step_of.has(item) { panic("the cooking order has each item once") }
     if book.items[item].kind is :recipe(recipe) {

@@ -1,0 +1,37 @@
+part of schedule
+
+proof fn pulls_just_contents(
+  book: Book,
+  dish: Dish,
+  found: Set<ItemId>,
+  steps: [Step],
+  plate: Plate,
+  item: ItemId,
+) {
+  require identical(found, expansion.contents(book, dish))
+  require serves(book, dish, steps, plate), makes_just(book, found, plate)
+  claim goes_into(steps, plate, item) == (found.has(item) and recipe_of(book, item) is none)
+
+  if recipe_of(book, item) is none {
+    if expansion.calls_for(dish, dish.lines, item) {
+      is_pulled(book, dish, plate.parts, dish.lines, plate.step_of, item)
+    } else if found.keys().first_where(user => expansion.calls_for(dish, book.lines(user), item))
+        is some(user) {
+      prove plate.step_of.has(user)
+      is_pulled(book, dish, steps[plate.step_of[user]].parts, book.lines(user), plate.step_of, item)
+    }
+  }
+}
+
+proof fn is_pulled(
+  book: Book,
+  dish: Dish,
+  parts: [Part],
+  lines: [Line],
+  step_of: Map<ItemId, Size>,
+  item: ItemId,
+) {
+  require follows(book, dish, parts, lines, step_of), expansion.calls_for(dish, lines, item)
+  require not step_of.has(item)
+  claim pulls(parts, item)
+}
