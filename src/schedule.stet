@@ -28,6 +28,9 @@ pub type Schedule {
   // Everything is made before the step that needs it.
   claim every at, step in @steps { is_supplied(step.parts, at) }
   claim every step, at in @positions { at < @steps.size and @steps[at] == step }
+  claim every plate in @plates {
+    every item, at in plate.step_of { at < @steps.size and @steps[at].recipe == item }
+  }
 
 spec fn is_supplied(parts: [Part], steps_done: Int) -> Bool {
   every part in parts {

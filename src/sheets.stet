@@ -14,6 +14,7 @@ pub type Sheets {
   changes: List<List<Change>>,
   units: System,
 }
+  claim @schedule.plates.size == @book.dishes.size
 
 type Change { original: ItemId, replacement: ItemId }
 
@@ -56,15 +57,61 @@ pub fn Sheets.pull_list(self) -> Text {
 }
 
 pub fn Sheets.steps(self) -> List<Text> {
-  var dishes_served = List.filled(@schedule.steps.size, List<Text>())
-  for at, plate in @schedule.plates {
-    for _, step in plate.step_of { dishes_served[step].push(@book.dishes[at].name) }
+  claim result.size == @schedule.steps.size
+  claim every at, text in result {
+    text.contains(for_line(dishes_by_step(@book, @schedule)[at]))
   }
 
-  List.filled_by(@schedule.steps.size, at => @step(at, dishes_served[at]))
+  dishes = dishes_by_step(@book, @schedule)
+  List.filled_by(@schedule.steps.size, at => @step(at, dishes[at]))
+}
+
+// Returns the names of all the dishes that draw on each step, in the menu's order.
+fn dishes_by_step(book: Book, menu: Schedule) -> List<List<Text>> {
+  proved require menu.plates.size == book.dishes.size
+  claim result.size == menu.steps.size
+  claim every step, names in result { names == dishes_using(book, menu, step, menu.plates.size) }
+
+  var dishes = List.filled(menu.steps.size, List<Text>())
+  for at, plate in menu.plates {
+    invariant dishes.size == menu.steps.size
+    invariant every step, names in dishes { names == dishes_using(book, menu, step, at) }
+
+    for _, used in plate.step_of {
+      invariant dishes.size == menu.steps.size
+      invariant every step, names in dishes {
+        names == dishes_using(
+          book,
+          menu,
+          step,
+          if _rest.has(menu.steps[step].recipe) { at } else { at + 1 },
+        )
+      }
+
+      dishes[used].push(book.dishes[at].name)
+    }
+  }
+
+  dishes
+}
+
+// The names of those of the first `count` dishes that draw on the step.
+spec fn dishes_using(book: Book, menu: Schedule, step: Int, count: Int) -> [Text] {
+  plate = menu.plates.get(count - 1) else return []
+  dish = book.dishes.get(count - 1) else return []
+  earlier = dishes_using(book, menu, step, count - 1)
+  if any _, used in plate.step_of { used == step } { earlier + [dish.name] } else { earlier }
+}
+
+fn for_line(dishes: [Text]) -> Text {
+  claim result == "\n  For: " + dishes.join("; ") + "\n"
+
+  "\n  For: {dishes.join("; ")}\n"
 }
 
 fn Sheets.step(self, at: Int, dishes: [Text]) -> Text {
+  claim result.contains(for_line(dishes))
+
   step = @schedule.steps[at]
   batches = @totals.batches[at]
   in_batches = Amount(batches, :batch).written(@units)
@@ -79,7 +126,7 @@ fn Sheets.step(self, at: Int, dishes: [Text]) -> Text {
     rows.push(["    {part.amount.scaled(batches).written(@units)}", @label(part)])
   }
 
-  "Step {at + 1}: {@title(at)}\n  For: {dishes.join("; ")}\n  Make: {output}\n"
+  "Step {at + 1}: {@title(at)}{for_line(dishes)}  Make: {output}\n"
     + unicode.format_table(rows, [:right])
 }
 
