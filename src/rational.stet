@@ -1,0 +1,74 @@
+// Rational numbers from zero up, for claims about quantities. None of this is built.
+part proofs/rational
+
+// Each number has one form, so `==` compares values.
+pub spec type Rational { pub readonly above: Int, pub readonly below: Int }
+  claim @above >= 0 and @below > 0
+  claim lowest_terms(@above, @below) == (@above, @below)
+
+// This follows Euclid's algorithm, which takes the same steps for any two equal fractions.
+spec fn lowest_terms(above: Int, below: Int) -> (Int, Int) {
+  decreases below
+  claim result.0 >= 0 and result.1 > 0
+  claim if above >= 0 and below > 0 { result.0 * below == above * result.1 }
+
+  if above < 0 or below <= 0 { return (0, 1) }
+  if above % below == 0 { return (above / below, 1) }
+  (top, bottom) = lowest_terms(below, above % below)
+  (above / below * top + bottom, top)
+}
+
+// Returns zero if the arguments are out of range.
+pub spec fn ratio(above: Int, below: Int) -> Rational {
+  opaque
+
+  proof lowest_terms_are_final(above, below)
+
+  (top, bottom) = lowest_terms(above, below)
+  Rational { above: top, below: bottom }
+}
+
+pub spec fn zero() -> Rational { ratio(0, 1) }
+
+pub spec fn Rational.plus(self, other: Rational) -> Rational {
+  opaque
+
+  ratio(@above * other.below + other.above * @below, @below * other.below)
+}
+
+pub spec fn Rational.times(self, other: Rational) -> Rational {
+  opaque
+
+  ratio(@above * other.above, @below * other.below)
+}
+
+pub spec fn Rational.over(self, other: Rational) -> Rational {
+  opaque
+
+  ratio(@above * other.below, @below * other.above)
+}
+
+// Two ratios are the same Rational just when they're the same number.
+pub proof fn equal_ratios(a: Int, b: Int, c: Int, d: Int) {
+  require a >= 0, b > 0, c >= 0, d > 0
+  claim (ratio(a, b) == ratio(c, d)) == (a * d == c * b)
+
+  equal_fractions(a, b, c, d)
+}
+
+// The operations follow the usual rules, whether or not a ratio is in lowest terms.
+pub proof fn arithmetic(a: Int, b: Int, c: Int, d: Int) {
+  require a >= 0, b > 0, c >= 0, d > 0
+  claim ratio(a, b).plus(ratio(c, d)) == ratio(a * d + c * b, b * d)
+  claim ratio(a, b).times(ratio(c, d)) == ratio(a * c, b * d)
+  claim if c > 0 { ratio(a, b).over(ratio(c, d)) == ratio(a * d, b * c) }
+
+  x = ratio(a, b)
+  y = ratio(c, d)
+  prove x.above * b == a * x.below and y.above * d == c * y.below
+  equal_ratios(x.above * y.below + y.above * x.below, x.below * y.below, a * d + c * b, b * d)
+  equal_ratios(x.above * y.above, x.below * y.below, a * c, b * d)
+  if c > 0 {
+    equal_ratios(x.above * y.below, x.below * y.above, a * d, b * c)
+  }
+}
