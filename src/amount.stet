@@ -1,6 +1,7 @@
 // Amounts of food. An amount's number is private, so the only way from one measure to another is
 // `Amount.converted`, which needs a stated density to pass between weight and volume.
 import ./fraction { Fraction }
+import ./rational { Rational }
 
 pub table Measure | description: Str {
   weight          | "by weight"
@@ -43,28 +44,69 @@ pub fn Unit.named(name: Str) -> Unit? {
 pub type Amount { pub readonly measure: Measure, size: Fraction }
 pub Amount is Equal
 
+// An amount as claims see it, in grams, milliliters, pieces, portions or batches.
+pub spec data Quantity { measure: Measure, size: Rational }
+
+pub spec fn Amount.value(self) -> Quantity { Quantity { measure: @measure, size: @size.value() } }
+
+pub spec fn Quantity.scaled(self, factor: Rational) -> Quantity {
+  Quantity { measure: @measure, size: @size.times(factor) }
+}
+
+// Its size in another measure, or none if that would take a guess.
+pub spec fn Quantity.size_in(self, measure: Measure, density: Density?) -> Rational? {
+  if measure == @measure { return @size }
+  stated = try density
+  if @measure is :volume and measure is :weight { return @size.times(stated.value()) }
+  if @measure is :weight and measure is :volume { return @size.over(stated.value()) }
+  none
+}
+
 pub fn Amount.new(number: Fraction, unit: Unit) -> Amount {
+  claim result.measure == unit.measure
+  claim result.value().size == number.value().times(rational.ratio(unit.size, unit.per))
+
   Amount { measure: unit.measure, size: number.times(fraction.ratio(unit.size, unit.per)) }
 }
 
 pub fn Amount.scaled(self, factor: Fraction) -> Amount {
+  claim result.value() == @value().scaled(factor.value())
+
   Amount { measure: @measure, size: @size.times(factor) }
 }
 
 pub fn Amount.plus(self, other: Amount) -> Amount {
   require @measure == other.measure
+  claim result.measure == @measure and result.value().size == @value().size.plus(other.value().size)
 
   Amount { measure: @measure, size: @size.plus(other.size) }
 }
 
 pub fn Amount.batch_count(self) -> Fraction? {
+  claim match result {
+    some(count) => @measure is :batches and count.value() == @value().size
+    none => @measure is not :batches
+  }
+
   if @measure is :batches { @size } else { none }
 }
 
 pub type Density { grams_per_milliliter: Fraction }
 
+pub spec fn Density.value(self) -> Rational { @grams_per_milliliter.value() }
+
 // Returns none unless one amount is a weight and the other is a volume.
 pub fn Density.of(one: Amount, other: Amount) -> Density? {
+  claim (result is not none) == is_crossing(one.measure, other.measure)
+  claim if result is some(density) {
+    density.value()
+      == if one.measure is :weight {
+        one.value().size.over(other.value().size)
+      } else {
+        other.value().size.over(one.value().size)
+      }
+  }
+
   match (one.measure, other.measure) {
     (:weight, :volume) => Density { grams_per_milliliter: one.size.over(other.size) }
     (:volume, :weight) => Density { grams_per_milliliter: other.size.over(one.size) }
@@ -83,6 +125,8 @@ pub fn Amount.converted(self, measure: Measure, density: Density?) -> Amount {
 
   claim if succeeds { result.measure == measure }
   claim if succeeds and measure == @measure { result == self }
+  claim if succeeds { @value().size_in(measure, density) == result.value().size }
+  claim if fails Mismatch(why) { (why is :no_density) == is_crossing(@measure, measure) }
 
   if measure == @measure { return self }
   size = match (@measure, measure, density) {
@@ -97,9 +141,18 @@ pub fn Amount.converted(self, measure: Measure, density: Density?) -> Amount {
 
 spec fn is_bulk(measure: Measure) -> Bool { measure is :weight | :volume }
 
+// Whether one is a weight and the other a volume.
+pub spec fn is_crossing(one: Measure, other: Measure) -> Bool {
+  is_bulk(one) and is_bulk(other) and one != other
+}
+
 // Returns how many times `other` goes into this amount.
 pub fn Amount.multiple_of(self, other: Amount, density: Density?) -> Fraction {
   claim if succeeds and density is none { @measure == other.measure }
+  claim match @value().size_in(other.measure, density) {
+    some(size) => succeeds and result.value() == size.over(other.value().size)
+    none => fails
+  }
 
   @converted(other.measure, density).size.over(other.size)
 }

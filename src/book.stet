@@ -1,6 +1,7 @@
 // What the chef's files say, once they've been read.
-import ./amount { Amount, Density }
+import ./amount { Amount, Density, Quantity }
 import ./fraction { Fraction }
+import ./rational { Rational }
 import ./substitutions { Substitutions }
 
 pub data Book { items: List<Item> = [], dishes: List<Dish> = [] }
@@ -54,6 +55,26 @@ pub fn Book.yield(self, item: ItemId) -> Amount? {
   if @items[item].kind is :recipe(recipe) { recipe.yield } else { none }
 }
 
+// So much of an item, which is only left in batches if the item has no yield.
+pub spec fn Item.measured(self, quantity: Quantity) -> Quantity {
+  if quantity.measure is :batches and @kind is :recipe(recipe) and recipe.yield is some(yield) {
+    yield.value().scaled(quantity.size)
+  } else {
+    quantity
+  }
+}
+
+// How many times `basis` of an item goes into `quantity` of it, going only by its own density.
+pub spec fn Item.multiple(self, quantity: Quantity, basis: Quantity) -> Rational? {
+  unit = @measured(basis)
+  (try @measured(quantity).size_in(unit.measure, @density)).over(unit.size)
+}
+
+// Whether the problem is at this line, and begins with the name of this item.
+pub spec fn Problem.blames(self, line: Line, item: Item) -> Bool {
+  @place == line.place and @message.starts_with("\"" + item.name + "\"")
+}
+
 // Turns batches of an item into so much of its yield, or returns none if it has no yield.
 pub fn Book.without_batches(self, item: ItemId, amount: Amount) -> Amount? {
   batches = amount.batch_count() else return amount
@@ -69,6 +90,17 @@ pub fn Book.multiple(
   basis_name: Str,
   basis_place: Place,
 ) -> Fraction {
+  spec called_for = @items[line.item]
+  claim match called_for.multiple(line.amount.value(), basis.value()) {
+    some(multiple) => succeeds and result.value() == multiple
+    none => fails Problem(problem) and problem.blames(line, called_for)
+  }
+
+  // No other item's density can get it from a weight to a volume, or back.
+  claim if called_for.density is none and amount.is_crossing(line.amount.measure, basis.measure) {
+    fails Problem(problem) and problem.message.ends_with("no density is stated for it")
+  }
+
   item = @items[line.item]
   wanted = @without_batches(line.item, line.amount) else line.amount
   unit = @without_batches(line.item, basis) else basis
