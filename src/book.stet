@@ -40,6 +40,9 @@ pub Problem is Shown {
 
 pub fn Book.name(self, item: ItemId) -> Str { @items[item].name }
 
+// Spec functions need a value for any id, even one from another book.
+pub spec fn Book.item(self, id: ItemId) -> Item? { @items.get(Int(id)) }
+
 // Returns a recipe's lines. Anything else has none.
 pub fn Book.lines(self, item: ItemId) -> [Line] {
   claim if @items[item].kind is :recipe(recipe) {

@@ -1,6 +1,7 @@
 // Works out what goes into one dish, at every level, with its substitutions. Nothing here changes
 // the book, so one dish's substitutions can't reach another.
 import graph
+import ./amount { Quantity }
 import ./book { Book, Dish, ItemId, Line, Problem }
 
 // Returns every recipe and ingredient that goes into the dish.
@@ -43,10 +44,28 @@ fn items_used(dish: Dish, lines: [Line]) -> List<ItemId> {
   lines.map(line => dish.substitutions.stand_in(line.item))
 }
 
+// How much goes in for this line in this dish, or none if that would take a guess.
+pub spec fn quantity_used(book: Book, dish: Dish, line: Line) -> Quantity? {
+  written = line.amount.value()
+  substitution = dish.substitutions.by_original.get(line.item) else return written
+  if substitution.rate is some(rate) {
+    multiple = try book.item(line.item)?.multiple(written, rate.original.value())
+    return rate.replacement.value().scaled(multiple)
+  }
+
+  if written.measure is not :batches { return written }
+  :recipe(original) = (try book.item(line.item)).kind else return none
+  original.yield?.value().scaled(written.size)
+}
+
 // Returns the line as it's cooked in this dish.
 pub fn substituted(book: Book, dish: Dish, line: Line) -> Line {
   claim if succeeds { result.item == dish.substitutions.stand_in(line.item) }
   claim if not dish.substitutions.by_original.has(line.item) { succeeds and result == line }
+  claim match quantity_used(book, dish, line) {
+    some(quantity) => succeeds and result.amount.value() == quantity and result.place == line.place
+    none => fails Problem(problem) and problem.blames(line, book.items[line.item])
+  }
 
   substitution = dish.substitutions.by_original.get(line.item) else return line
   amount = if substitution.rate is some(rate) {
@@ -67,8 +86,26 @@ pub fn substituted(book: Book, dish: Dish, line: Line) -> Line {
 
 // A substitution that changes nothing probably names the wrong thing, which is then still served.
 pub fn refuse_idle_substitutions(book: Book, dish: Dish) {
+  claim succeeds == every original, _ in dish.substitutions.by_original {
+    dish.lines.any(line => line.item == original)
+      or any item in contents(book, dish) { book.lines(item).any(line => line.item == original) }
+  }
+
   var called_for = Set.of(dish.lines.map(line => line.item))
-  for item in contents(book, dish) { called_for.extend(book.lines(item).map(line => line.item)) }
+  items = contents(book, dish).keys()
+  for done, item in items {
+    invariant every id in called_for {
+      dish.lines.any(line => line.item == id)
+        or any at in 0..done { book.lines(items[at]).any(line => line.item == id) }
+    }
+
+    invariant every line in dish.lines { called_for.has(line.item) }
+    invariant every at in 0..done {
+      every line in book.lines(items[at]) { called_for.has(line.item) }
+    }
+
+    called_for.extend(book.lines(item).map(line => line.item))
+  }
 
   for original, substitution in dish.substitutions.by_original {
     if not called_for.has(original) {

@@ -3,11 +3,17 @@ import ./amount { System }
 import ./book { Book, Problem }
 import ./card
 import ./expansion
+import ./schedule
 import ./sheets { Sheets }
 
 pub type Section = sheets | cards
 
 pub fn written(book: Book, units: System, only: Section?) -> Text {
+  // Whatever is asked for, nothing is written for a menu that can't be scheduled.
+  claim if schedule.for_menu(book) fails Problem(problem) {
+    fails Problem(reported) and reported == problem
+  }
+
   // These are worked out even if they aren't printed, so that a mistake always stops the command.
   prep = Sheets(book, units)
 

@@ -1,11 +1,12 @@
 // Decides what's made and in which order. How much is made is left to totals.stet.
 part proofs/schedule
 
-import ./amount { Amount }
+import ./amount { Amount, Quantity }
 import ./book { Book, Dish, ItemId, Line, Problem, Recipe }
 import ./card
 import ./expansion
 import ./fraction { Fraction }
+import ./rational { Rational }
 
 // One batch of a recipe.
 pub data Step { recipe: ItemId, parts: List<Part> }
@@ -60,18 +61,44 @@ spec fn is_part_for(
 ) -> Bool {
   part.item == dish.substitutions.stand_in(line.item)
     and (dish.substitutions.by_original.has(line.item) or part.amount == line.amount)
+    and expansion.quantity_used(book, dish, line) == part.amount.value()
     and match part.supply {
-      some(supply) => step_of.has(part.item) and step_of[part.item] == supply.step
+      some(supply) => step_of.has(part.item)
+        and step_of[part.item] == supply.step
+        and batches_for(book, part.item, part.amount.value()) == supply.batches.value()
       none => recipe_of(book, part.item) is none
     }
 }
 
-spec fn recipe_of(book: Book, item: ItemId) -> Recipe? {
-  if book.items.get(Int(item)) is some(found) and found.kind is :recipe(recipe) {
-    recipe
+// How many batches of a recipe make this much of it, or none if that would take a guess.
+spec fn batches_for(book: Book, item: ItemId, quantity: Quantity) -> Rational? {
+  if quantity.measure is :batches { return quantity.size }
+  yield = try (try recipe_of(book, item)).yield
+  (try book.item(item)).multiple(quantity, yield.value())
+}
+
+// The item whose amount can't be worked out for this line without a guess, if there is one.
+spec fn unmeasurable(book: Book, dish: Dish, line: Line) -> ItemId? {
+  quantity = expansion.quantity_used(book, dish, line) else return line.item
+  used = dish.substitutions.stand_in(line.item)
+  if recipe_of(book, used) is not none and batches_for(book, used, quantity) is none {
+    used
   } else {
     none
   }
+}
+
+// Whether the problem is at one of the lines that would take a guess, and names the item there.
+spec fn is_guess_among(book: Book, dish: Dish, lines: [Line], problem: Problem) -> Bool {
+  any line in lines {
+    unmeasurable(book, dish, line) is some(id)
+      and book.item(id) is some(item)
+      and problem.blames(line, item)
+  }
+}
+
+spec fn recipe_of(book: Book, item: ItemId) -> Recipe? {
+  if book.item(item) is some(found) and found.kind is :recipe(recipe) { recipe } else { none }
 }
 
 // Whether every step that the dish draws on is its recipe with this dish's substitutions alone.
@@ -96,6 +123,16 @@ spec fn makes_just(book: Book, contents: Set<ItemId>, plate: Plate) -> Bool {
   }
 }
 
+// A dish is only refused for an idle substitution, a loop, or a line that would take a guess.
+spec fn is_reason_to_stop(book: Book, dish: Dish, problem: Problem) -> Bool {
+  (expansion.refuse_idle_substitutions(book, dish) fails Problem(idle) and idle == problem)
+    or (expansion.cooking_order(book, dish) fails Problem(endless) and endless == problem)
+    or is_guess_among(book, dish, dish.lines, problem)
+    or any item in expansion.contents(book, dish) {
+      recipe_of(book, item) is some(recipe) and is_guess_among(book, dish, recipe.lines, problem)
+    }
+}
+
 pub fn for_menu(book: Book) -> Schedule {
   // Each dish gets its own substitutions at every level, and none of any other dish's.
   claim if succeeds {
@@ -107,6 +144,10 @@ pub fn for_menu(book: Book) -> Schedule {
     every at, plate in result.plates {
       makes_just(book, expansion.contents(book, book.dishes[at]), plate)
     }
+  }
+
+  claim if fails Problem(problem) {
+    any dish in book.dishes { is_reason_to_stop(book, dish, problem) }
   }
 
   var schedule = Schedule {}
@@ -126,6 +167,45 @@ pub fn for_menu(book: Book) -> Schedule {
   }
 
   schedule
+}
+
+// If a line of a scheduled dish, at any level, `crosses` between weight and volume, the item that
+// it calls for has a stated density. `user` is the recipe that has the line, or none for the plate.
+pub proof fn never_guesses_density(book: Book, at: Size, user: ItemId?, position: Size) {
+  require at < book.dishes.size
+
+  spec dish = book.dishes[at]
+  spec lines = if user is some(id) { recipe_of(book, id)?.lines else [] } else { dish.lines }
+  claim if for_menu(book) returns _
+      and expansion.contents(book, dish) returns found
+      and (if user is some(id) { found.has(id) })
+      and lines.get(position) is some(line)
+      and crosses(book, dish, line) {
+    book.item(line.item) is some(item) and item.density is not none
+  }
+
+  if for_menu(book) returns schedule and lines.get(position) is some(line) {
+    plate = schedule.plates[at]
+    prove makes_just(book, expansion.contents(book, dish), plate)
+    if user is some(id) {
+      if plate.step_of.get(id) is some(step) {
+        has_density(book, dish, schedule.steps[step].parts[position], line, plate.step_of)
+      }
+    } else {
+      has_density(book, dish, plate.parts[position], line, plate.step_of)
+    }
+  }
+}
+
+// Whether the line is a weight and its substitution's rate or its recipe's yield is a volume, or
+// the reverse.
+spec fn crosses(book: Book, dish: Dish, line: Line) -> Bool {
+  basis: Amount? = match dish.substitutions.by_original.get(line.item) {
+    some(substitution) => substitution.rate?.original
+    none => recipe_of(book, line.item)?.yield
+  }
+
+  basis is some(stated) and amount.is_crossing(line.amount.measure, stated.measure)
 }
 
 // A cook who follows a dish's sheets uses every ingredient on its card, and no other.
@@ -159,6 +239,8 @@ fn Schedule.add_dish(edit self, book: Book, dish: Dish) {
       and makes_just(book, expansion.contents(book, dish), plate)
   }
 
+  claim if fails Problem(problem) { is_reason_to_stop(book, dish, problem) }
+
   expansion.refuse_idle_substitutions(book, dish)
 
   var step_of = Map<ItemId, Size>()
@@ -168,8 +250,10 @@ fn Schedule.add_dish(edit self, book: Book, dish: Dish) {
     invariant every made, _ in step_of { order.has(made) }
     invariant every at in 0..done { recipe_of(book, order[at]) is none or step_of.has(order[at]) }
 
+    prove expansion.contents(book, dish).has(item)
     if step_of.has(item) { panic("the cooking order has each item once") }
     if book.items[item].kind is :recipe(recipe) {
+      prove recipe_of(book, item) is some(same) and identical(same, recipe)
       step = Step { recipe: item, parts: parts_for(book, dish, recipe.lines, step_of) }
       step_of[item] = @find_or_add(step)
     }
@@ -194,12 +278,18 @@ fn Schedule.find_or_add(edit self, step: Step) -> Size {
 
 fn parts_for(book: Book, dish: Dish, lines: [Line], step_of: Map<ItemId, Size>) -> List<Part> {
   claim if succeeds { follows(book, dish, result, lines, step_of) }
+  claim if fails Problem(problem) { is_guess_among(book, dish, lines, problem) }
 
   lines.map(line => part_for(book, dish, line, step_of))
 }
 
 fn part_for(book: Book, dish: Dish, written: Line, step_of: Map<ItemId, Size>) -> Part {
   claim if succeeds { is_part_for(book, dish, result, written, step_of) }
+  claim match unmeasurable(book, dish, written) {
+    some(item) =>
+      fails Problem(problem) and book.item(item) is some(blamed) and problem.blames(written, blamed)
+    none => succeeds
+  }
 
   line = expansion.substituted(book, dish, written)
   substitution = dish.substitutions.by_original.get(written.item)
@@ -214,6 +304,17 @@ fn part_for(book: Book, dish: Dish, written: Line, step_of: Map<ItemId, Size>) -
 }
 
 fn supply_for(book: Book, line: Line, step_of: Map<ItemId, Size>) -> Supply? {
+  claim if recipe_of(book, line.item) is none {
+    succeeds and result is none
+  } else if batches_for(book, line.item, line.amount.value()) is some(batches) {
+    succeeds
+      and result is some(supply)
+      and supply.batches.value() == batches
+      and step_of.get(line.item) == supply.step
+  } else {
+    fails Problem(problem) and problem.blames(line, book.items[line.item])
+  }
+
   item = book.items[line.item]
   :recipe(recipe) = item.kind else return none
 

@@ -35,3 +35,10 @@ proof fn is_pulled(
   require not step_of.has(item)
   claim pulls(parts, item)
 }
+
+proof fn has_density(book: Book, dish: Dish, part: Part, line: Line, step_of: Map<ItemId, Size>) {
+  require is_part_for(book, dish, part, line, step_of)
+  claim if crosses(book, dish, line) {
+    book.item(line.item) is some(item) and item.density is not none
+  }
+}
