@@ -72,3 +72,22 @@ pub proof fn arithmetic(a: Int, b: Int, c: Int, d: Int) {
     equal_ratios(x.above * y.below, x.below * y.above, a * d, b * c)
   }
 }
+
+pub proof fn adding_zero(x: Rational, y: Rational) {
+  about x.plus(y)
+  claim if y == zero() { x.plus(y) == x }
+  claim if x == zero() { x.plus(y) == y }
+
+  prove x == ratio(x.above, x.below) and y == ratio(y.above, y.below)
+  arithmetic(x.above, x.below, 0, 1)
+  arithmetic(0, 1, y.above, y.below)
+}
+
+pub proof fn regrouping(x: Rational, y: Rational, z: Rational) {
+  about x.plus(y).plus(z)
+  claim x.plus(y).plus(z) == x.plus(y.plus(z))
+
+  prove x == ratio(x.above, x.below) and z == ratio(z.above, z.below)
+  arithmetic(x.above * y.below + y.above * x.below, x.below * y.below, z.above, z.below)
+  arithmetic(x.above, x.below, y.above * z.below + z.above * y.below, y.below * z.below)
+}

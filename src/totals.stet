@@ -1,25 +1,104 @@
 // Scales a schedule to the guest counts.
-import ./amount { Amount, Density }
+part proofs/totals
+
+import ./amount { Amount, Density, Measure }
 import ./book { Book, ItemId }
 import ./fraction { Fraction }
-import ./schedule { Part, Schedule }
+import ./rational { Rational, zero }
+import ./schedule { Part, Plate, Schedule, Step }
 
 // `batches` has how many to make at each step. An ingredient has one amount for each measure that
 // it's called for in.
 pub data Totals { batches: List<Fraction>, ingredients: Map<ItemId, List<Amount>> }
 
+// What a part can draw on: a step's batches, or an ingredient in one measure.
+pub spec type Source = step(Size) | ingredient(ItemId, Measure)
+
+spec fn drawn_by_part(part: Part, times: Rational, source: Source) -> Rational {
+  match (part.supply, source) {
+    (some(supply), :step(at)) if supply.step == at => supply.batches.value().times(times)
+    (none, :ingredient(item, measure)) if part.item == item and part.amount.measure == measure =>
+      part.amount.value().size.times(times)
+    else => zero()
+  }
+}
+
+spec fn drawn_by_parts(parts: [Part], times: Rational, source: Source) -> Rational {
+  last = parts.last() else return zero()
+  drawn_by_parts(parts[..parts.size - 1], times, source).plus(drawn_by_part(last, times, source))
+}
+
+// Each plate is served to all of its dish's guests.
+spec fn drawn_by_plates(book: Book, plates: [Plate], source: Source) -> Rational {
+  last = plates.last() else return zero()
+  guests = rational.ratio(book.dishes.get(plates.size - 1)?.guests else 0, 1)
+  drawn_by_plates(book, plates[..plates.size - 1], source)
+    .plus(drawn_by_parts(last.parts, guests, source))
+}
+
+spec fn drawn_by_steps(steps: [Step], batches: [Fraction], source: Source) -> Rational {
+  if steps.is_empty() or batches.is_empty() { return zero() }
+  drawn_by_steps(steps[1..], batches[1..], source)
+    .plus(drawn_by_parts(steps[0].parts, batches[0].value(), source))
+}
+
+// All that's taken from a source when every guest is served, and each step makes so many batches.
+pub spec fn drawn(book: Book, schedule: Schedule, batches: [Fraction], source: Source) -> Rational {
+  drawn_by_plates(book, schedule.plates, source)
+    .plus(drawn_by_steps(schedule.steps, batches, source))
+}
+
+spec fn size_in(amounts: [Amount], measure: Measure) -> Rational {
+  amounts.first_where(total => total.measure == measure)?.value().size else zero()
+}
+
+spec fn has_each_measure_once(amounts: [Amount]) -> Bool {
+  every i in 0..amounts.size {
+    every j in 0..i { amounts[i].measure != amounts[j].measure }
+  }
+}
+
 type Demand { batches: Map<Size, Fraction> = Map(), ingredients: Map<ItemId, List<Amount>> = Map() }
+  claim every _, amounts in @ingredients { has_each_measure_once(amounts) }
+
+spec fn Demand.on(self, source: Source) -> Rational {
+  match source {
+    :step(at) => @batches.get(at)?.value() else zero()
+    :ingredient(item, measure) => size_in(@ingredients.get(item) else [], measure)
+  }
+}
 
 pub fn for_schedule(book: Book, schedule: Schedule) -> Totals {
+  // Each step makes exactly what the plates and the other steps draw from it.
+  claim result.batches.size == schedule.steps.size
+  claim every at, made in result.batches {
+    made.value() == drawn(book, schedule, result.batches, :step(at))
+  }
+
   var demand = Demand {}
   for at, plate in schedule.plates {
+    invariant every source: Source {
+      demand.on(source) == drawn_by_plates(book, schedule.plates[..at], source)
+    }
+
     demand.add(plate.parts, fraction.whole(book.dishes[at].guests))
   }
 
   // Only later steps draw on a step, so going backward finds each one's demand complete.
   var batches = List<Fraction>()
   for at, step in reverse schedule.steps {
+    invariant batches.size == schedule.steps.size - at
+    invariant every source: Source {
+      demand.on(source) == drawn_by_plates(book, schedule.plates, source)
+        .plus(drawn_by_steps(schedule.steps[at..], batches.reversed(), source))
+    }
+
+    invariant every done, made in batches {
+      made.value() == demand.on(:step(schedule.steps.size - 1 - done))
+    }
+
     needed = copy demand.batches.get(at) else panic("every step supplies a plate or a later step")
+    proof one_more_step(book, schedule, at, batches, needed)
     demand.add(step.parts, needed)
     batches.push(needed)
   }
@@ -35,17 +114,52 @@ pub fn for_schedule(book: Book, schedule: Schedule) -> Totals {
 }
 
 fn Demand.add(edit self, parts: [Part], times: Fraction) {
-  for part in parts {
-    if part.supply is some(supply) {
-      more = supply.batches.times(times)
-      @batches[supply.step] = @batches.get(supply.step)?.plus(more) else more
-    } else {
-      add_by_measure(edit @ingredients.get_or_insert(part.item, []), part.amount.scaled(times))
+  claim every source: Source {
+    @on(source) == (old self).on(source).plus(drawn_by_parts(parts, times.value(), source))
+  }
+
+  claim every step: Size {
+    if not parts.any(part => part.supply?.step == step) {
+      @on(:step(step)) == (old self).on(:step(step))
     }
+  }
+
+  for done, part in parts {
+    invariant every source: Source {
+      @on(source)
+        == (old self).on(source).plus(drawn_by_parts(parts[..done], times.value(), source))
+    }
+
+    @add_part(part, times)
+    proof one_more_part(parts, done, (old self), times.value())
+  }
+}
+
+fn Demand.add_part(edit self, part: Part, times: Fraction) {
+  claim every source: Source {
+    @on(source) == (old self).on(source).plus(drawn_by_part(part, times.value(), source))
+  }
+
+  if part.supply is some(supply) {
+    more = supply.batches.times(times)
+    @batches[supply.step] = @batches.get(supply.step)?.plus(more) else more
+  } else {
+    add_by_measure(edit @ingredients.get_or_insert(part.item, []), part.amount.scaled(times))
   }
 }
 
 fn add_by_measure(edit amounts: List<Amount>, more: Amount) {
+  proved require has_each_measure_once(amounts)
+  claim has_each_measure_once(amounts)
+  claim every measure: Measure {
+    size_in(amounts, measure)
+      == if measure == more.measure {
+        size_in(old amounts, measure).plus(more.value().size)
+      } else {
+        size_in(old amounts, measure)
+      }
+  }
+
   if amounts.find_where(total => total.measure == more.measure) is some(at) {
     amounts[at] = amounts[at].plus(more)
   } else {
@@ -58,6 +172,8 @@ fn combined(amounts: [Amount], density: Density?) -> List<Amount> {
   can_weigh = density is not none and amounts.any(total => total.measure is :weight)
   var result = List<Amount>()
   for total in amounts {
+    invariant has_each_measure_once(result)
+
     measure = if can_weigh and total.measure is :volume { :weight } else { total.measure }
     converted = total.converted(measure, density) catch _ { panic("the density is stated") }
     add_by_measure(edit result, converted)

@@ -1,0 +1,32 @@
+part of totals
+
+proof fn one_more_part(parts: [Part], done: Int, start: Demand, times: Rational) {
+  require 0 <= done < parts.size
+  claim every source: Source {
+    start.on(source).plus(drawn_by_parts(parts[..done + 1], times, source))
+      == start.on(source)
+        .plus(drawn_by_parts(parts[..done], times, source))
+        .plus(drawn_by_part(parts[done], times, source))
+  }
+}
+
+proof fn one_more_step(
+  book: Book,
+  schedule: Schedule,
+  at: Int,
+  later: [Fraction],
+  batches: Fraction,
+) {
+  require 0 <= at < schedule.steps.size
+  claim every source: Source {
+    drawn_by_plates(book, schedule.plates, source)
+        .plus(drawn_by_steps(schedule.steps[at..], (later + [batches]).reversed(), source))
+      == drawn_by_plates(book, schedule.plates, source)
+        .plus(drawn_by_steps(schedule.steps[at + 1..], later.reversed(), source))
+        .plus(drawn_by_parts(schedule.steps[at].parts, batches.value(), source))
+  }
+
+  prove (later + [batches]).reversed() == [batches] + later.reversed()
+  prove (later + [batches]).reversed()[1..] == later.reversed()
+  prove schedule.steps[at..][1..] == schedule.steps[at + 1..]
+}
