@@ -28,7 +28,11 @@ pub spec fn ratio(above: Int, below: Int) -> Rational {
   Rational { above: top, below: bottom }
 }
 
-pub spec fn zero() -> Rational { ratio(0, 1) }
+pub spec fn zero() -> Rational {
+  claim result.above == 0
+
+  ratio(0, 1)
+}
 
 pub spec fn Rational.plus(self, other: Rational) -> Rational {
   opaque
@@ -81,6 +85,18 @@ pub proof fn adding_zero(x: Rational, y: Rational) {
   prove x == ratio(x.above, x.below) and y == ratio(y.above, y.below)
   arithmetic(x.above, x.below, 0, 1)
   arithmetic(0, 1, y.above, y.below)
+}
+
+pub proof fn multiplying_zero(x: Rational, y: Rational) {
+  about x.times(y)
+  claim if x == zero() { x.times(y) == zero() }
+
+  equal_ratios(0, x.below * y.below, 0, 1)
+}
+
+pub proof fn swapping(x: Rational, y: Rational) {
+  about x.plus(y)
+  claim x.plus(y) == y.plus(x)
 }
 
 pub proof fn regrouping(x: Rational, y: Rational, z: Rational) {

@@ -49,12 +49,30 @@ pub spec fn drawn(book: Book, schedule: Schedule, batches: [Fraction], source: S
 }
 
 spec fn size_in(amounts: [Amount], measure: Measure) -> Rational {
+  claim (result == zero()) == not amounts.any(total => total.measure == measure)
+
   amounts.first_where(total => total.measure == measure)?.value().size else zero()
 }
 
 spec fn has_each_measure_once(amounts: [Amount]) -> Bool {
   every i in 0..amounts.size {
     every j in 0..i { amounts[i].measure != amounts[j].measure }
+  }
+}
+
+// What the pull list shows in one measure, for an ingredient of which `size` is used in that
+// measure, `weight` by weight and `volume` by volume.
+spec fn listed(
+  weight: Rational,
+  volume: Rational,
+  size: Rational,
+  measure: Measure,
+  density: Density?,
+) -> Rational {
+  match (measure, density) {
+    (:weight, some(stated)) if weight != zero() => weight.plus(volume.times(stated.value()))
+    (:volume, some(_)) if weight != zero() => zero()
+    else => size
   }
 }
 
@@ -73,6 +91,20 @@ pub fn for_schedule(book: Book, schedule: Schedule) -> Totals {
   claim result.batches.size == schedule.steps.size
   claim every at, made in result.batches {
     made.value() == drawn(book, schedule, result.batches, :step(at))
+  }
+
+  // The pull list has exactly what they draw from stores, going only by each item's own density.
+  claim every _, amounts in result.ingredients { has_each_measure_once(amounts) }
+  claim every item: ItemId {
+    every measure: Measure {
+      size_in(result.ingredients.get(item) else [], measure) == listed(
+        drawn(book, schedule, result.batches, :ingredient(item, :weight)),
+        drawn(book, schedule, result.batches, :ingredient(item, :volume)),
+        drawn(book, schedule, result.batches, :ingredient(item, measure)),
+        measure,
+        book.item(item)?.density,
+      )
+    }
   }
 
   var demand = Demand {}
@@ -104,13 +136,33 @@ pub fn for_schedule(book: Book, schedule: Schedule) -> Totals {
   }
 
   batches.reverse()
+  Totals { batches, ingredients: demand.pull_list(book) }
+}
+
+fn Demand.pull_list(self, book: Book) -> Map<ItemId, List<Amount>> {
+  claim every _, amounts in result { has_each_measure_once(amounts) }
+  claim every item: ItemId {
+    is_listing(result.get(item) else [], @ingredients.get(item) else [], book.item(item)?.density)
+  }
 
   var ingredients = Map<ItemId, List<Amount>>()
-  for item, amounts in demand.ingredients {
+  for item, amounts in @ingredients {
     ingredients[item] = combined(amounts, book.items[item].density)
   }
 
-  Totals { batches, ingredients }
+  ingredients
+}
+
+spec fn is_listing(shown: [Amount], used: [Amount], density: Density?) -> Bool {
+  every measure: Measure {
+    size_in(shown, measure) == listed(
+      size_in(used, :weight),
+      size_in(used, :volume),
+      size_in(used, measure),
+      measure,
+      density,
+    )
+  }
 }
 
 fn Demand.add(edit self, parts: [Part], times: Fraction) {
@@ -169,15 +221,38 @@ fn add_by_measure(edit amounts: List<Amount>, more: Amount) {
 
 // Adds a volume to the weight, if there are both and a density is stated.
 fn combined(amounts: [Amount], density: Density?) -> List<Amount> {
-  can_weigh = density is not none and amounts.any(total => total.measure is :weight)
-  var result = List<Amount>()
-  for total in amounts {
-    invariant has_each_measure_once(result)
+  proved require has_each_measure_once(amounts)
+  claim has_each_measure_once(result)
+  claim is_listing(result, amounts, density)
 
+  // Nothing is listed in a measure that it's never called for in.
+  claim every total in result { amounts.any(used => used.measure == total.measure) }
+
+  can_weigh = density is not none and amounts.any(total => total.measure is :weight)
+  var merged = List<Amount>()
+  for done, total in amounts {
+    invariant has_each_measure_once(merged)
+    invariant every kept in merged { amounts.any(used => used.measure == kept.measure) }
+    invariant every measure: Measure {
+      size_in(merged, measure)
+        == if can_weigh and density is some(stated) and measure is :weight {
+          size_in(amounts[..done], :weight)
+            .plus(size_in(amounts[..done], :volume).times(stated.value()))
+        } else if can_weigh and measure is :volume {
+          zero()
+        } else {
+          size_in(amounts[..done], measure)
+        }
+    }
+
+    proof one_more_amount(amounts, done)
     measure = if can_weigh and total.measure is :volume { :weight } else { total.measure }
     converted = total.converted(measure, density) catch _ { panic("the density is stated") }
-    add_by_measure(edit result, converted)
+    add_by_measure(edit merged, converted)
   }
 
-  result.sorted_by(total => Int(total.measure))
+  spec unsorted = merged
+  sorted = merged.sorted_by(total => Int(total.measure))
+  proof reordering(unsorted, sorted)
+  sorted
 }

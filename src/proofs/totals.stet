@@ -30,3 +30,22 @@ proof fn one_more_step(
   prove (later + [batches]).reversed()[1..] == later.reversed()
   prove schedule.steps[at..][1..] == schedule.steps[at + 1..]
 }
+
+proof fn one_more_amount(amounts: [Amount], done: Int) {
+  require 0 <= done < amounts.size, has_each_measure_once(amounts)
+  claim size_in(amounts[..done], amounts[done].measure) == zero()
+  claim every measure: Measure {
+    size_in(amounts[..done + 1], measure)
+      == if measure == amounts[done].measure {
+        amounts[done].value().size
+      } else {
+        size_in(amounts[..done], measure)
+      }
+  }
+}
+
+proof fn reordering(amounts: [Amount], sorted: [Amount]) {
+  require is_permutation(amounts, sorted), has_each_measure_once(amounts)
+  claim has_each_measure_once(sorted)
+  claim every measure: Measure { size_in(sorted, measure) == size_in(amounts, measure) }
+}
