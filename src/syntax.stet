@@ -79,12 +79,26 @@ fn parse_measured(text: Str) -> Measured {
 }
 
 fn parse_allergens(text: Str) -> Allergens {
+  // Only the word "none" makes an ingredient free of allergens.
+  claim if succeeds {
+    (result.is_complete and result.listed.is_empty()) == (text.lower_ascii() == "none")
+  }
+
+  // Every entry is listed, apart from those that say there may be more.
+  claim if succeeds and not text.is_empty() and text.lower_ascii() != "none" {
+    result.listed == entries_of(text).filter(entry => not is_doubt(entry))
+      and result.is_complete == not entries_of(text).any(entry => is_doubt(entry))
+  }
+
   if text.lower_ascii() == "none" { return Allergens { listed: [], is_complete: true } }
   if text.is_empty() { return Allergens { listed: [], is_complete: false } }
 
   var allergens = Allergens { listed: [], is_complete: true }
-  for entry in text.split(',') {
-    allergen = unicode.name_key(entry)
+  entries = entries_of(text)
+  for done, allergen in entries {
+    invariant allergens.listed == entries[..done].filter(entry => not is_doubt(entry))
+    invariant allergens.is_complete == not entries[..done].any(entry => is_doubt(entry))
+
     match allergen {
       "" => fail Mistake { message: "an allergen is missing beside a comma" }
       "none" => fail Mistake { message: "\"none\" can't be listed with other allergens" }
@@ -95,6 +109,14 @@ fn parse_allergens(text: Str) -> Allergens {
 
   allergens
 }
+
+fn entries_of(text: Str) -> List<Text> {
+  claim result.size == text.parts(',').size > 0
+
+  text.split(',').map(entry => unicode.name_key(entry))
+}
+
+spec fn is_doubt(entry: Text) -> Bool { entry == "unknown" or entry == "?" }
 
 fn parse_density(text: Str) -> Density {
   whole_density(text) else fail Mistake {

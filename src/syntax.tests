@@ -34,6 +34,14 @@ test "allergens are only complete if the chef says what they are" {
   expect parse_line("allergens: soy, unknown") == allergens(["soy"], false)
 }
 
+type Word = milk | egg | soy | wheat | sesame | unknown
+
+test "a list of allergens loses nothing, wherever it says unknown" (first: Word, rest: List<Word>) {
+  names = ([first] + rest).map(word => "{word.name}")
+  expect parse_line("allergens: {names.join(", ").upper_ascii()}")
+    == allergens(names.filter(name => name != "unknown"), not names.has("unknown"))
+}
+
 test "a density is a weight for a volume" {
   density =
     Density.of(amount_of(4, 5, :gram), amount_of(1, 1, :milliliter)) else panic("no density")
