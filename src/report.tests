@@ -2,10 +2,16 @@
 import ./helpers { book_of }
 import ./model { Kitchen, Measured, Usage }
 
-data Row { measured: Measured, step: Int? }
+data Row { measured: Measured, step: Int?, label: Text }
 
 // A step and the dishes that it's for, or a dish with `batches` of 1.
-data Sheet { recipe: Int?, batches: F64, rows: List<Row>, dishes: List<Text> = [] }
+data Sheet {
+  recipe: Int?,
+  batches: F64,
+  rows: List<Row>,
+  title: Text = "",
+  dishes: List<Text> = [],
+}
 
 fn number(text: Str) -> F64 { text.to_float() else panic("not a number: {text}") }
 
@@ -27,7 +33,11 @@ fn measured(item: Int, digits: Str, unit: Str) -> Measured {
 fn row(line: Str, skipped: Int) -> Row {
   words = line.words().list()[skipped..]
   step = words.find("step").map(at => numbered(words[at + 1]) - 1)
-  Row { measured: measured(numbered(words[2]), words[0], words[1]), step }
+  Row {
+    measured: measured(numbered(words[2]), words[0], words[1]),
+    step,
+    label: words[2..].join(" "),
+  }
 }
 
 // Returns the lines of each entry in a chapter.
@@ -45,8 +55,9 @@ fn step_sheet(kitchen: Kitchen, lines: [Str]) -> Sheet {
   expect made.size == if has_yield { 5 } else { 3 }
   batches = number(made[made.size - 2].trim_prefix("("))
   expect is_near(kitchen.batches(measured(recipe, made[1], made[2])), batches, 2)
+  title = lines[0].words().list()[2..].join(" ")
   dishes = lines[1].trim_prefix("  For: ").split_text("; ").map(name => "{name}")
-  Sheet { recipe, batches, rows: lines[3..].map(line => row(line, 0)), dishes }
+  Sheet { recipe, batches, rows: lines[3..].map(line => row(line, 0)), title, dishes }
 }
 
 fn plate_sheet(lines: [Str], dish: Int, guests: Int) -> Sheet {
@@ -71,7 +82,7 @@ fn is_near(found: F64, expected: F64, roundings: Int) -> Bool {
 const roundings_on_a_path = 9
 
 fn cook(kitchen: Kitchen, steps: [Sheet], rows: [Row], share: F64, edit usage: Usage) {
-  for Row { measured: line, step } in rows {
+  for Row { measured: line, step, .. } in rows {
     if step is some(at) {
       // Only the steps before this one are passed on, so a row can't draw on a later step.
       expect steps[at].recipe == line.item
@@ -141,6 +152,46 @@ fn expect_dishes_named(steps: [Sheet], plates: [Sheet]) {
     }
 
     expect step.dishes == served
+  }
+}
+
+fn changes_in(title: Str) -> List<Text> {
+  inside = title.cut('[').1 else return []
+  inside.trim_suffix("]").split_text("; ").map(change => "{change}")
+}
+
+// Checks that each row names its step's version of a recipe, and what it stands in for. Returns all
+// the substitutions that affect the rows.
+fn expect_labels(steps: [Sheet], rows: [Row], lines: [Measured]) -> Set<Text> {
+  expect rows.size == lines.size
+  var changes = Set<Text>()
+  for at, Row { measured: used, step, label } in rows {
+    var expected = "x{used.item}"
+    if step is some(supplier) {
+      expected = "{steps[supplier].title}, from step {supplier + 1}"
+      changes.extend(changes_in(steps[supplier].title))
+    }
+
+    if used.item != lines[at].item {
+      expected.add(" (in place of x{lines[at].item})")
+      changes.add("x{used.item} for x{lines[at].item}")
+    }
+
+    expect label == expected
+  }
+
+  changes
+}
+
+fn expect_substitutions_marked(kitchen: Kitchen, steps: [Sheet], plates: [Sheet]) {
+  for at, plate in plates {
+    _ = expect_labels(steps, plate.rows, kitchen.courses[at].lines)
+  }
+
+  for step in steps {
+    recipe = kitchen.entries[step.recipe else panic("a step makes a recipe")]
+    changes = expect_labels(steps, step.rows, recipe.lines)
+    expect changes_in(step.title).sorted() == changes.keys().sorted()
   }
 }
 
@@ -220,6 +271,7 @@ fn check_kitchen(kitchen: Kitchen, units: System) -> Bool {
   expect_no_shortage_or_waste(kitchen, steps, plates)
   expect_pull_list(kitchen, entries(output, "PULL LIST")[0], usages)
   expect_dishes_named(steps, plates)
+  expect_substitutions_marked(kitchen, steps, plates)
   expect_units(output, units)
   expect_warnings(kitchen, usages)
   true
