@@ -16,6 +16,19 @@ test "a unit can be written in any case, but isn't guessed" {
   expect Unit.named(each("", "t", "pinch", "gram,grams")) is none
 }
 
+test "a unit that's spelled out is the unit of that name" {
+  unit =
+    each(Unit.all.filter(unit => unit is not :centiliter | :deciliter | :fluid_ounce | :milliliter))
+  plural = if unit is :batch { "batches" } else { "{unit.name}s" }
+  expect Unit.named(unit.name) == unit and Unit.named(plural) == unit
+}
+
+test "no name stands for two units" {
+  unit = each(Unit.all)
+  expect Unit.named(unit.symbol) == unit
+  expect unit.other_names.split(',').all(name => name.is_empty() or Unit.named(name) == unit)
+}
+
 test "a density converts both ways" {
   density = Density.of(of("0.8", "g"), of("1", "ml"))
   expect of("1", "l").converted(:weight, density) == of("800", "g")
@@ -38,6 +51,9 @@ test "an amount is printed in the largest unit that it fills" {
   expect of("1", "mg").written(:metric) == "0.001 g"
   expect of("1", "cup").written(:metric) == "236.6 ml"
   expect of("24", "oz").written(:us) == "1.5 lb"
+  expect of("4", "qt").written(:us) == "1 gal"
+  expect of("4", "cups").written(:us) == "1 qt"
+  expect of("3", "tsp").written(:us) == "1 tbsp"
   expect of("96", "tsp").written(:us) == "2 cups"
   expect of("1/2", "tsp").written(:us) == "0.5 tsp"
   expect of("1", "portions").written(:us) == "1 portion"

@@ -113,6 +113,19 @@ test "a name that isn't defined gets a warning, and unknown allergens" with scen
   })
 }
 
+test "every file is read, and every name that isn't defined gets a warning" with scenarios {
+  with_tool(() => {
+    names = ["a", "b", "c", "d", "e"]
+    for name in names { write_file(name, "dish {name}\nguests: 1\n1 g {name}") }
+    run = run_command("{names.join(" ")} --only cards")
+    expect run.exit_code == 0 and run.stderr.lines().size == names.size
+    for name in names {
+      expect run.stdout.contains("UNKNOWN  may be in {name}\n")
+      expect run.stderr.contains("warning: {name}:3: \"{name}\" isn't defined")
+    }
+  })
+}
+
 test "a mistake stops the command with nothing printed" with scenarios {
   with_tool(() => {
     write_file("more", "\nrecipe roux\n1 g lard")

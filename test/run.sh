@@ -31,6 +31,11 @@ END
 expect_exit 0 "$PROGRAM" in
 expect_text out 'milk  in butter'
 
+if [ -w /dev/full ]; then
+  expect_exit 3 sh -c '"$PROGRAM" in > /dev/full'
+  expect_text err 'the output is incomplete'
+fi
+
 expect_exit 2 "$PROGRAM" missing
 expect_text err 'no such file or folder'
 
