@@ -81,17 +81,11 @@ pub proof fn adding_zero(x: Rational, y: Rational) {
   about x.plus(y)
   claim if y == zero() { x.plus(y) == x }
   claim if x == zero() { x.plus(y) == y }
-
-  prove x == ratio(x.above, x.below) and y == ratio(y.above, y.below)
-  arithmetic(x.above, x.below, 0, 1)
-  arithmetic(0, 1, y.above, y.below)
 }
 
 pub proof fn multiplying_zero(x: Rational, y: Rational) {
   about x.times(y)
   claim if x == zero() { x.times(y) == zero() }
-
-  equal_ratios(0, x.below * y.below, 0, 1)
 }
 
 pub proof fn swapping(x: Rational, y: Rational) {

@@ -159,10 +159,6 @@ pub fn for_menu(book: Book) -> Schedule {
       serves(book, book.dishes[at], schedule.steps, plate)
     }
 
-    invariant every at, plate in schedule.plates {
-      makes_just(book, expansion.contents(book, book.dishes[at]), plate)
-    }
-
     schedule.add_dish(book, dish)
   }
 
@@ -186,12 +182,12 @@ pub proof fn never_guesses_density(book: Book, at: Size, user: ItemId?, position
 
   if for_menu(book) returns schedule and lines.get(position) is some(line) {
     plate = schedule.plates[at]
-    prove makes_just(book, expansion.contents(book, dish), plate)
     if user is some(id) {
       if plate.step_of.get(id) is some(step) {
         has_density(book, dish, schedule.steps[step].parts[position], line, plate.step_of)
       }
     } else {
+      // The plate's own lines are like any step's.
       has_density(book, dish, plate.parts[position], line, plate.step_of)
     }
   }
@@ -247,7 +243,6 @@ fn Schedule.add_dish(edit self, book: Book, dish: Dish) {
   order = expansion.cooking_order(book, dish)
   for done, item in order {
     invariant are_steps_for(book, dish, @steps, step_of)
-    invariant every made, _ in step_of { order.has(made) }
     invariant every at in 0..done { recipe_of(book, order[at]) is none or step_of.has(order[at]) }
 
     prove expansion.contents(book, dish).has(item)

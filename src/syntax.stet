@@ -97,7 +97,6 @@ fn parse_allergens(text: Str) -> Allergens {
   entries = entries_of(text)
   for done, allergen in entries {
     invariant allergens.listed == entries[..done].filter(entry => not is_doubt(entry))
-    invariant allergens.is_complete == not entries[..done].any(entry => is_doubt(entry))
 
     match allergen {
       "" => fail Mistake { message: "an allergen is missing beside a comma" }

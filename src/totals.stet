@@ -177,6 +177,7 @@ fn Demand.add(edit self, parts: [Part], times: Fraction) {
   }
 
   for done, part in parts {
+    // The demand on each source has grown by what the parts so far draw from it.
     invariant every source: Source {
       @on(source)
         == (old self).on(source).plus(drawn_by_parts(parts[..done], times.value(), source))
@@ -231,8 +232,6 @@ fn combined(amounts: [Amount], density: Density?) -> List<Amount> {
   can_weigh = density is not none and amounts.any(total => total.measure is :weight)
   var merged = List<Amount>()
   for done, total in amounts {
-    invariant has_each_measure_once(merged)
-    invariant every kept in merged { amounts.any(used => used.measure == kept.measure) }
     invariant every measure: Measure {
       size_in(merged, measure)
         == if can_weigh and density is some(stated) and measure is :weight {

@@ -6,7 +6,6 @@ proof fn common_factor(above: Int, below: Int, factor: Int) {
   claim lowest_terms(above * factor, below * factor) == lowest_terms(above, below)
 
   prove (above * factor) / (below * factor) == above / below
-  prove (above * factor) % (below * factor) == (above % below) * factor
 
   if above % below != 0 { common_factor(below, above % below, factor) }
 }

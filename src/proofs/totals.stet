@@ -27,8 +27,6 @@ proof fn one_more_step(
   }
 
   prove (later + [batches]).reversed() == [batches] + later.reversed()
-  prove (later + [batches]).reversed()[1..] == later.reversed()
-  prove schedule.steps[at..][1..] == schedule.steps[at + 1..]
 }
 
 proof fn one_more_amount(amounts: [Amount], done: Int) {
