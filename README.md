@@ -65,13 +65,29 @@ Amounts are worked out as exact fractions. They're printed to four significant d
 
 ## What's proved, and what's tested
 
-Proved, for any recipes and menu once they've been read:
-- A dish's contents are just what its plate leads to, at any depth, and nothing that it replaces is among them.
-- The steps that a dish draws on call for their recipes' items with that dish's substitutions and no other's. Lines that it doesn't replace keep their amounts per batch.
-- Each step draws only on earlier steps.
-- A card's allergens are exactly those stated for the dish's contents, and its unknowns are exactly the ingredients whose allergens aren't fully stated.
-- The function that converts amounts never changes a measure unless it's given a density. That it's given the right item's density is only tested.
+### Proved
 
-Only tested: reading the files, the arithmetic and rounding, substitution rates, scaling to the guests, refusing loops and idle substitutions, the messages, and turning steps and cards into text. The main test cooks from the printed sheets of 1,500 random kitchens, and compares the food and the cards with a plain model's.
+These hold for any recipes and menu once they've been read, on any run that doesn't crash.
 
-Checked at run time: that the ordering of a dish's recipes has each one once, after those that it calls for.
+- **Substitutions.** A dish's contents are just what its plate leads to, at any depth, and nothing that it replaces is among them. Its steps call for their recipes' items with that dish's substitutions and no other's.
+- **Cards.** A card's ingredients are exactly the dish's, and exactly those that its plate and steps call for. Its allergens are exactly those stated for them, and its unknowns are exactly those whose allergens aren't fully stated. It has a row for each allergen and one that names every unknown, and it says "none" only if there are neither. Lining the rows up as a table is only tested.
+- **Densities.** To meet a yield or a substitution's rate, an amount passes between weight and volume only by the density of the item that's being measured. If a line needs one that's missing, no sheets or cards are made. Refusing a line for that, or for a yield that's missing or in another measure, gives the line's place and the item's name. Printing that, and the exit code, are only tested.
+- **Quantities.** Fractions are added, multiplied and divided exactly. Each line has its written amount, or what its substitution makes of that. Each step makes exactly the batches that the guests' plates and the other steps draw from it. The pull list's totals are exactly what they all draw from stores, and a volume is added to a weight only for an ingredient that has a density and is also used by weight. Turning these numbers into rows of the sheets is only tested.
+- **Rounding.** A number's rounded digits are within 0.05% of it, so it's never rounded to nothing. Choosing its unit and placing the decimal point are only tested.
+- **Order.** Each step draws only on earlier steps. A dish has a step for each recipe in it and no other, and a step's `For:` line names just the dishes that draw on it.
+- **Refusals.** A menu is refused only for a line whose amount would take a guess, a substitution that changes nothing, or a loop. Finding loops is only tested.
+
+One part of reading is proved too. Once an `allergens:` line has been split into entries, each is either listed or marks the list as incomplete, and only `none` makes an ingredient free of allergens.
+
+### Checked at run time
+
+The proofs rely on these, and the command crashes if one is false:
+- The ordering of a dish's contents has all of them and nothing else, with each recipe once, after those that it calls for.
+- Every step supplies a plate or a later step.
+- A fraction is only reduced by a number that divides both its parts.
+
+### Only tested
+
+Besides what's named above: the rest of reading the files, the sizes and names of the units, the warnings, the wording of messages, the marks on substituted recipes and lines, `--units` and `--only`, and putting the chapters together.
+
+The main test cooks from the printed sheets of 1,500 random kitchens, in both systems of units. They have every unit, undefined names, recipes with no yield, and up to eight dishes. It compares the food, the pull list, the plating and every word of the cards with a plain model's. It also checks that the same kitchens are refused, and that a refusal for a missing density names a line and an item that need one.
