@@ -141,6 +141,16 @@ test "a mistake stops the command with nothing printed" with scenarios {
   })
 }
 
+test "pounds and ounces on one line stop the command" with scenarios {
+  with_tool(() => {
+    write_file("mash", "dish Mash\n  guests: 10\n  1 lb 8 oz butter\n")
+    message =
+      "mash:3: \"1 lb 8 oz butter\" has two amounts. Write them as one, or if the second is "
+        + "a size, put it after the name"
+    expect run_command("recipes mash --units us") == stopped(1, message)
+  })
+}
+
 test "a reader that goes away ends the tool with 141" with scenarios {
   with_tool(() => {
     process = start_command("recipes menu")
