@@ -26,6 +26,31 @@ test "a component is a number, a unit and a name" {
   expect parse_line(".5 cup 00 flour") == component(amount_of(1, 2, :cup), "00 flour")
 }
 
+// Every kind of line that has an amount and a name.
+fn any_line_with(measured: Str) -> Text {
+  each("{measured}", "replace: {measured} -> 1 g oil", "replace: 1 g oil -> {measured}")
+}
+
+fn is_weight_or_volume(unit: Unit) -> Bool { unit.measure is :weight | :volume }
+
+test "no part of an amount is ever taken for part of a name" (first: Unit, second: Unit) {
+  link = each(" ", " + ", " +", " & ", " plus ", " AND ", " minus ", " less ", " or ", " to ")
+  number = each("8 ", "8", ".5 ", "1 1/2 ", "½ ")
+  line = any_line_with("1 {first.symbol}{link}{number}{second.symbol} butter")
+
+  // In "2 each 8 oz steak", the second amount can only be a size.
+  if link == " " and not (is_weight_or_volume(first) and is_weight_or_volume(second)) {
+    expect parse_line(line) is not none
+  } else {
+    expect parse_line(line) fails Mistake { .. }
+  }
+}
+
+test "a name can have a number or a unit in it" (unit: Unit) {
+  name = each("00 flour", "2% milk", "5 grain bread", "pound cake", "steak 8 oz", "to go cup")
+  expect parse_line("1 {unit.symbol} {name}") == component(amount_of(1, 1, unit), name)
+}
+
 test "allergens are only complete if the chef says what they are" {
   expect parse_line("allergens: Milk,  tree nuts") == allergens(["milk", "tree nuts"], true)
   expect parse_line("allergens: None") == allergens([], true)
