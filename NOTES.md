@@ -24,4 +24,5 @@
 - Pieces and portions never convert to each other, or to weight or volume. Counts aren't rounded up, so a sheet may ask for 7.5 eggs.
 - When a line calls for batches of a recipe that's replaced, the replacement matches the original's yield, and not its number of batches.
 - Units can also be spelled out, as in `grams` or `tablespoons`, and can touch their number, as in `100g`.
+- A name can begin with a size after a count, as in `2 each 8 oz steak`. After a weight or a volume that's refused as a second amount, even if the name is defined, so write `5 lb steak 8 oz`.
 - A line with a control character other than a tab is refused.

@@ -139,7 +139,7 @@ pub fn Amount.converted(self, measure: Measure, density: Density?) -> Amount {
   Amount { measure, size }
 }
 
-spec fn is_bulk(measure: Measure) -> Bool { measure is :weight | :volume }
+pub fn is_bulk(measure: Measure) -> Bool { measure is :weight | :volume }
 
 // Whether one is a weight and the other a volume.
 pub spec fn is_crossing(one: Measure, other: Measure) -> Bool {

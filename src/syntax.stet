@@ -170,7 +170,28 @@ fn whole_density(text: Str) -> Density? {
 
 fn leading_measured(text: Str) -> Measured? {
   (amount, rest) = try leading_amount(text)
-  Measured { amount, name: try rest.strip_prefix(" ") }
+  name = try rest.strip_prefix(" ")
+  if continues_amount(amount, name) {
+    fail Mistake {
+      message: "\"{text}\" has two amounts. Write them as one, or if the second is a size, put it "
+        + "after the name",
+    }
+  }
+
+  Measured { amount, name }
+}
+
+const amount_links: List<Text> = ["+", "&", "plus ", "and ", "minus ", "less ", "or ", "to "]
+
+// Whether what follows an amount begins with more of it, as in "1 lb 8 oz butter" or
+// "1 cup + 2 tbsp flour". In "2 each 8 oz steak", the second amount is just a size.
+fn continues_amount(first: Amount, following: Str) -> Bool {
+  link = amount_links.first_where(word => following.lower_ascii().starts_with(word))
+  (number, rest) =
+    unicode.split_prefix_where(following[(link?.size else 0)..], c => not unicode.is_letter(c))
+  (unit, _) = leading_unit(rest) else return false
+  number.char_list().any(c => unicode.category(c) is :decimal_number | :other_number)
+    and (link is not none or (amount.is_bulk(first.measure) and amount.is_bulk(unit.measure)))
 }
 
 // This and the next two functions also return the text that follows what they read.
