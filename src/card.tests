@@ -33,6 +33,12 @@ test "a card only says none if every ingredient does" {
     == "Tea\n  Allergens:\n    UNKNOWN  may be in spice\n  Ingredients: spice, water\n"
 }
 
+test "a dash or n/a doesn't pass for an ingredient's allergens" {
+  stated = each("-", "n/a", "???", "TBD")
+  expect first_card("ingredient spice; allergens: {stated}; dish Tea; guests: 1; 1 g spice")
+    == "Tea\n  Allergens:\n    UNKNOWN  may be in spice\n  Ingredients: spice\n"
+}
+
 test "an ingredient that's partly known shows both ways" {
   expect first_card("ingredient miso; allergens: soy, unknown; dish Soup; guests: 1; 9 g miso")
     == "Soup\n  Allergens:\n    soy      in miso\n    UNKNOWN  may be in miso\n  Ingredients: miso\n"
