@@ -67,6 +67,23 @@ test "a list of allergens loses nothing, wherever it says unknown" (first: Word,
     == allergens(names.filter(name => name != "unknown"), not names.has("unknown"))
 }
 
+type Mark = Int where 0 <= it < marks.size
+
+const marks: List<Text> = ["?", "？", "-", "–", "—", ".", "…", "_", "*", "/", "(", " )"]
+
+test "an entry that names nothing leaves the list incomplete" (first: Mark, rest: List<Mark>) {
+  blank = each(([first] + rest).map(at => marks[at]).join(""), "N/A", "TBD", "tbc")
+  expect parse_line("allergens: {blank}") == allergens([], false)
+  expect parse_line(each("allergens: soy, {blank}", "allergens: {blank}, soy"))
+    == allergens(["soy"], false)
+}
+
+test "an entry that names something is listed, whatever marks are around it" (mark: Mark) {
+  name = each("soy", "7", "大豆", "🥜")
+  entry = each("{name}{marks[mark]}", "{marks[mark].trim()}{name}")
+  expect parse_line("allergens: {entry}") == allergens([entry], true)
+}
+
 test "a density is a weight for a volume" {
   density =
     Density.of(amount_of(4, 5, :gram), amount_of(1, 1, :milliliter)) else panic("no density")
