@@ -20,7 +20,7 @@
 - A name or a field can't be defined twice, even in different files. A dish may share its name with a recipe.
 - A recipe or a dish with nothing in it is refused, and so are files with no dish.
 - A recipe can't state allergens. They always come from its ingredients.
-- Allergens are free text, compared without case, so "milk" and "dairy" are two allergens. `?` means `unknown`.
+- Allergens are free text, compared without case, so "milk" and "dairy" are two allergens. `n/a`, `tbd`, `tbc` and an entry that's only punctuation, such as `?` or `-`, mean `unknown`.
 - Pieces and portions never convert to each other, or to weight or volume. Counts aren't rounded up, so a sheet may ask for 7.5 eggs.
 - When a line calls for batches of a recipe that's replaced, the replacement matches the original's yield, and not its number of batches.
 - Units can also be spelled out, as in `grams` or `tablespoons`, and can touch their number, as in `100g`.

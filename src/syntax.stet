@@ -101,7 +101,8 @@ fn parse_allergens(text: Str) -> Allergens {
     match allergen {
       "" => fail Mistake { message: "an allergen is missing beside a comma" }
       "none" => fail Mistake { message: "\"none\" can't be listed with other allergens" }
-      "unknown" | "?" => allergens.is_complete = false
+      "unknown" | "n/a" | "tbd" | "tbc" => allergens.is_complete = false
+      _ if is_only_punctuation(allergen) => allergens.is_complete = false
       else => allergens.listed.push(allergen)
     }
   }
@@ -115,7 +116,14 @@ fn entries_of(text: Str) -> List<Text> {
   text.split(',').map(entry => unicode.name_key(entry))
 }
 
-spec fn is_doubt(entry: Text) -> Bool { entry == "unknown" or entry == "?" }
+spec fn is_doubt(entry: Text) -> Bool {
+  entry is "unknown" | "n/a" | "tbd" | "tbc" or is_only_punctuation(entry)
+}
+
+// Numbers and pictures aren't punctuation, and some kitchens mark their allergens with them.
+fn is_only_punctuation(text: Str) -> Bool {
+  text.char_list().all(c => c.is_space() or unicode.category(c).label.starts_with("P"))
+}
 
 fn parse_density(text: Str) -> Density {
   whole_density(text) else fail Mistake {
