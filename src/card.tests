@@ -60,6 +60,14 @@ test "a card follows substitutions, even into a replacement" {
     """
 }
 
+test "a substitution reaches a name that was pasted with a zero-width space" {
+  card = first_card(
+    "recipe sauce; 1 g butter\u{200b}; dish Mash; guests: 1; 1 g butter; 1 batch sauce; "
+      + "replace: butter -> water"
+  )
+  expect card == "Mash\n  Allergens: none\n  Ingredients: water\n"
+}
+
 test "an allergen stays on the card while anything still has it" {
   expect first_card("dish Mash; guests: 1; 1 g butter; 1 g cream; replace: butter -> lard")
     == "Mash\n  Allergens:\n    milk     in cream\n    UNKNOWN  may be in lard\n  Ingredients: cream, lard\n"
