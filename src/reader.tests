@@ -19,6 +19,39 @@ test "a name can be used before its section, in another file and another case" {
   expect item.kind is :ingredient(Allergens { listed: ["milk"], is_complete: true })
 }
 
+// Puts a character that can't be seen at each position of some ASCII text.
+fn disguised(text: Str) -> Text {
+  at = each(0..=text.size)
+  hidden = each("\u{ad}", "\u{200b}", "\u{200c}", "\u{200d}", "\u{2060}", "\u{fe0f}", "\u{feff}")
+  "{text[..at]}{hidden}{text[at..]}"
+}
+
+test "names that look the same are the same" {
+  name = disguised(each("palm oil", " palm  oil "))
+  found = book_of(
+    each(
+      "ingredient {name}; dish d; guests: 1; 1 g palm oil; replace: palm oil -> lard",
+      "ingredient palm oil; dish d; guests: 1; 1 g {name}; replace: palm oil -> lard",
+      "ingredient palm oil; dish d; guests: 1; 1 g palm oil; replace: {name} -> lard",
+    )
+  )
+  dish = found.dishes[0]
+  expect found.items.size == 2
+  expect found.name(dish.substitutions.stand_in(dish.lines[0].item)) == "lard"
+  expect refusal("dish palm oil; guests: 1; 1 g x; dish {name}; guests: 1; 1 g x")
+    .ends_with("is already defined at in:1")
+}
+
+test "allergens that look the same are the same" {
+  stated = each("", "none", "unknown", "-", "tree nuts, soy")
+  expect book_of("ingredient x; allergens: {disguised(stated)}").items[0].kind
+    == book_of("ingredient x; allergens: {stated}").items[0].kind
+}
+
+test "a name is printed as it was written, since some scripts need their joiners" {
+  expect book_of("ingredient نان\u{200c}ها").items[0].name == "نان\u{200c}ها"
+}
+
 test "an ingredient that has no allergens line has unknown allergens" {
   expect book_of("ingredient salt").items[0].kind
     is :ingredient(Allergens { listed: [], is_complete: false })
