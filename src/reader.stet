@@ -1,6 +1,5 @@
 // Gathers the lines of the chef's files into a Book. The files and their sections can be in any
 // order, so a name gets its id when it's first seen, and its meaning when its section is read.
-import unicode
 import ./amount { Amount, Density }
 import ./book { Allergens, Book, Dish, Item, ItemId, Kind, Line, Place, Problem, Recipe }
 import ./substitutions { Conflict, Substitution, Substitutions }
@@ -42,7 +41,7 @@ type Section {
   substitutions: Substitutions = Substitutions(),
 }
 
-// Both Maps are keyed by `unicode.name_key`. A dish may have the same name as a recipe.
+// Both Maps are keyed by `syntax.key_of`. A dish may have the same name as a recipe.
 type Reader {
   book: Book = Book {},
   item_ids: Map<Text, ItemId> = Map(),
@@ -128,7 +127,7 @@ fn set_once<T>(edit field: T?, take value: T, place: Place) {
 }
 
 fn Reader.id_of(edit self, name: Str, place: Place) -> ItemId {
-  key = unicode.name_key(name)
+  key = syntax.key_of(name)
   if @item_ids.get(key) is some(known) { return known }
 
   @book.items.push(Item { name, place, kind: :undeclared })
@@ -169,7 +168,7 @@ fn Reader.declare(edit self, section: Section, take kind: Kind) {
 
 fn Reader.add_dish(edit self, section: Section) {
   Section { name, place, lines, substitutions, .. } = section
-  key = unicode.name_key(name)
+  key = syntax.key_of(name)
   if @dish_places.get(key) is some(first) { fail duplicate(section, first) }
   guests = section.guests else fail Problem { place, message: "\"{name}\" needs a guests: line" }
 

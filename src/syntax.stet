@@ -42,6 +42,14 @@ pub fn parse_line(line: Str) -> Statement? {
   }
 }
 
+// Names with the same key mean the same thing.
+pub fn key_of(name: Str) -> Text { unicode.name_key(as_seen(name)) }
+
+// Drops extra spaces and invisible characters, such as the soft hyphens in pasted text.
+fn as_seen(text: Str) -> Text {
+  unicode.words(unicode.split_where(text, c => unicode.is_default_ignorable(c)).join("")).join(" ")
+}
+
 // A # inside a line only begins a comment if it stands alone, since "flour #1" is a name.
 fn without_comment(words: [Str]) -> List<Str> {
   if words.first() is some(first) and first.starts_with("#") { return [] }
@@ -53,7 +61,7 @@ fn parse_detail(text: Str) -> Statement {
 
   (field, after_colon) = text.cut(':')
   match (field.trim().lower_ascii(), after_colon?.trim()) {
-    ("allergens", some(value)) => :allergens(parse_allergens(value))
+    ("allergens", some(value)) => :allergens(parse_allergens(as_seen(value)))
     ("density", some(value)) => :density(parse_density(value))
     ("yield", some(value)) => :yield(parse_yield(value))
     ("guests", some(value)) => :guests(parse_guests(value))
