@@ -14,6 +14,9 @@ pub fn written(book: Book, units: System, only: Section?) -> Text {
     fails Problem(reported) and reported == problem
   }
 
+  // Nothing else is refused.
+  claim if schedule.for_menu(book) returns _ { succeeds }
+
   // These are worked out even if they aren't printed, so that a mistake always stops the command.
   prep = Sheets(book, units)
 
