@@ -55,7 +55,7 @@ The command stops if a substitution changes nothing in its dish, if a replacemen
 
 ### Weight and volume
 
-A density is needed when a line's amount is a weight and the recipe's yield or the substitution's rate is a volume, or the reverse. It has to be the density of the thing that the line calls for. Without one, the command stops:
+A density is needed when a line's amount is a weight and the recipe's yield or the substitution's rate is a volume, or the reverse. It has to be the density of the thing that's measured: the recipe that has the yield, or what the substitution takes out. Without one, the command stops:
 
     banquet: menu.txt:3: "roux" is measured by volume here, but its yield (recipes.txt:29) is by weight, and no density is stated for it
 
@@ -77,7 +77,7 @@ These hold for any recipes and menu once they've been read, on any run that does
 - **Order.** Each step draws only on earlier steps. A dish has a step for each recipe in it and no other, and a step's `For:` line names just the dishes that draw on it.
 - **Refusals.** A menu is refused only for a line whose amount would take a guess, a substitution that changes nothing, or a loop. Finding loops is only tested.
 
-One part of reading is proved too. Once an `allergens:` line has been split into entries, each is either listed or marks the list as incomplete, and only `none` makes an ingredient free of allergens.
+One part of reading is proved too. Once an `allergens:` line has been split into entries, each is either listed or marks the list as incomplete, and only `none` makes the list complete and empty. That a missing line means unknown is only tested, and so is telling punctuation from an allergen.
 
 ### Checked at run time
 
