@@ -126,6 +126,43 @@ test "every file is read, and every name that isn't defined gets a warning" with
   })
 }
 
+const pantry = "ingredient butter; allergens: milk; ingredient oil; allergens: none; "
+  + "ingredient flour; allergens: wheat"
+
+const dairy_free_pie =
+  "dish Pie, no dairy; guests: 10; 20 g roux; 5 g butter; replace: butter -> oil"
+
+fn roux_of(fat: Str) -> Text { "recipe roux; yield: 200 g; 100 g {fat}; 100 g flour" }
+
+// Runs the command on the pantry and these two files. In each, "; " ends a line.
+fn run_with_pantry(sauces: Str, dishes: Str, options: Str) -> CommandResult {
+  write_file("pantry", pantry.replace("; ", "\n"))
+  write_file("sauces", sauces.replace("; ", "\n"))
+  write_file("dishes", dishes.replace("; ", "\n"))
+  run_command("pantry sauces dishes {options}")
+}
+
+fn warning(place: Str, name: Str) -> Text {
+  "banquet: warning: {place}: \"{name}\" isn't defined, so it's taken as an ingredient with "
+    + "unknown allergens\n"
+}
+
+fn refusal(place: Str, name: Str, dish: Str) -> Text {
+  "banquet: {place}: \"{name}\" isn't defined, and it goes into \"{dish}\", which has a "
+    + "substitution. Correct the name, or give it an ingredient or recipe heading\n"
+}
+
+test "butter under an undefined name isn't served in a dish that replaces butter" with scenarios {
+  options = each("", "--only cards", "--only sheets")
+  with_tool(() => {
+    name = "butter, softened"
+    expect run_with_pantry(roux_of(name), dairy_free_pie, options) == CommandResult {
+      exit_code: 1,
+      stderr: warning("sauces:3", name) + refusal("sauces:3", name, "Pie, no dairy"),
+    }
+  })
+}
+
 test "a mistake stops the command with nothing printed" with scenarios {
   with_tool(() => {
     write_file("more", "\nrecipe roux\n1 g lard")
