@@ -43,6 +43,11 @@ pub fn Book.name(self, item: ItemId) -> Str { @items[item].name }
 // Spec functions need a value for any id, even one from another book.
 pub spec fn Book.item(self, id: ItemId) -> Item? { @items.get(Int(id)) }
 
+// Whether the item has a heading in some file.
+pub spec fn Book.defines(self, id: ItemId) -> Bool {
+  @item(id) is some(item) and item.kind is :ingredient(_) | :recipe(_)
+}
+
 // Returns a recipe's lines. Anything else has none.
 pub fn Book.lines(self, item: ItemId) -> [Line] {
   claim if @items[item].kind is :recipe(recipe) {

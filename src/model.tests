@@ -178,6 +178,11 @@ pub fn Kitchen.text(self) -> Text {
   text
 }
 
+// Returns the number of a section's first line in the text.
+fn Kitchen.line_below(self, heading: Str) -> Int {
+  (@text().lines().find(heading) else panic("no section {heading}")) + 2
+}
+
 // Returns the amount in a base unit, which is only "batch" if the item has no yield.
 fn Kitchen.unbatched(self, line: Measured) -> Measured {
   if line.unit == "batch" and @entries[line.item].yield is some(yield) {
@@ -220,6 +225,10 @@ pub fn Kitchen.usage(self, course: Course) -> Usage {
   var usage = Map<(Int, Text), F64>(), replaced = Set<Int>()
   @cook(course, course.lines, F64(course.guests), 0, edit usage, edit replaced)
   if replaced.size < course.swaps.size { fail Refused {} }
+  if not course.swaps.is_empty() and usage.keys().any(key => not @entries[key.0].is_defined) {
+    fail Refused {}
+  }
+
   usage
 }
 
@@ -291,7 +300,7 @@ fn Kitchen.find_missing_densities(
   edit found: Set<(Int, Int)>,
 ) {
   if lines.is_empty() or depth > item_count - ingredient_count { return }
-  first_line = (@text().lines().find(heading) else panic("no section {heading}")) + 2
+  first_line = @line_below(heading)
   for at, written in lines {
     item = course.swap_of(written.item)?.replacement.item else written.item
     @find_missing_densities(course, "recipe x{item}", @entries[item].lines, depth + 1, edit found)
@@ -306,8 +315,54 @@ fn Kitchen.find_missing_densities(
 
 // Whether the kitchen could be cooked if everything in it had a density.
 pub fn Kitchen.needs_only_densities(self) -> Bool {
-  stated = Kitchen { ..self, entries: @entries.map(entry => Entry { ..entry, density: 1.0 }) }
-  _ = stated.courses.map(course => stated.usage(course)) catch _ { return false }
+  Kitchen {
+    ..self,
+    entries: @entries.map(entry => Entry { ..entry, density: 1.0 }),
+  }.can_be_cooked()
+}
+
+// Returns each line of the text that brings an undefined name into a dish, by its number and that
+// name's item.
+pub fn Kitchen.undefined_names(self, dish: Int) -> Set<(Int, Int)> {
+  var found = Set<(Int, Int)>()
+  @find_undefined_names(dish, "dish d{dish}", @courses[dish].lines, 0, edit found)
+  found
+}
+
+fn Kitchen.find_undefined_names(
+  self,
+  dish: Int,
+  heading: Str,
+  lines: [Measured],
+  depth: Int,
+  edit found: Set<(Int, Int)>,
+) {
+  if depth > item_count - ingredient_count { return }
+  course = @courses[dish]
+  for at, written in lines {
+    swap_at = course.swaps.find_where(swap => swap.original.item == written.item)
+    item = course.swap_of(written.item)?.replacement.item else written.item
+    if @entries[item].is_defined {
+      @find_undefined_names(dish, "recipe x{item}", @entries[item].lines, depth + 1, edit found)
+    } else if swap_at is some(position) {
+      // A dish's substitutions come after its lines and its guests.
+      found.add((@line_below("dish d{dish}") + course.lines.size + 1 + position, item))
+    } else {
+      found.add((@line_below(heading) + at, item))
+    }
+  }
+}
+
+// Whether the kitchen could be cooked if everything in it had a heading.
+pub fn Kitchen.needs_only_headings(self) -> Bool {
+  Kitchen {
+    ..self,
+    entries: @entries.map(entry => Entry { ..entry, is_defined: true }),
+  }.can_be_cooked()
+}
+
+fn Kitchen.can_be_cooked(self) -> Bool {
+  _ = @courses.map(course => @usage(course)) catch _ { return false }
   true
 }
 

@@ -17,6 +17,16 @@ pub fn written(book: Book, units: System, only: Section?) -> Text {
   // Nothing else is refused.
   claim if schedule.for_menu(book) returns _ { succeeds }
 
+  // Nothing is written unless the files define all that goes into each dish with a substitution.
+  claim if succeeds {
+    every dish in book.dishes {
+      if not dish.substitutions.by_original.is_empty()
+          and expansion.contents(book, dish) returns found {
+        every item in found { book.defines(item) }
+      }
+    }
+  }
+
   // These are worked out even if they aren't printed, so that a mistake always stops the command.
   prep = Sheets(book, units)
 

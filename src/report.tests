@@ -234,6 +234,14 @@ fn printed(kitchen: Kitchen, units: System) -> Text {
   written(book_of(kitchen.text()), units, none)
 }
 
+fn expect_undefined_name(kitchen: Kitchen, problem: Problem) {
+  quoted = problem.message.split('"').list()
+  item = numbered(quoted[1])
+  dish = numbered(quoted[3].trim_prefix("d"))
+  expect not kitchen.courses[dish].swaps.is_empty()
+  expect kitchen.undefined_names(dish).has((problem.place.line, item))
+}
+
 fn expect_refusal(kitchen: Kitchen, units: System) {
   expect printed(kitchen, units) fails Problem { .. }
   _ = printed(kitchen, units) catch problem {
@@ -243,6 +251,10 @@ fn expect_refusal(kitchen: Kitchen, units: System) {
       item = numbered(problem.message.split('"').list()[1])
       expect kitchen.missing_densities().has((problem.place.line, item))
     }
+
+    blames_name = problem.message.contains("isn't defined")
+    if kitchen.needs_only_headings() { expect blames_name }
+    if blames_name { expect_undefined_name(kitchen, problem) }
   }
 }
 
@@ -280,7 +292,8 @@ fn check_kitchen(kitchen: Kitchen, units: System) -> Bool {
 test "cooking from the sheets gives each dish what it would have had alone" {
   units = each(System.all)
   var accepted = 0, with_substitutions = 0, long_menus = 0, short_of_a_density = 0
-  for seed in 0..1500 {
+  var short_of_a_heading = 0
+  for seed in 0..2000 {
     kitchen = model.random_kitchen(u64(seed))
     if check_kitchen(kitchen, units) {
       accepted += 1
@@ -290,12 +303,14 @@ test "cooking from the sheets gives each dish what it would have had alone" {
       }
     } else if kitchen.needs_only_densities() {
       short_of_a_density += 1
+    } else if kitchen.needs_only_headings() {
+      short_of_a_heading += 1
     }
   }
 
   // The test would show little if nearly every kitchen were refused, or none.
   expect 400 < accepted < 1100 and with_substitutions > 150 and long_menus > 50
-  expect short_of_a_density > 30
+  expect short_of_a_density > 30 and short_of_a_heading > 30
 }
 
 test "any other kitchen agrees with the model too" (seed: u64, units: System) {
