@@ -69,6 +69,7 @@ test "a substitution reaches a name that was pasted with a zero-width space" {
 }
 
 test "an allergen stays on the card while anything still has it" {
-  expect first_card("dish Mash; guests: 1; 1 g butter; 1 g cream; replace: butter -> lard")
+  mash = "dish Mash; guests: 1; 1 g butter; 1 g cream; replace: butter -> lard"
+  expect first_card("ingredient lard; {mash}")
     == "Mash\n  Allergens:\n    milk     in cream\n    UNKNOWN  may be in lard\n  Ingredients: cream, lard\n"
 }

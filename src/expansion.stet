@@ -84,6 +84,37 @@ pub fn substituted(book: Book, dish: Dish, line: Line) -> Line {
   Line { amount, item: substitution.replacement, place: line.place }
 }
 
+// The files can't say whether a name that they don't define is the thing that a dish takes out.
+pub fn refuse_undefined_names(book: Book, dish: Dish) {
+  claim if dish.substitutions.by_original.is_empty() {
+    succeeds
+  } else {
+    succeeds == every item in contents(book, dish) { book.defines(item) }
+  }
+
+  if dish.substitutions.by_original.is_empty() { return }
+
+  items = contents(book, dish)
+  refuse_undefined_among(book, dish, dish.lines)
+  for item in items { refuse_undefined_among(book, dish, book.lines(item)) }
+}
+
+fn refuse_undefined_among(book: Book, dish: Dish, lines: [Line]) {
+  claim succeeds == every line in lines { book.defines(dish.substitutions.stand_in(line.item)) }
+
+  for line in lines {
+    used = book.items[dish.substitutions.stand_in(line.item)]
+    if used.kind is :undeclared {
+      fail Problem {
+        // A replacement is brought in by its substitution.
+        place: dish.substitutions.by_original.get(line.item)?.place else line.place,
+        message: "\"{used.name}\" isn't defined, and it goes into \"{dish.name}\", which has a "
+          + "substitution. Correct the name, or give it an ingredient or recipe heading",
+      }
+    }
+  }
+}
+
 // A substitution that changes nothing probably names the wrong thing, which is then still served.
 pub fn refuse_idle_substitutions(book: Book, dish: Dish) {
   claim succeeds == every original, _ in dish.substitutions.by_original {

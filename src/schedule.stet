@@ -123,9 +123,11 @@ spec fn makes_just(book: Book, contents: Set<ItemId>, plate: Plate) -> Bool {
   }
 }
 
-// A dish is only refused for an idle substitution, a loop, or a line that would take a guess.
+// A dish is only refused for an undefined name beside a substitution, an idle substitution, a loop,
+// or a line that would take a guess.
 spec fn is_reason_to_stop(book: Book, dish: Dish, problem: Problem) -> Bool {
-  (expansion.refuse_idle_substitutions(book, dish) fails Problem(idle) and idle == problem)
+  (expansion.refuse_undefined_names(book, dish) fails Problem(undefined) and undefined == problem)
+    or (expansion.refuse_idle_substitutions(book, dish) fails Problem(idle) and idle == problem)
     or (expansion.cooking_order(book, dish) fails Problem(endless) and endless == problem)
     or is_guess_among(book, dish, dish.lines, problem)
     or any item in expansion.contents(book, dish) {
@@ -143,6 +145,14 @@ pub fn for_menu(book: Book) -> Schedule {
   claim if succeeds {
     every at, plate in result.plates {
       makes_just(book, expansion.contents(book, book.dishes[at]), plate)
+    }
+  }
+
+  claim if succeeds {
+    every dish in book.dishes {
+      if not dish.substitutions.by_original.is_empty() {
+        every item in expansion.contents(book, dish) { book.defines(item) }
+      }
     }
   }
 
@@ -235,8 +245,13 @@ fn Schedule.add_dish(edit self, book: Book, dish: Dish) {
       and makes_just(book, expansion.contents(book, dish), plate)
   }
 
+  claim if succeeds and not dish.substitutions.by_original.is_empty() {
+    every item in expansion.contents(book, dish) { book.defines(item) }
+  }
+
   claim if fails Problem(problem) { is_reason_to_stop(book, dish, problem) }
 
+  expansion.refuse_undefined_names(book, dish)
   expansion.refuse_idle_substitutions(book, dish)
 
   var step_of = Map<ItemId, Size>()

@@ -55,20 +55,24 @@ test "a yield that's missing, or in another measure, isn't guessed" {
 const sauces =
   "recipe roux; 1 g butter; recipe stock; 1 l water; recipe sauce; 1 batch roux; 1 batch stock; "
 
+// A dish with a substitution needs a heading for all that goes into it.
+const headings = "; ingredient butter; ingredient oats; ingredient oil; ingredient water"
+
 test "a substitution gives a dish its own steps, but only for the recipes that it changes" {
   plain = "dish plain; guests: 1; 1 batch sauce; "
   oily = "guests: 1; 1 batch sauce; replace: butter -> oil; "
-  expect recipes_made(sauces + plain + "dish a; {oily}")
+  expect recipes_made(sauces + plain + "dish a; {oily}" + headings)
     == ["roux", "stock", "sauce", "roux", "sauce"]
-  expect recipes_made(sauces + "dish a; {oily}dish b; {oily}") == ["roux", "stock", "sauce"]
+  expect recipes_made(sauces + "dish a; {oily}dish b; {oily}" + headings)
+    == ["roux", "stock", "sauce"]
 
   less_oily = "guests: 1; 1 batch sauce; replace: 2 g butter -> 1 g oil; "
-  expect recipes_made(sauces + "dish a; {oily}dish b; {less_oily}")
+  expect recipes_made(sauces + "dish a; {oily}dish b; {less_oily}" + headings)
     == ["roux", "stock", "sauce", "roux", "sauce"]
 }
 
 test "a substitution that changes nothing is refused" {
-  expect refusal(sauces + "dish d; guests: 1; 1 batch stock; replace: butter -> oil")
+  expect refusal(sauces + "dish d; guests: 1; 1 batch stock; replace: butter -> oil" + headings)
     == "in:11: nothing that goes into \"d\" calls for \"butter\""
 }
 
@@ -78,20 +82,21 @@ test "a replacement can't be made from what it replaces" {
 }
 
 test "a substitution doesn't guess a density either" {
-  expect refusal("dish d; guests: 1; 1 tbsp butter; replace: 100 g butter -> 80 g oil")
+  expect refusal("dish d; guests: 1; 1 tbsp butter; replace: 100 g butter -> 80 g oil" + headings)
     == "in:3: \"butter\" is measured by volume here, but its substitution (in:4) is by weight, and "
       + "no density is stated for it"
 
   text = "ingredient milk; density: 1 g/ml; recipe oat milk; yield: 1 l; 100 g oats; "
     + "dish d; guests: 1; 50 g milk; replace: milk -> oat milk"
-  expect refusal(text)
+  expect refusal(text + headings)
     == "in:8: \"oat milk\" is measured by weight here, but its yield (in:3) is by volume, and no "
       + "density is stated for it. It replaces \"milk\" (in:9)"
 }
 
 test "a batch of one recipe isn't taken for a batch of another" {
   menu = "recipe broth; 1 l water; dish d; guests: 1; 1 batch stock; "
-  expect refusal(sauces + menu + "replace: stock -> broth")
+  expect refusal(sauces + menu + "replace: stock -> broth" + headings)
     == "in:12: \"stock\" has no yield, so its substitution (in:13) needs an amount on each side"
-  expect recipes_made(sauces + menu + "replace: 1 batch stock -> 2 batches broth") == ["broth"]
+  expect recipes_made(sauces + menu + "replace: 1 batch stock -> 2 batches broth" + headings)
+    == ["broth"]
 }

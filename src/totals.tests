@@ -42,7 +42,8 @@ test "an ingredient that's never weighed keeps its volume, whatever else it's co
 }
 
 test "a substitution keeps the amount, unless it gives a rate" {
-  menu = "ingredient butter; density: 0.9 g/ml; dish d; guests: 10; 9 g butter; 10 ml butter; "
+  menu = "ingredient butter; density: 0.9 g/ml; ingredient oil; "
+    + "dish d; guests: 10; 9 g butter; 10 ml butter; "
   expect total(menu + "replace: butter -> oil", "oil") == [of(90, :gram), of(100, :milliliter)]
   expect total(menu + "replace: 90 g butter -> 80 ml oil", "oil") == [of(160, :milliliter)]
   expect total(menu + "replace: butter -> oil", "butter") == []
@@ -55,5 +56,6 @@ test "a replaced batch is as much as its recipe yields" {
     "1 batch stock; replace: 1 l stock -> 1 l broth",
     "2 l stock; replace: 5 batches stock -> 1 batch broth",
   )
-  expect total("{stocks}dish d; guests: 1; {lines}", "leeks") == [of(1, :kilogram)]
+  expect total("ingredient leeks; {stocks}dish d; guests: 1; {lines}", "leeks")
+    == [of(1, :kilogram)]
 }
