@@ -163,6 +163,164 @@ test "butter under an undefined name isn't served in a dish that replaces butter
   })
 }
 
+test "once the butter's name is corrected, it's replaced at every level" with scenarios {
+  output = """
+    PULL LIST
+    =========
+
+      100 g  flour
+      150 g  oil
+
+    PREP, IN ORDER
+    ==============
+
+    Step 1: roux [oil for butter]
+      For: Pie, no dairy
+      Make: 200 g (1 batch)
+        100 g  oil (in place of butter)
+        100 g  flour
+
+    PLATING
+    =======
+
+    Pie, no dairy: 10 guests
+      per guest  in all
+           20 g   200 g  roux [oil for butter], from step 1
+            5 g    50 g  oil (in place of butter)
+
+    ALLERGEN CARDS
+    ==============
+
+    Pie, no dairy
+      Allergens:
+        wheat  in flour
+      Ingredients: flour, oil
+
+    """
+  with_tool(() => {
+    expect run_with_pantry(roux_of("butter"), dairy_free_pie, "")
+      == CommandResult { stdout: output }
+  })
+}
+
+test "an undefined plural is refused, however deep it is" with scenarios {
+  sauces = "recipe pasta; yield: 500 g; 400 g flour; 4 each eggs; "
+    + "recipe ravioli; yield: 10 portions; 500 g pasta; 2 each egg; "
+    + "ingredient egg; allergens: egg; ingredient flax; allergens: none"
+  ravioli = "dish Ravioli; guests: 6; 1 portion ravioli; replace: 1 each egg -> 10 g flax"
+  with_tool(() => {
+    expect run_with_pantry(sauces, ravioli, "--only cards") == CommandResult {
+      exit_code: 1,
+      stderr: warning("sauces:4", "eggs") + refusal("sauces:4", "eggs", "Ravioli"),
+    }
+  })
+}
+
+const margarine_gravy = "dish Gravy; guests: 4; 20 g roux; replace: butter -> margarine"
+
+test "a replacement needs a heading, and a dish's isn't one" with scenarios {
+  other_dish = each("", "; dish margarine; guests: 1; 1 g oil")
+  with_tool(() => {
+    expect run_with_pantry(roux_of("butter"), margarine_gravy + other_dish, "--only sheets")
+      == CommandResult {
+        exit_code: 1,
+        stderr: warning("dishes:4", "margarine") + refusal("dishes:4", "margarine", "Gravy"),
+      }
+  })
+}
+
+test "what goes into a replacement needs a heading too" with scenarios {
+  sauces = "recipe margarine; yield: 1 kg; 1 kg whey; {roux_of("butter")}"
+  with_tool(() => {
+    expect run_with_pantry(sauces, margarine_gravy, "") == CommandResult {
+      exit_code: 1,
+      stderr: warning("sauces:3", "whey") + refusal("sauces:3", "whey", "Gravy"),
+    }
+  })
+}
+
+test "every warning comes before the refusal, which gives the line in its own dish" with scenarios {
+  dishes = "dish Soup; guests: 1; 1 g salt; 1 g leeks; {dairy_free_pie}; 1 g salt; "
+    + "dish Tea; guests: 1; 1 g tea"
+  warnings =
+    warning("dishes:3", "salt") + warning("dishes:4", "leeks") + warning("dishes:13", "tea")
+  with_tool(() => {
+    expect run_with_pantry(roux_of("butter"), dishes, "") == CommandResult {
+      exit_code: 1,
+      stderr: warnings + refusal("dishes:10", "salt", "Pie, no dairy"),
+    }
+  })
+}
+
+fn chapter_of(card: Str) -> Text { "ALLERGEN CARDS\n==============\n\n{card}" }
+
+test "a heading with nothing under it is enough" with scenarios {
+  card = """
+    Gravy
+      Allergens:
+        wheat    in flour
+        UNKNOWN  may be in margarine
+      Ingredients: flour, margarine
+
+    """
+  with_tool(() => {
+    sauces = "ingredient margarine; {roux_of("butter")}"
+    expect run_with_pantry(sauces, margarine_gravy, "--only cards")
+      == CommandResult { stdout: chapter_of(card) }
+  })
+}
+
+test "a dish with no substitution only gets a warning, beside one that has one" with scenarios {
+  dishes = "{dairy_free_pie}; dish Soup; guests: 40; 10 g roux; 1 g house seasoning"
+  both_cards = """
+    Pie, no dairy
+      Allergens:
+        wheat  in flour
+      Ingredients: flour, oil
+
+    Soup
+      Allergens:
+        milk     in butter
+        wheat    in flour
+        UNKNOWN  may be in house seasoning
+      Ingredients: butter, flour, house seasoning
+
+    """
+  with_tool(() => {
+    expect run_with_pantry(roux_of("butter"), dishes, "--only cards") == CommandResult {
+      stdout: chapter_of(both_cards),
+      stderr: warning("dishes:9", "house seasoning"),
+    }
+  })
+}
+
+test "a name that's replaced, or only in a replaced recipe, needs no heading" with scenarios {
+  flatbread = "dish Flatbread; guests: 8; 20 g roux; 5 g lard; "
+    + "replace: roux -> flour; replace: lard -> oil"
+  card = "Flatbread\n  Allergens:\n    wheat  in flour\n  Ingredients: flour, oil\n"
+  with_tool(() => {
+    expect run_with_pantry(roux_of("butter, softened"), flatbread, "--only cards")
+      == CommandResult { stdout: chapter_of(card) }
+  })
+}
+
+test "two names with headings are two things, and any words can be an allergen" with scenarios {
+  sauces = "ingredient unsalted butter; allergens: milk, ask supplier; {roux_of("unsalted butter")}"
+  card = """
+    Pie, no dairy
+      Allergens:
+        ask supplier  in unsalted butter
+        milk          in unsalted butter
+        wheat         in flour
+      Ingredients: flour, oil, unsalted butter
+
+    """
+  with_tool(() => {
+    expect run_with_pantry(sauces, dairy_free_pie, "--only cards")
+      == CommandResult { stdout: chapter_of(card) }
+  })
+}
+
 test "a mistake stops the command with nothing printed" with scenarios {
   with_tool(() => {
     write_file("more", "\nrecipe roux\n1 g lard")

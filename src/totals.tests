@@ -59,3 +59,9 @@ test "a replaced batch is as much as its recipe yields" {
   expect total("ingredient leeks; {stocks}dish d; guests: 1; {lines}", "leeks")
     == [of(1, :kilogram)]
 }
+
+test "a recipe keeps its stated yield and density after a substitution" {
+  menu = "ingredient oil; recipe roux; yield: 200 g; density: 2 g/ml; 100 g butter; "
+    + "dish d; guests: 1; 100 ml roux; replace: 100 g butter -> 50 g oil"
+  expect total(menu, "oil") == [of(50, :gram)]
+}
