@@ -34,7 +34,7 @@ Give it one or more UTF-8 text files. Each has sections of three kinds, in any o
 
 | Section | Line | Meaning |
 |-|-|-|
-| `ingredient` | `allergens: milk, soy` | All of its allergens, or `none`. If the line is missing or blank, or says `unknown`, cards show UNKNOWN. `soy, unknown` shows both. |
+| `ingredient` | `allergens: milk, soy` | All of its allergens, or `none`. See [Allergens](#allergens). |
 | `ingredient`, `recipe` | `density: 0.91 g/ml` | Any weight for any volume, such as `125 g per cup`. Optional. |
 | `recipe` | `yield: 2 l` | What one batch makes. Without it, the recipe can only be called for in batches. |
 | `recipe`, `dish` | `1 1/2 cups stock` | A number, a unit, and the name of an ingredient or a recipe. |
@@ -44,14 +44,28 @@ Give it one or more UTF-8 text files. Each has sections of three kinds, in any o
 
 - **Numbers** are above zero, and look like `2`, `0.5`, `3/4` or `1 1/2`.
 - **Units** are `mg g kg oz lb` for weight, `ml cl dl l tsp tbsp cup pt qt gal` and `fl oz` for volume (US sizes, so a cup is 236.6 ml), and `each`, `portion` and `batch`. Every line needs one, as in `3 each egg`. A line has one amount, so `1 lb 8 oz butter` and `1 cup + 2 tbsp flour` are refused. Write `24 oz butter`.
-- **Names** ignore case, extra spaces and invisible characters. One that no file defines gets a warning, and counts as an ingredient with unknown allergens.
+- **Names** ignore case, extra spaces and invisible characters. One that no file defines gets a warning, and counts as an ingredient with unknown allergens. If it goes into a dish that has a substitution, the command stops.
 - **Comments** are lines that begin with `#`, or follow a `#` that has a space on each side. Indenting is optional.
+
+### Allergens
+
+Cards show UNKNOWN for an ingredient if its `allergens:` line is missing or blank, or if an entry is `unknown`, `n/a`, `tbd`, `tbc` or only punctuation, such as `?` or `-`. `soy, unknown` shows both.
+
+Allergens are free text, so any other words are printed as an allergen. `allergens: ask supplier` puts "ask supplier" on the card, with no UNKNOWN.
 
 ### Substitutions
 
 Either side can be an ingredient or a recipe, and a dish's substitutions also apply inside its replacements. A recipe that they change gets a step of its own, such as `roux [olive oil for butter]`. Dishes share the steps that come out the same. To serve a dish both ways, write two dishes.
 
+A recipe keeps its stated yield and density after a substitution. If they'd be different, write a second recipe and substitute that.
+
 The command stops if a substitution changes nothing in its dish, if a replacement is itself replaced, or if it's made from what it replaces.
+
+**If a dish has a `replace:` line, everything that goes into it needs an `ingredient` or `recipe` heading** in some file. That's at every level and after its substitutions, so it includes each replacement and what goes into it. A heading with nothing under it is enough. A name that's itself replaced needs none, and nor does one that's only in a replaced recipe. Otherwise the warnings list every undefined name in the menu, and the command stops, whatever `--only` says:
+
+    banquet: recipes.txt:9: "butter, softened" isn't defined, and it goes into "Pie, no dairy", which has a substitution. Correct the name, or give it an ingredient or recipe heading
+
+The rule has a limit. Two names that both have headings are two things, so replacing `butter` leaves a defined `unsalted butter` in the dish.
 
 ### Weight and volume
 
@@ -70,12 +84,13 @@ Amounts are worked out as exact fractions. They're printed to four significant d
 These hold for any recipes and menu once they've been read, on any run that doesn't crash.
 
 - **Substitutions.** A dish's contents are just what its plate leads to, at any depth, and nothing that it replaces is among them. Its steps call for their recipes' items with that dish's substitutions and no other's.
+- **Undefined names.** No sheets or cards are made if a dish with a substitution has anything undefined in it, at any depth. A dish with no substitution is never refused for an undefined name. Telling which names have headings is part of reading, so it's only tested, and so are the dish, the name and the line that the message gives.
 - **Cards.** A card's ingredients are exactly the dish's, and exactly those that its plate and steps call for. Its allergens are exactly those stated for them, and its unknowns are exactly those whose allergens aren't fully stated. It has a row for each allergen and one that names every unknown, and it says "none" only if there are neither. Lining the rows up as a table is only tested.
 - **Densities.** To meet a yield or a substitution's rate, an amount passes between weight and volume only by the density of the item that's being measured. If a line needs one that's missing, no sheets or cards are made. Refusing a line for that, or for a yield that's missing or in another measure, gives the line's place and the item's name. Printing that, and the exit code, are only tested.
 - **Quantities.** Fractions are added, multiplied and divided exactly. Each line has its written amount, or what its substitution makes of that. Each step makes exactly the batches that the guests' plates and the other steps draw from it. The pull list's totals are exactly what they all draw from stores, and a volume is added to a weight only for an ingredient that has a density and is also used by weight. Turning these numbers into rows of the sheets is only tested.
 - **Rounding.** A number's rounded digits are within 0.05% of it, so it's never rounded to nothing. Choosing its unit and placing the decimal point are only tested.
 - **Order.** Each step draws only on earlier steps. A dish has a step for each recipe in it and no other, and a step's `For:` line names just the dishes that draw on it.
-- **Refusals.** A menu is refused only for a line whose amount would take a guess, a substitution that changes nothing, or a loop. Finding loops is only tested.
+- **Refusals.** A menu is refused only for a line whose amount would take a guess, a substitution that changes nothing, an undefined name in a dish with a substitution, or a loop. Finding loops is only tested.
 
 One part of reading is proved too. Once an `allergens:` line has been split into entries, each is either listed or marks the list as incomplete, and only `none` makes the list complete and empty. That a missing line means unknown is only tested, and so is telling punctuation from an allergen.
 
@@ -90,4 +105,4 @@ The proofs rely on these, and the command crashes if one is false:
 
 Besides what's named above: the rest of reading the files, the sizes and names of the units, the warnings, the wording of messages, the marks on substituted recipes and lines, `--units` and `--only`, and putting the chapters together.
 
-The main test cooks from the printed sheets of 1,500 random kitchens, in both systems of units. They have every unit, undefined names, recipes with no yield, and up to eight dishes. It compares the food, the pull list, the plating and every word of the cards with a plain model's. It also checks that the same kitchens are refused, and that a refusal for a missing density names a line and an item that need one.
+The main test cooks from the printed sheets of 2,000 random kitchens, in both systems of units. They have every unit, undefined names, recipes with no yield, and up to eight dishes. It compares the food, the pull list, the plating and every word of the cards with a plain model's. It also checks that the same kitchens are refused, that a refusal for a missing density names a line and an item that need one, and that a refusal for an undefined name gives a line that brings that name into that dish.
