@@ -6,7 +6,7 @@
 3. A card lists every allergen of everything that really goes into the dish, and no others.
 4. If an ingredient's allergens aren't known, the card says so. It never passes for allergen-free.
 5. Volume never becomes weight, or weight volume, without a density that I stated. The command stops, and names the ingredient and the line.
-6. The sheets make exactly enough for my guests. Only what's printed is rounded, and never to nothing.
+6. Nothing runs short, and nothing extra is made or pulled unless my minimums, multiples or packs force it. Whatever is extra is shown as left over. Otherwise only what's printed is rounded, and never to nothing.
 7. Everything is made before the step that needs it.
 8. When I get sheets for a dish that has a substitution, everything in that dish is something that my files define.
 9. A dish with no substitution is never refused for having an undefined name in it.
@@ -19,8 +19,12 @@
 - A recipe or a dish with nothing in it is refused, and so are files with no dish.
 - A recipe can't state allergens. They always come from its ingredients.
 - Allergens are compared as names are, so "milk" and "dairy" are two allergens.
-- Pieces and portions never convert to each other, or to weight or volume. Counts aren't rounded up, so a sheet may ask for 7.5 eggs.
+- Pieces and portions never convert to each other, or to weight or volume. A line's count isn't rounded up, so a step may ask for 7.5 eggs, even if eggs have a pack.
 - When a line calls for batches of a recipe that's replaced, the replacement matches the original's yield, and not its number of batches.
 - Units can also be spelled out, as in `grams` or `tablespoons`, and can touch their number, as in `100g`.
 - A name can begin with a size after a count, as in `2 each 8 oz steak`. After a weight or a volume that's refused as a second amount, even if the name is defined, so write `5 lb steak 8 oz`.
 - A line with a control character other than a tab is refused.
+- A spare percentage can be any number that a line can have, as in `2 1/2%`, and can be over 100. A space may come before its sign.
+- A pack can be in any unit, even portions or batches, so long as each use of its ingredient can be compared with it.
+- The message for a pack that can't be compared also gives the line of the first such use.
+- Spare plates are printed with commas, as guests are. Packs are printed without, as batches are.
