@@ -21,7 +21,16 @@ pub data Allergens { listed: List<Text>, is_complete: Bool }
 pub data Recipe { yield: Amount?, lines: List<Line> }
 
 // The lines are what one guest is served.
-pub data Dish { name: Text, guests: Int, lines: List<Line>, substitutions: Substitutions }
+pub data Dish {
+  name: Text,
+  guests: Int,
+  spare: Spare?,
+  lines: List<Line>,
+  substitutions: Substitutions,
+}
+
+// A whole number of plates, or a percentage of the guests.
+pub type Spare = plates(Fraction) | percent(Fraction)
 
 pub data Line { amount: Amount, item: ItemId, place: Place }
 
@@ -36,6 +45,31 @@ pub data Problem { place: Place, message: Text }
 
 pub Problem is Shown {
   fn text(self) -> Text { "{@place}: {@message}" }
+}
+
+// How many plates are made: one for each guest, and the spare ones.
+pub spec fn Dish.plates_due(self) -> Rational {
+  guests = rational.ratio(@guests, 1)
+  match @spare {
+    none => guests
+    some(:plates(count)) => guests.plus(count.value())
+    some(:percent(rate)) =>
+      guests.plus(guests.times(rate.value()).over(rational.ratio(100, 1)).ceiling())
+  }
+}
+
+pub fn Dish.plates(self) -> Fraction {
+  claim result.value() == @plates_due()
+
+  guests = fraction.whole(@guests)
+  if @spare_plates() is some(spare) { guests.plus(spare) } else { guests }
+}
+
+pub fn Dish.spare_plates(self) -> Fraction? {
+  match try @spare {
+    :plates(count) => count
+    :percent(rate) => fraction.whole(@guests).times(rate).over(fraction.whole(100)).ceiling()
+  }
 }
 
 pub fn Book.name(self, item: ItemId) -> Str { @items[item].name }

@@ -124,6 +124,21 @@ pub fn Fraction.is_below(self, other: Fraction) -> Bool {
   @numerator.mul(other.denominator).compare(other.numerator.mul(@denominator)) < 0
 }
 
+// Returns the smallest whole number that isn't below this one.
+pub fn Fraction.ceiling(self) -> Fraction {
+  claim result.value() == @value().ceiling()
+
+  one = Nat.from_u64(1)
+  division = @numerator.div_rem(@denominator) else panic("no part of a Fraction is zero")
+  numerator = if division.remainder.is_zero() {
+    division.quotient
+  } else {
+    division.quotient.add(one)
+  }
+
+  Fraction { numerator, denominator: one }
+}
+
 const significant_digits = 4
 
 // Writes the number to four significant digits, with a half rounded up. It keeps every digit before

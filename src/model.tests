@@ -46,7 +46,8 @@ pub data Entry {
 }
 
 pub data Swap { original: Measured, replacement: Measured, has_rate: Bool }
-pub data Course { guests: Int, lines: List<Measured>, swaps: List<Swap> }
+pub type Spare = plates(Int) | tenths_of_a_percent(Int)
+pub data Course { guests: Int, lines: List<Measured>, swaps: List<Swap>, spare: Spare? = none }
 pub data Kitchen { entries: List<Entry>, courses: List<Course> }
 pub data Refused { needs_density: Int? = none }
 
@@ -147,6 +148,28 @@ pub fn random_kitchen(seed: u64) -> Kitchen {
   Kitchen { entries, courses }
 }
 
+// Returns the same kitchen as `random_kitchen`, with some of the lines that add to its amounts.
+pub fn random_kitchen_with_extras(seed: u64) -> Kitchen {
+  var kitchen = random_kitchen(seed), rng = random.new(~seed)
+  for edit course in kitchen.courses {
+    course.spare = match rng.below(3) {
+      0 => :plates(1 + rng.below(20))
+      1 => :tenths_of_a_percent(25 * (1 + rng.below(50)))
+      else => none
+    }
+  }
+
+  kitchen
+}
+
+pub fn Course.spare_plates(self) -> Int {
+  match @spare {
+    none => 0
+    some(:plates(count)) => count
+    some(:tenths_of_a_percent(tenths)) => (@guests * tenths + 999) / 1000
+  }
+}
+
 fn Measured.text(self) -> Text { "{@number} {@unit} x{@item}" }
 
 pub fn Kitchen.text(self) -> Text {
@@ -163,6 +186,12 @@ pub fn Kitchen.text(self) -> Text {
           "replace: x{swap.original.item} -> x{swap.replacement.item}\n"
         }
       )
+    }
+
+    match course.spare {
+      none => {}
+      some(:plates(count)) => text.add("spare: {count}\n")
+      some(:tenths_of_a_percent(tenths)) => text.add("spare: {tenths / 10}.{tenths % 10}%\n")
     }
   }
 
@@ -223,7 +252,14 @@ pub fn Kitchen.usage(self, course: Course) -> Usage {
   }
 
   var usage = Map<(Int, Text), F64>(), replaced = Set<Int>()
-  @cook(course, course.lines, F64(course.guests), 0, edit usage, edit replaced)
+  @cook(
+    course,
+    course.lines,
+    F64(course.guests + course.spare_plates()),
+    0,
+    edit usage,
+    edit replaced,
+  )
   if replaced.size < course.swaps.size { fail Refused {} }
   if not course.swaps.is_empty() and usage.keys().any(key => not @entries[key.0].is_defined) {
     fail Refused {}

@@ -52,6 +52,9 @@ pub spec fn Rational.over(self, other: Rational) -> Rational {
   ratio(@above * other.below, @below * other.above)
 }
 
+// The smallest whole number that isn't below this one.
+pub spec fn Rational.ceiling(self) -> Rational { ratio(@above.ceil_div(@below), 1) }
+
 // Two ratios are the same Rational just when they're the same number.
 pub proof fn equal_ratios(a: Int, b: Int, c: Int, d: Int) {
   require a >= 0, b > 0, c >= 0, d > 0

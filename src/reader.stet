@@ -1,7 +1,7 @@
 // Gathers the lines of the chef's files into a Book. The files and their sections can be in any
 // order, so a name gets its id when it's first seen, and its meaning when its section is read.
 import ./amount { Amount, Density }
-import ./book { Allergens, Book, Dish, Item, ItemId, Kind, Line, Place, Problem, Recipe }
+import ./book { Allergens, Book, Dish, Item, ItemId, Kind, Line, Place, Problem, Recipe, Spare }
 import ./substitutions { Conflict, Substitution, Substitutions }
 import ./syntax { Statement }
 
@@ -18,13 +18,13 @@ pub fn read(sources: [Source]) -> Book {
 table Heading | takes: Str {
   ingredient  | "an ingredient takes only allergens: and density:"
   recipe      | "a recipe takes only yield:, density: and what goes into it"
-  dish        | "a dish takes only guests:, replace: and what each guest is served"
+  dish        | "a dish takes only guests:, spare:, replace: and what each guest is served"
 }
 
 table allows(heading: Heading, statement: Statement) -> Bool {
   :ingredient | :allergens(_) or :density(_)              => true
   :recipe     | :component(_) or :yield(_) or :density(_) => true
-  :dish       | :component(_) or :guests(_) or :replace(_) => true
+  :dish       | :component(_) or :guests(_) or :spare(_) or :replace(_) => true
   _           | _                                         => false
 }
 
@@ -38,6 +38,7 @@ type Section {
   density: Density? = none,
   yield: Amount? = none,
   guests: Int? = none,
+  spare: Spare? = none,
   substitutions: Substitutions = Substitutions(),
 }
 
@@ -79,6 +80,7 @@ fn Reader.add(edit self, statement: Statement, place: Place) {
     :density(value) => set_once(edit @section_for(statement, place).density, value, place)
     :yield(value) => set_once(edit @section_for(statement, place).yield, value, place)
     :guests(value) => set_once(edit @section_for(statement, place).guests, value, place)
+    :spare(value) => set_once(edit @section_for(statement, place).spare, value, place)
     :replace(names) => {
       original = @id_of(names.original, place)
       substitution = Substitution {
@@ -167,13 +169,13 @@ fn Reader.declare(edit self, section: Section, take kind: Kind) {
 }
 
 fn Reader.add_dish(edit self, section: Section) {
-  Section { name, place, lines, substitutions, .. } = section
+  Section { name, place, spare, lines, substitutions, .. } = section
   key = syntax.key_of(name)
   if @dish_places.get(key) is some(first) { fail duplicate(section, first) }
   guests = section.guests else fail Problem { place, message: "\"{name}\" needs a guests: line" }
 
   @dish_places[key] = place
-  @book.dishes.push(Dish { name, guests, lines, substitutions })
+  @book.dishes.push(Dish { name, guests, spare, lines, substitutions })
 }
 
 fn duplicate(section: Section, first: Place) -> Problem {

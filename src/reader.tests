@@ -83,7 +83,8 @@ test "a line has to suit its section" {
     == "in:2: a recipe takes only yield:, density: and what goes into it"
   expect refusal("ingredient pesto; 10 g pine nuts")
     == "in:2: an ingredient takes only allergens: and density:"
-  expect refusal("dish soup; yield: 1 l").starts_with("in:2: a dish takes only guests:, replace:")
+  expect refusal("dish soup; yield: 1 l")
+    .starts_with("in:2: a dish takes only guests:, spare:, replace:")
 }
 
 test "a section that lacks what it needs is refused" {
@@ -105,4 +106,9 @@ test "substitutions that contradict each other are refused" {
     == "in:3: \"lard\" is both put in and taken out, here and at in:2. Name the final replacement in each line"
   expect refusal("dish d; guests: 1; 1 g x; replace: butter -> oil; replace: lard -> oil")
     == "accepted"
+}
+
+test "spare plates are given once, and only in a dish" {
+  expect refusal("dish d; spare: 1; spare: 5%") == "in:3: this is already given in this section"
+  expect refusal("{each("recipe", "ingredient")} x; spare: 1").contains("takes only")
 }

@@ -1,6 +1,6 @@
 // Cooks from the printed text, as a kitchen would, and compares the result with the model's.
 import ./helpers { book_of }
-import ./model { Kitchen, Measured, Usage }
+import ./model { Course, Kitchen, Measured, Usage }
 
 data Row { measured: Measured, step: Int?, label: Text }
 
@@ -60,14 +60,17 @@ fn step_sheet(kitchen: Kitchen, lines: [Str]) -> Sheet {
   Sheet { recipe, batches, rows: lines[3..].map(line => row(line, 0)), title, dishes }
 }
 
-fn plate_sheet(lines: [Str], dish: Int, guests: Int) -> Sheet {
-  expect lines[0] == "d{dish}: {guests} {if guests == 1 { "guest" } else { "guests" }}"
+fn plate_sheet(lines: [Str], dish: Int, course: Course) -> Sheet {
+  guests = course.guests
+  spare = course.spare_plates()
+  heading = "d{dish}: {guests} {if guests == 1 { "guest" } else { "guests" }}"
+  expect lines[0] == if spare == 0 { heading } else { "{heading} + {spare} spare" }
   for line in lines[2..] {
     words = line.words().list()
     per_guest = measured(0, words[0], words[1])
     in_all = measured(0, words[2], words[3])
     expect in_all.unit == per_guest.unit
-      and is_near(in_all.number, per_guest.number * F64(guests), 2)
+      and is_near(in_all.number, per_guest.number * F64(guests + spare), 2)
   }
 
   Sheet { recipe: none, batches: 1.0, rows: lines[2..].map(line => row(line, 2)) }
@@ -271,8 +274,7 @@ fn check_kitchen(kitchen: Kitchen, units: System) -> Bool {
   cards = entries(output, "ALLERGEN CARDS")
   expect plating.size == usages.size and cards.size == usages.size
 
-  plates =
-    List.filled_by(plating.size, at => plate_sheet(plating[at], at, kitchen.courses[at].guests))
+  plates = List.filled_by(plating.size, at => plate_sheet(plating[at], at, kitchen.courses[at]))
   for at, expected in usages {
     var cooked = Map<(Int, Text), F64>()
     cook(kitchen, steps, plates[at].rows, 1.0, edit cooked)
@@ -315,4 +317,8 @@ test "cooking from the sheets gives each dish what it would have had alone" {
 
 test "any other kitchen agrees with the model too" (seed: u64, units: System) {
   _ = check_kitchen(model.random_kitchen(seed), units)
+}
+
+test "any kitchen with extras agrees with the model" (seed: u64, units: System) {
+  _ = check_kitchen(model.random_kitchen_with_extras(seed), units)
 }

@@ -2,7 +2,6 @@
 import unicode
 import ./amount { Amount, System }
 import ./book { Book, ItemId }
-import ./fraction
 import ./schedule { Part, Schedule }
 import ./totals { Totals }
 
@@ -136,11 +135,13 @@ fn Sheets.plate(self, at: Int) -> Text {
   dish = @book.dishes[at]
   var rows: List<List<Text>> = [["  per guest", "in all"]]
   for part in @schedule.plates[at].parts {
-    in_all = part.amount.scaled(fraction.whole(dish.guests))
+    in_all = part.amount.scaled(dish.plates())
     rows.push(["  {part.amount.written(@units)}", in_all.written(@units), @label(part)])
   }
 
-  "{dish.name}: {dish.guests.with_noun("guest")}\n" + unicode.format_table(rows, [:right, :right])
+  spare = dish.spare_plates().map(count => " + {count.rounded().with_commas()} spare") else ""
+  "{dish.name}: {dish.guests.with_noun("guest")}{spare}\n"
+    + unicode.format_table(rows, [:right, :right])
 }
 
 fn Sheets.title(self, step: Int) -> Text {

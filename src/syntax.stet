@@ -1,7 +1,7 @@
 // Reads one line of a chef's file. README.md describes the format.
 import unicode
 import ./amount { Amount, Density, Unit }
-import ./book { Allergens }
+import ./book { Allergens, Spare }
 import ./fraction { Fraction }
 import ./substitutions { Rate }
 
@@ -14,6 +14,7 @@ pub type Statement =
   | density(Density)
   | yield(Amount)
   | guests(Int)
+  | spare(Spare)
   | replace(Replacement)
 
 // Such as "100 g butter".
@@ -65,10 +66,11 @@ fn parse_detail(text: Str) -> Statement {
     ("density", some(value)) => :density(parse_density(value))
     ("yield", some(value)) => :yield(parse_yield(value))
     ("guests", some(value)) => :guests(parse_guests(value))
+    ("spare", some(value)) => :spare(parse_spare(value))
     ("replace", some(value)) => :replace(parse_replacement(value))
     else => fail Mistake {
       message: "can't read \"{text}\". A line begins with an amount, or with one of: ingredient, "
-        + "recipe, dish, allergens:, density:, yield:, guests:, replace:",
+        + "recipe, dish, allergens:, density:, yield:, guests:, spare:, replace:",
     }
   }
 }
@@ -151,6 +153,18 @@ fn parse_yield(text: Str) -> Amount {
 fn parse_guests(text: Str) -> Int {
   if text.parse_digits(10) is some(guests) and guests >= 1 { return guests }
   fail Mistake { message: "guests has to be a whole number from 1 up, but found \"{text}\"" }
+}
+
+fn parse_spare(text: Str) -> Spare {
+  if leading_number(text) is some((number, rest)) {
+    if text.bytes.all(byte => byte.is_digit()) { return :plates(number) }
+    if rest.trim() == "%" { return :percent(number) }
+  }
+
+  fail Mistake {
+    message: "spare has to be a whole number from 1 up, or a percentage above zero, as in \"4\" or "
+      + "\"2.5%\", but found \"{text}\"",
+  }
 }
 
 fn parse_replacement(text: Str) -> Replacement {

@@ -96,6 +96,15 @@ test "yields and guest counts are read" {
   expect parse_line("Guests : 120") == :guests(120)
 }
 
+test "spare plates are a whole number or a percentage" {
+  expect parse_line("Spare : 4") == :spare(:plates(fraction.whole(4)))
+  expect parse_line("spare: {each("2.5%", "2.5 %", "2 1/2%", "5/2%")}")
+    == :spare(:percent(fraction.ratio(5, 2)))
+
+  unclear = each("", "0", "0%", "-1", "+1", "2.5", "4/2", "1 1/2", "%", "5%%", "4 plates", "5% + 1")
+  expect parse_line("spare: {unclear}") fails Mistake { .. }
+}
+
 test "a substitution has amounts on both sides, or on neither" {
   expect parse_line("replace: 00 flour->rice flour")
     == :replace(Replacement { original: "00 flour", replacement: "rice flour", rate: none })

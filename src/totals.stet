@@ -28,12 +28,12 @@ spec fn drawn_by_parts(parts: [Part], times: Rational, source: Source) -> Ration
   drawn_by_parts(parts[..parts.size - 1], times, source).plus(drawn_by_part(last, times, source))
 }
 
-// Each plate is served to all of its dish's guests.
+// Each plate is made for all of its dish's guests, and again for each spare.
 spec fn drawn_by_plates(book: Book, plates: [Plate], source: Source) -> Rational {
   last = plates.last() else return zero()
-  guests = rational.ratio(book.dishes.get(plates.size - 1)?.guests else 0, 1)
+  count = book.dishes.get(plates.size - 1)?.plates_due() else zero()
   drawn_by_plates(book, plates[..plates.size - 1], source)
-    .plus(drawn_by_parts(last.parts, guests, source))
+    .plus(drawn_by_parts(last.parts, count, source))
 }
 
 spec fn drawn_by_steps(steps: [Step], batches: [Fraction], source: Source) -> Rational {
@@ -42,7 +42,7 @@ spec fn drawn_by_steps(steps: [Step], batches: [Fraction], source: Source) -> Ra
     .plus(drawn_by_parts(steps[0].parts, batches[0].value(), source))
 }
 
-// All that's taken from a source when every guest is served, and each step makes so many batches.
+// All that's taken from a source when every plate is made, and each step makes so many batches.
 pub spec fn drawn(book: Book, schedule: Schedule, batches: [Fraction], source: Source) -> Rational {
   drawn_by_plates(book, schedule.plates, source)
     .plus(drawn_by_steps(schedule.steps, batches, source))
@@ -113,7 +113,7 @@ pub fn for_schedule(book: Book, schedule: Schedule) -> Totals {
       demand.on(source) == drawn_by_plates(book, schedule.plates[..at], source)
     }
 
-    demand.add(plate.parts, fraction.whole(book.dishes[at].guests))
+    demand.add(plate.parts, book.dishes[at].plates())
   }
 
   // Only later steps draw on a step, so going backward finds each one's demand complete.
