@@ -18,7 +18,12 @@ pub type Kind = ingredient(Allergens) | recipe(Recipe) | undeclared
 pub data Allergens { listed: List<Text>, is_complete: Bool }
 
 // The lines make one batch.
-pub data Recipe { yield: Amount?, lines: List<Line> }
+pub data Recipe { yield: Amount?, minimum: Stated?, multiple: Stated?, lines: List<Line> }
+
+// An amount of a section's own item, and the line that gives it.
+pub data Stated { amount: Amount, place: Place }
+
+pub fn Stated.as_line(self, item: ItemId) -> Line { Line { amount: @amount, item, place: @place } }
 
 // The lines are what one guest is served.
 pub data Dish {

@@ -93,6 +93,18 @@ pub fn Fraction.plus(self, other: Fraction) -> Fraction {
   )
 }
 
+// Returns how far this number is above the other, or none if it isn't.
+pub fn Fraction.excess_over(self, other: Fraction) -> Fraction? {
+  claim match result {
+    some(excess) => other.value().plus(excess.value()) == @value()
+    none => @value().is_at_most(other.value())
+  }
+
+  difference = try @numerator.mul(other.denominator).checked_sub(other.numerator.mul(@denominator))
+  if difference.is_zero() { return none }
+  in_lowest_terms(difference, @denominator.mul(other.denominator))
+}
+
 pub fn Fraction.times(self, other: Fraction) -> Fraction {
   claim result.value() == @value().times(other.value())
 
@@ -121,6 +133,8 @@ pub fn Fraction.over(self, other: Fraction) -> Fraction {
 }
 
 pub fn Fraction.is_below(self, other: Fraction) -> Bool {
+  claim result == not other.value().is_at_most(@value())
+
   @numerator.mul(other.denominator).compare(other.numerator.mul(@denominator)) < 0
 }
 

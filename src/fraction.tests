@@ -16,6 +16,8 @@ test "arithmetic agrees with whole numbers" (a: Small, b: Small, c: Small, d: Sm
   expect ratio(a, b).times(ratio(c, d)) == ratio(a * c, b * d)
   expect ratio(a, b).over(ratio(c, d)) == ratio(a * d, b * c)
   expect ratio(a, b).is_below(ratio(c, d)) == (a * d < c * b)
+  expect ratio(a, b).plus(ratio(c, d)).excess_over(ratio(c, d)) == ratio(a, b)
+  expect ratio(a, b).excess_over(ratio(a + each(0, c), b)) is none
   expect ratio(a, b).ceiling() == whole(a.ceil_div(b))
   expect ratio(a * b, b).ceiling() == whole(a)
 }

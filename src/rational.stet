@@ -52,6 +52,12 @@ pub spec fn Rational.over(self, other: Rational) -> Rational {
   ratio(@above * other.below, @below * other.above)
 }
 
+pub spec fn Rational.is_at_most(self, other: Rational) -> Bool {
+  @above * other.below <= other.above * @below
+}
+
+pub spec fn Rational.is_whole(self) -> Bool { @below == 1 }
+
 // The smallest whole number that isn't below this one.
 pub spec fn Rational.ceiling(self) -> Rational { ratio(@above.ceil_div(@below), 1) }
 

@@ -1,7 +1,9 @@
 // Gathers the lines of the chef's files into a Book. The files and their sections can be in any
 // order, so a name gets its id when it's first seen, and its meaning when its section is read.
 import ./amount { Amount, Density }
-import ./book { Allergens, Book, Dish, Item, ItemId, Kind, Line, Place, Problem, Recipe, Spare }
+import ./book {
+  Allergens, Book, Dish, Item, ItemId, Kind, Line, Place, Problem, Recipe, Spare, Stated,
+}
 import ./substitutions { Conflict, Substitution, Substitutions }
 import ./syntax { Statement }
 
@@ -17,13 +19,14 @@ pub fn read(sources: [Source]) -> Book {
 
 table Heading | takes: Str {
   ingredient  | "an ingredient takes only allergens: and density:"
-  recipe      | "a recipe takes only yield:, density: and what goes into it"
+  recipe      | "a recipe takes only yield:, density:, minimum:, multiple: and what goes into it"
   dish        | "a dish takes only guests:, spare:, replace: and what each guest is served"
 }
 
 table allows(heading: Heading, statement: Statement) -> Bool {
   :ingredient | :allergens(_) or :density(_)              => true
   :recipe     | :component(_) or :yield(_) or :density(_) => true
+  :recipe     | :minimum(_) or :multiple(_)               => true
   :dish       | :component(_) or :guests(_) or :spare(_) or :replace(_) => true
   _           | _                                         => false
 }
@@ -37,6 +40,8 @@ type Section {
   allergens: Allergens? = none,
   density: Density? = none,
   yield: Amount? = none,
+  minimum: Stated? = none,
+  multiple: Stated? = none,
   guests: Int? = none,
   spare: Spare? = none,
   substitutions: Substitutions = Substitutions(),
@@ -79,6 +84,10 @@ fn Reader.add(edit self, statement: Statement, place: Place) {
     :allergens(value) => set_once(edit @section_for(statement, place).allergens, value, place)
     :density(value) => set_once(edit @section_for(statement, place).density, value, place)
     :yield(value) => set_once(edit @section_for(statement, place).yield, value, place)
+    :minimum(amount) =>
+      set_once(edit @section_for(statement, place).minimum, Stated { amount, place }, place)
+    :multiple(amount) =>
+      set_once(edit @section_for(statement, place).multiple, Stated { amount, place }, place)
     :guests(value) => set_once(edit @section_for(statement, place).guests, value, place)
     :spare(value) => set_once(edit @section_for(statement, place).spare, value, place)
     :replace(names) => {
@@ -156,7 +165,10 @@ fn Reader.end_section(edit self) {
       unknown = Allergens { listed: [], is_complete: false }
       @declare(section, :ingredient(section.allergens else unknown))
     }
-    :recipe => @declare(section, :recipe(Recipe { yield: section.yield, lines: section.lines }))
+    :recipe => {
+      Section { yield, minimum, multiple, lines, .. } = section
+      @declare(section, :recipe(Recipe { yield, minimum, multiple, lines }))
+    }
     :dish => @add_dish(section)
   }
 }

@@ -2,14 +2,15 @@
 part proofs/schedule
 
 import ./amount { Amount, Quantity }
-import ./book { Book, Dish, ItemId, Line, Problem, Recipe }
+import ./book { Book, Dish, ItemId, Line, Problem, Recipe, Stated }
 import ./card
 import ./expansion
 import ./fraction { Fraction }
+import ./limits { Limits }
 import ./rational { Rational }
 
 // One batch of a recipe.
-pub data Step { recipe: ItemId, parts: List<Part> }
+pub data Step { recipe: ItemId, parts: List<Part>, limits: Limits }
 
 // What one guest is served, and the step that makes each recipe in it, at any level.
 pub data Plate { parts: List<Part>, step_of: Map<ItemId, Size> }
@@ -97,6 +98,29 @@ spec fn is_guess_among(book: Book, dish: Dish, lines: [Line], problem: Problem) 
   }
 }
 
+// Whether `batches` is what a recipe's minimum or multiple comes to.
+spec fn is_in_batches(book: Book, item: ItemId, stated: Stated?, batches: Fraction?) -> Bool {
+  match (stated, batches) {
+    (some(limit), some(count)) => batches_for(book, item, limit.amount.value()) == count.value()
+    (none, none) => true
+    else => false
+  }
+}
+
+spec fn are_limits_of(book: Book, item: ItemId, recipe: Recipe, limits: Limits) -> Bool {
+  is_in_batches(book, item, recipe.minimum, limits.minimum)
+    and is_in_batches(book, item, recipe.multiple, limits.multiple)
+}
+
+// Whether a recipe's minimum or multiple would take a guess, and the problem is at its line and
+// names the recipe.
+spec fn is_guessed_limit(book: Book, id: ItemId, stated: Stated?, problem: Problem) -> Bool {
+  stated is some(limit)
+    and batches_for(book, id, limit.amount.value()) is none
+    and book.item(id) is some(item)
+    and problem.blames(limit.as_line(id), item)
+}
+
 spec fn recipe_of(book: Book, item: ItemId) -> Recipe? {
   if book.item(item) is some(found) and found.kind is :recipe(recipe) { recipe } else { none }
 }
@@ -108,6 +132,7 @@ spec fn are_steps_for(book: Book, dish: Dish, steps: [Step], step_of: Map<ItemId
       and steps[at].recipe == item
       and recipe_of(book, item) is some(recipe)
       and follows(book, dish, steps[at].parts, recipe.lines, step_of)
+      and are_limits_of(book, item, recipe, steps[at].limits)
   }
 }
 
@@ -124,14 +149,17 @@ spec fn makes_just(book: Book, contents: Set<ItemId>, plate: Plate) -> Bool {
 }
 
 // A dish is only refused for an undefined name beside a substitution, an idle substitution, a loop,
-// or a line that would take a guess.
+// or a line, a minimum or a multiple that would take a guess.
 spec fn is_reason_to_stop(book: Book, dish: Dish, problem: Problem) -> Bool {
   (expansion.refuse_undefined_names(book, dish) fails Problem(undefined) and undefined == problem)
     or (expansion.refuse_idle_substitutions(book, dish) fails Problem(idle) and idle == problem)
     or (expansion.cooking_order(book, dish) fails Problem(endless) and endless == problem)
     or is_guess_among(book, dish, dish.lines, problem)
     or any item in expansion.contents(book, dish) {
-      recipe_of(book, item) is some(recipe) and is_guess_among(book, dish, recipe.lines, problem)
+      recipe_of(book, item) is some(recipe)
+        and (is_guess_among(book, dish, recipe.lines, problem)
+          or is_guessed_limit(book, item, recipe.minimum, problem)
+          or is_guessed_limit(book, item, recipe.multiple, problem))
     }
 }
 
@@ -264,7 +292,15 @@ fn Schedule.add_dish(edit self, book: Book, dish: Dish) {
     if step_of.has(item) { panic("the cooking order has each item once") }
     if book.items[item].kind is :recipe(recipe) {
       prove recipe_of(book, item) is some(same) and identical(same, recipe)
-      step = Step { recipe: item, parts: parts_for(book, dish, recipe.lines, step_of) }
+      step = Step {
+        recipe: item,
+        parts: parts_for(book, dish, recipe.lines, step_of),
+        limits: Limits {
+          minimum: limit_in_batches(book, item, recipe.minimum),
+          multiple: limit_in_batches(book, item, recipe.multiple),
+        },
+      }
+
       step_of[item] = @find_or_add(step)
     }
   }
@@ -325,15 +361,31 @@ fn supply_for(book: Book, line: Line, step_of: Map<ItemId, Size>) -> Supply? {
     fails Problem(problem) and problem.blames(line, book.items[line.item])
   }
 
-  item = book.items[line.item]
-  :recipe(recipe) = item.kind else return none
+  if book.items[line.item].kind is not :recipe(_) { return none }
 
   step = step_of.get(line.item) else panic("a recipe comes before those that call for it")
-  if line.amount.batch_count() is some(batches) { return Supply { step, batches } }
-  yield = recipe.yield else fail Problem {
+  Supply { step, batches: in_batches(book, line) }
+}
+
+fn limit_in_batches(book: Book, item: ItemId, stated: Stated?) -> Fraction? {
+  claim if succeeds { is_in_batches(book, item, stated, result) }
+  claim if fails Problem(problem) { is_guessed_limit(book, item, stated, problem) }
+
+  in_batches(book, (try stated).as_line(item))
+}
+
+fn in_batches(book: Book, line: Line) -> Fraction {
+  claim match batches_for(book, line.item, line.amount.value()) {
+    some(batches) => succeeds and result.value() == batches
+    none => fails Problem(problem) and problem.blames(line, book.items[line.item])
+  }
+
+  item = book.items[line.item]
+  if line.amount.batch_count() is some(batches) { return batches }
+  yield = book.yield(line.item) else fail Problem {
     place: line.place,
     message: "\"{item.name}\" has no yield, so it can only be called for in batches",
   }
 
-  Supply { step, batches: book.multiple(line, yield, "its yield", item.place) }
+  book.multiple(line, yield, "its yield", item.place)
 }

@@ -100,3 +100,16 @@ test "a batch of one recipe isn't taken for a batch of another" {
   expect recipes_made(sauces + menu + "replace: 1 batch stock -> 2 batches broth" + headings)
     == ["broth"]
 }
+
+test "a minimum or a multiple that can't be compared with its yield is refused at its line" {
+  field = each("minimum", "multiple")
+  dish = "1 l water; dish d; guests: 1000; 1 batch soup"
+  expect refusal("recipe soup; yield: 2 l; {field}: 1 g; {dish}")
+    == "in:3: \"soup\" is measured by weight here, but its yield (in:1) is by volume, and no "
+      + "density is stated for it"
+  expect refusal("recipe soup; yield: 2 l; density: 1 g/ml; {field}: 1 portion; {dish}")
+    == "in:4: \"soup\" is measured in portions here, but its yield (in:1) is by volume, and one "
+      + "can't be converted to the other"
+  expect refusal("recipe soup; {field}: 1 l; {dish}")
+    == "in:2: \"soup\" has no yield, so it can only be called for in batches"
+}

@@ -2,6 +2,7 @@
 import unicode
 import ./amount { Amount, System }
 import ./book { Book, ItemId }
+import ./fraction
 import ./schedule { Part, Schedule }
 import ./totals { Totals }
 
@@ -120,12 +121,17 @@ fn Sheets.step(self, at: Int, dishes: [Text]) -> Text {
     in_batches
   }
 
+  per_batch = @book.yield(step.recipe) else Amount(fraction.whole(1), :batch)
+  left_over = @totals.left_over[at].map(
+    extra => "  Left over: {per_batch.scaled(extra).written(@units)}\n"
+  ) else ""
+
   var rows = List<List<Text>>()
   for part in step.parts {
     rows.push(["    {part.amount.scaled(batches).written(@units)}", @label(part)])
   }
 
-  "Step {at + 1}: {@title(at)}{for_line(dishes)}  Make: {output}\n"
+  "Step {at + 1}: {@title(at)}{for_line(dishes)}  Make: {output}\n{left_over}"
     + unicode.format_table(rows, [:right])
 }
 

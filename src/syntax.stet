@@ -13,6 +13,8 @@ pub type Statement =
   | allergens(Allergens)
   | density(Density)
   | yield(Amount)
+  | minimum(Amount)
+  | multiple(Amount)
   | guests(Int)
   | spare(Spare)
   | replace(Replacement)
@@ -65,12 +67,14 @@ fn parse_detail(text: Str) -> Statement {
     ("allergens", some(value)) => :allergens(parse_allergens(as_seen(value)))
     ("density", some(value)) => :density(parse_density(value))
     ("yield", some(value)) => :yield(parse_yield(value))
+    ("minimum", some(value)) => :minimum(parse_amount("minimum", value))
+    ("multiple", some(value)) => :multiple(parse_amount("multiple", value))
     ("guests", some(value)) => :guests(parse_guests(value))
     ("spare", some(value)) => :spare(parse_spare(value))
     ("replace", some(value)) => :replace(parse_replacement(value))
     else => fail Mistake {
       message: "can't read \"{text}\". A line begins with an amount, or with one of: ingredient, "
-        + "recipe, dish, allergens:, density:, yield:, guests:, spare:, replace:",
+        + "recipe, dish, allergens:, density:, yield:, minimum:, multiple:, guests:, spare:, replace:",
     }
   }
 }
@@ -147,6 +151,13 @@ fn parse_yield(text: Str) -> Amount {
   fail Mistake {
     message: "a yield is one amount, as in \"2 l\", \"1.5 kg\" or \"10 portions\", "
       + "but found \"{text}\"",
+  }
+}
+
+fn parse_amount(field: Str, text: Str) -> Amount {
+  if leading_amount(text) is some((amount, "")) { return amount }
+  fail Mistake {
+    message: "a {field} is one amount, as in \"2 l\" or \"30 each\", but found \"{text}\"",
   }
 }
 

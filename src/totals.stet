@@ -7,9 +7,13 @@ import ./fraction { Fraction }
 import ./rational { Rational, zero }
 import ./schedule { Part, Plate, Schedule, Step }
 
-// `batches` has how many to make at each step. An ingredient has one amount for each measure that
-// it's called for in.
-pub data Totals { batches: List<Fraction>, ingredients: Map<ItemId, List<Amount>> }
+// `batches` has how many to make at each step, and `left_over` how many of those nothing draws on.
+// An ingredient has one amount for each measure that it's called for in.
+pub data Totals {
+  batches: List<Fraction>,
+  left_over: List<Fraction?>,
+  ingredients: Map<ItemId, List<Amount>>,
+}
 
 // What a part can draw on: a step's batches, or an ingredient in one measure.
 pub spec type Source = step(Size) | ingredient(ItemId, Measure)
@@ -87,10 +91,20 @@ spec fn Demand.on(self, source: Source) -> Rational {
 }
 
 pub fn for_schedule(book: Book, schedule: Schedule) -> Totals {
-  // Each step makes exactly what the plates and the other steps draw from it.
-  claim result.batches.size == schedule.steps.size
+  // Each step makes the least that its limits allow, and that covers what the plates and the other
+  // steps draw from it.
+  claim result.batches.size == schedule.steps.size == result.left_over.size
+  claim every at, made in result.batches {
+    schedule.steps[at].limits.is_just_enough(
+      made.value(),
+      drawn(book, schedule, result.batches, :step(at)),
+    )
+  }
+
+  // Nothing runs short, and all that's made is either drawn or left over.
   claim every at, made in result.batches {
     made.value() == drawn(book, schedule, result.batches, :step(at))
+      .plus(result.left_over[at]?.value() else zero())
   }
 
   // The pull list has exactly what they draw from stores, going only by each item's own density.
@@ -117,26 +131,37 @@ pub fn for_schedule(book: Book, schedule: Schedule) -> Totals {
   }
 
   // Only later steps draw on a step, so going backward finds each one's demand complete.
-  var batches = List<Fraction>()
+  var batches = List<Fraction>(), left_over = List<Fraction?>()
   for at, step in reverse schedule.steps {
-    invariant batches.size == schedule.steps.size - at
+    invariant batches.size == schedule.steps.size - at == left_over.size
     invariant every source: Source {
       demand.on(source) == drawn_by_plates(book, schedule.plates, source)
         .plus(drawn_by_steps(schedule.steps[at..], batches.reversed(), source))
     }
 
     invariant every done, made in batches {
+      schedule.steps[schedule.steps.size - 1 - done].limits.is_just_enough(
+        made.value(),
+        demand.on(:step(schedule.steps.size - 1 - done)),
+      )
+    }
+
+    invariant every done, made in batches {
       made.value() == demand.on(:step(schedule.steps.size - 1 - done))
+        .plus(left_over[done]?.value() else zero())
     }
 
     needed = copy demand.batches.get(at) else panic("every step supplies a plate or a later step")
-    proof one_more_step(book, schedule, at, batches, needed)
-    demand.add(step.parts, needed)
-    batches.push(needed)
+    raised = step.limits.raised(needed)
+    proof one_more_step(book, schedule, at, batches, raised)
+    demand.add(step.parts, raised)
+    left_over.push(raised.excess_over(needed))
+    batches.push(raised)
   }
 
   batches.reverse()
-  Totals { batches, ingredients: demand.pull_list(book) }
+  left_over.reverse()
+  Totals { batches, left_over, ingredients: demand.pull_list(book) }
 }
 
 fn Demand.pull_list(self, book: Book) -> Map<ItemId, List<Amount>> {

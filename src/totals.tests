@@ -65,3 +65,12 @@ test "a recipe keeps its stated yield and density after a substitution" {
     + "dish d; guests: 1; 100 ml roux; replace: 100 g butter -> 50 g oil"
   expect total(menu, "oil") == [of(50, :gram)]
 }
+
+test "a step is raised by its exact need, and not its printed one" {
+  stock = "recipe stock; yield: 3 l; multiple: 1 l; 1 kg bones; dish d; guests: 3; "
+  expect totals_of(book_of(stock + "1/3 l stock")).left_over == [none]
+
+  over = totals_of(book_of(stock + "0.3333334 l stock"))
+  expect over.batches == [fraction.ratio(2, 3)]
+  expect over.left_over == [fraction.ratio(9_999_998, 30_000_000)]
+}
