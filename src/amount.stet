@@ -114,7 +114,10 @@ pub fn Density.of(one: Amount, other: Amount) -> Density? {
   }
 }
 
-pub type Mismatch = no_density | unrelated_measures
+pub table Mismatch   | obstacle: Str {
+  no_density         | "no density is stated for it"
+  unrelated_measures | "one can't be converted to the other"
+}
 
 pub fn Amount.converted(self, measure: Measure, density: Density?) -> Amount {
   // Without a density, no amount ever changes its measure.

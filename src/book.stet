@@ -10,7 +10,13 @@ pub type ItemId = index of Book.items
 
 // Anything that a line can call for. `place` is its heading, or the first line that names it if it
 // has none.
-pub data Item { name: Text, place: Place, kind: Kind, density: Density? = none }
+pub data Item {
+  name: Text,
+  place: Place,
+  kind: Kind,
+  density: Density? = none,
+  pack: Stated? = none,
+}
 
 pub type Kind = ingredient(Allergens) | recipe(Recipe) | undeclared
 
@@ -152,15 +158,38 @@ pub fn Book.multiple(
   wanted = @without_batches(line.item, line.amount) else line.amount
   unit = @without_batches(line.item, basis) else basis
   wanted.multiple_of(unit, item.density) catch mismatch {
-    obstacle = match mismatch {
-      :no_density => "no density is stated for it"
-      :unrelated_measures => "one can't be converted to the other"
-    }
-
     fail Problem {
       place: line.place,
       message: "\"{item.name}\" is measured {wanted.measure.description} here, but "
-        + "{basis_name} ({basis_place}) is {unit.measure.description}, and {obstacle}",
+        + "{basis_name} ({basis_place}) is {unit.measure.description}, and {mismatch.obstacle}",
+    }
+  }
+}
+
+// How many packs hold so much of an item, going only by its own density. It's none if the item has
+// no pack, or if that would take a guess.
+pub spec fn Item.packs_for(self, quantity: Quantity) -> Rational? {
+  size = (try @pack).amount.value()
+  (try quantity.size_in(size.measure, @density)).over(size.size)
+}
+
+// Returns how many packs the line uses, or none if its item has no pack.
+pub fn Book.packs(self, line: Line) -> Fraction? {
+  spec used = @items[line.item]
+  claim match (used.pack, used.packs_for(line.amount.value())) {
+    (none, _) => succeeds and result is none
+    (some(_), some(exact)) => succeeds and result is some(packs) and packs.value() == exact
+    (some(stated), none) =>
+      fails Problem(problem) and problem.blames(stated.as_line(line.item), used)
+  }
+
+  item = @items[line.item]
+  pack = try item.pack
+  line.amount.multiple_of(pack.amount, item.density) catch mismatch {
+    fail Problem {
+      place: pack.place,
+      message: "\"{item.name}\" is packed {pack.amount.measure.description} here, but its use "
+        + "({line.place}) is {line.amount.measure.description}, and {mismatch.obstacle}",
     }
   }
 }

@@ -18,13 +18,13 @@ pub fn read(sources: [Source]) -> Book {
 }
 
 table Heading | takes: Str {
-  ingredient  | "an ingredient takes only allergens: and density:"
+  ingredient  | "an ingredient takes only allergens:, density: and pack:"
   recipe      | "a recipe takes only yield:, density:, minimum:, multiple: and what goes into it"
   dish        | "a dish takes only guests:, spare:, replace: and what each guest is served"
 }
 
 table allows(heading: Heading, statement: Statement) -> Bool {
-  :ingredient | :allergens(_) or :density(_)              => true
+  :ingredient | :allergens(_) or :density(_) or :pack(_)  => true
   :recipe     | :component(_) or :yield(_) or :density(_) => true
   :recipe     | :minimum(_) or :multiple(_)               => true
   :dish       | :component(_) or :guests(_) or :spare(_) or :replace(_) => true
@@ -39,6 +39,7 @@ type Section {
   lines: List<Line> = [],
   allergens: Allergens? = none,
   density: Density? = none,
+  pack: Stated? = none,
   yield: Amount? = none,
   minimum: Stated? = none,
   multiple: Stated? = none,
@@ -83,6 +84,8 @@ fn Reader.add(edit self, statement: Statement, place: Place) {
     }
     :allergens(value) => set_once(edit @section_for(statement, place).allergens, value, place)
     :density(value) => set_once(edit @section_for(statement, place).density, value, place)
+    :pack(amount) =>
+      set_once(edit @section_for(statement, place).pack, Stated { amount, place }, place)
     :yield(value) => set_once(edit @section_for(statement, place).yield, value, place)
     :minimum(amount) =>
       set_once(edit @section_for(statement, place).minimum, Stated { amount, place }, place)
@@ -177,7 +180,13 @@ fn Reader.declare(edit self, section: Section, take kind: Kind) {
   id = @id_of(section.name, section.place)
   edit item = @book.items[id]
   if item.kind is not :undeclared { fail duplicate(section, item.place) }
-  item = Item { name: section.name, place: section.place, kind, density: section.density }
+  item = Item {
+    name: section.name,
+    place: section.place,
+    kind,
+    density: section.density,
+    pack: section.pack,
+  }
 }
 
 fn Reader.add_dish(edit self, section: Section) {

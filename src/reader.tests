@@ -82,7 +82,7 @@ test "a line has to suit its section" {
   expect refusal("recipe sauce; allergens: none")
     == "in:2: a recipe takes only yield:, density:, minimum:, multiple: and what goes into it"
   expect refusal("ingredient pesto; 10 g pine nuts")
-    == "in:2: an ingredient takes only allergens: and density:"
+    == "in:2: an ingredient takes only allergens:, density: and pack:"
   expect refusal("dish soup; yield: 1 l")
     .starts_with("in:2: a dish takes only guests:, spare:, replace:")
 }
@@ -117,4 +117,10 @@ test "a minimum or a multiple is given once, and only in a recipe" {
   line = "{each("minimum", "multiple")}: 1 l"
   expect refusal("recipe r; {line}; {line}") == "in:3: this is already given in this section"
   expect refusal("{each("dish", "ingredient")} x; {line}").contains("takes only")
+}
+
+test "a pack is given once, and only for an ingredient" {
+  expect refusal("ingredient x; pack: 1 l; pack: 1 kg")
+    == "in:3: this is already given in this section"
+  expect refusal("{each("dish", "recipe")} x; pack: 1 l").contains("takes only")
 }

@@ -15,8 +15,9 @@ pub data Step { recipe: ItemId, parts: List<Part>, limits: Limits }
 // What one guest is served, and the step that makes each recipe in it, at any level.
 pub data Plate { parts: List<Part>, step_of: Map<ItemId, Size> }
 
-// A line, after any substitution. An ingredient has no supply.
-pub data Part { item: ItemId, amount: Amount, replaces: ItemId?, supply: Supply? }
+// A line, after any substitution. An ingredient has no supply, and `packs` is how many of its packs
+// the part uses, if it has a pack.
+pub data Part { item: ItemId, amount: Amount, replaces: ItemId?, supply: Supply?, packs: Fraction? }
 
 // The step that makes a part, and how many of its batches the part takes.
 pub data Supply { step: Size, batches: Fraction }
@@ -63,12 +64,22 @@ spec fn is_part_for(
   part.item == dish.substitutions.stand_in(line.item)
     and (dish.substitutions.by_original.has(line.item) or part.amount == line.amount)
     and expansion.quantity_used(book, dish, line) == part.amount.value()
+    and is_in_packs(book, part)
     and match part.supply {
       some(supply) => step_of.has(part.item)
         and step_of[part.item] == supply.step
         and batches_for(book, part.item, part.amount.value()) == supply.batches.value()
       none => recipe_of(book, part.item) is none
     }
+}
+
+// Whether the part has its amount in packs, just if its item has a pack.
+spec fn is_in_packs(book: Book, part: Part) -> Bool {
+  item = book.item(part.item) else return false
+  match part.packs {
+    some(packs) => item.packs_for(part.amount.value()) == packs.value()
+    none => item.pack is none
+  }
 }
 
 // How many batches of a recipe make this much of it, or none if that would take a guess.
@@ -89,12 +100,22 @@ spec fn unmeasurable(book: Book, dish: Dish, line: Line) -> ItemId? {
   }
 }
 
+// The line that would take a guess, with the item to blame, if there is one. It's either this line,
+// or the pack of what goes in for it.
+spec fn guess_for(book: Book, dish: Dish, line: Line) -> Line? {
+  if unmeasurable(book, dish, line) is some(item) { return Line { ..line, item } }
+  used = dish.substitutions.stand_in(line.item)
+  found = try book.item(used)
+  quantity = try expansion.quantity_used(book, dish, line)
+  if found.packs_for(quantity) is none { found.pack?.as_line(used) } else { none }
+}
+
 // Whether the problem is at one of the lines that would take a guess, and names the item there.
 spec fn is_guess_among(book: Book, dish: Dish, lines: [Line], problem: Problem) -> Bool {
   any line in lines {
-    unmeasurable(book, dish, line) is some(id)
-      and book.item(id) is some(item)
-      and problem.blames(line, item)
+    guess_for(book, dish, line) is some(guess)
+      and book.item(guess.item) is some(item)
+      and problem.blames(guess, item)
   }
 }
 
@@ -149,7 +170,7 @@ spec fn makes_just(book: Book, contents: Set<ItemId>, plate: Plate) -> Bool {
 }
 
 // A dish is only refused for an undefined name beside a substitution, an idle substitution, a loop,
-// or a line, a minimum or a multiple that would take a guess.
+// or a line, a minimum, a multiple or a pack that would take a guess.
 spec fn is_reason_to_stop(book: Book, dish: Dish, problem: Problem) -> Bool {
   (expansion.refuse_undefined_names(book, dish) fails Problem(undefined) and undefined == problem)
     or (expansion.refuse_idle_substitutions(book, dish) fails Problem(idle) and idle == problem)
@@ -331,22 +352,23 @@ fn parts_for(book: Book, dish: Dish, lines: [Line], step_of: Map<ItemId, Size>) 
 
 fn part_for(book: Book, dish: Dish, written: Line, step_of: Map<ItemId, Size>) -> Part {
   claim if succeeds { is_part_for(book, dish, result, written, step_of) }
-  claim match unmeasurable(book, dish, written) {
-    some(item) =>
-      fails Problem(problem) and book.item(item) is some(blamed) and problem.blames(written, blamed)
+  claim match guess_for(book, dish, written) {
+    some(guess) => fails Problem(problem)
+      and book.item(guess.item) is some(blamed)
+      and problem.blames(guess, blamed)
     none => succeeds
   }
 
   line = expansion.substituted(book, dish, written)
   substitution = dish.substitutions.by_original.get(written.item)
-  supply = supply_for(book, line, step_of) catch problem {
+  (supply, packs) = (supply_for(book, line, step_of), book.packs(line)) catch problem {
     cause = substitution else fail problem
     note = "It replaces \"{book.name(written.item)}\" ({cause.place})"
     fail Problem { ..problem, message: "{problem.message}. {note}" }
   }
 
   replaces: ItemId? = if substitution is none { none } else { written.item }
-  Part { item: line.item, amount: line.amount, replaces, supply }
+  Part { item: line.item, amount: line.amount, replaces, supply, packs }
 }
 
 fn supply_for(book: Book, line: Line, step_of: Map<ItemId, Size>) -> Supply? {

@@ -113,3 +113,15 @@ test "a minimum or a multiple that can't be compared with its yield is refused a
   expect refusal("recipe soup; {field}: 1 l; {dish}")
     == "in:2: \"soup\" has no yield, so it can only be called for in batches"
 }
+
+test "a pack is compared with each use, after substitutions" {
+  oil = "ingredient oil; pack: 1 l; ingredient butter; density: 1 g/ml; pack: 4 each; "
+  menu = "recipe roux; 1 g butter; dish d; guests: 1; 1 ml oil; 1 batch roux"
+  expect refusal(oil + menu)
+    == "in:5: \"butter\" is packed by the piece here, but its use (in:7) is by weight, and one "
+      + "can't be converted to the other"
+  expect refusal(oil + menu + "; replace: butter -> oil")
+    == "in:2: \"oil\" is packed by volume here, but its use (in:7) is by weight, and no density is "
+      + "stated for it. It replaces \"butter\" (in:12)"
+  expect refusal(oil + menu + "; replace: 1 g butter -> 1 ml oil") == "accepted"
+}

@@ -47,13 +47,22 @@ fn changes_by_step(steps: Schedule) -> List<List<Change>> {
 pub fn Sheets.pull_list(self) -> Text {
   entries =
     @totals.ingredients.entry_list().sorted_by(entry => unicode.name_key(@book.name(entry.key)))
-  rows = entries.map(entry => {
-    amounts = entry.value.map(total => total.written(@units)).join(" + ")
-    row: List<Text> = ["  {amounts}", @book.name(entry.key)]
-    row
-  })
+  unicode.format_table(entries.map(entry => @pull_row(entry.key, entry.value)), [:right])
+}
 
-  unicode.format_table(rows, [:right])
+fn Sheets.pull_row(self, id: ItemId, used: [Amount]) -> List<Text> {
+  item = @book.items[id]
+  pack =
+    item.pack else return ["  {used.map(total => total.written(@units)).join(" + ")}", item.name]
+
+  packs = @totals.packs.get(id) else panic("each use of a packed ingredient is counted in packs")
+  count = packs.count.rounded()
+  var note = if count == "1" { "1 pack" } else { "{count} packs" }
+  if packs.left_over is some(extra) {
+    note.add(", {pack.amount.scaled(extra).written(@units)} left over")
+  }
+
+  ["  {pack.amount.scaled(packs.count).written(@units)}", "{item.name} ({note})"]
 }
 
 pub fn Sheets.steps(self) -> List<Text> {

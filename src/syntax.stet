@@ -12,6 +12,7 @@ pub type Statement =
   | component(Measured)
   | allergens(Allergens)
   | density(Density)
+  | pack(Amount)
   | yield(Amount)
   | minimum(Amount)
   | multiple(Amount)
@@ -66,6 +67,7 @@ fn parse_detail(text: Str) -> Statement {
   match (field.trim().lower_ascii(), after_colon?.trim()) {
     ("allergens", some(value)) => :allergens(parse_allergens(as_seen(value)))
     ("density", some(value)) => :density(parse_density(value))
+    ("pack", some(value)) => :pack(parse_amount("pack", value))
     ("yield", some(value)) => :yield(parse_yield(value))
     ("minimum", some(value)) => :minimum(parse_amount("minimum", value))
     ("multiple", some(value)) => :multiple(parse_amount("multiple", value))
@@ -74,7 +76,8 @@ fn parse_detail(text: Str) -> Statement {
     ("replace", some(value)) => :replace(parse_replacement(value))
     else => fail Mistake {
       message: "can't read \"{text}\". A line begins with an amount, or with one of: ingredient, "
-        + "recipe, dish, allergens:, density:, yield:, minimum:, multiple:, guests:, spare:, replace:",
+        + "recipe, dish, allergens:, density:, pack:, yield:, minimum:, multiple:, guests:, "
+        + "spare:, replace:",
     }
   }
 }

@@ -105,12 +105,13 @@ test "spare plates are a whole number or a percentage" {
   expect parse_line("spare: {unclear}") fails Mistake { .. }
 }
 
-test "a minimum or a multiple is one amount" {
+test "a pack, a minimum or a multiple is one amount" {
+  expect parse_line("pack: 30 each") == :pack(amount_of(30, 1, :piece))
   expect parse_line("Minimum: 1 1/2 l") == :minimum(amount_of(3, 2, :liter))
   expect parse_line("multiple: 1/3 batch") == :multiple(amount_of(1, 3, :batch))
 
   unclear = each("", "2", "l", "0 l", "-1 l", "2 l stock", "1 lb 8 oz", "5%")
-  expect parse_line("{each("minimum", "multiple")}: {unclear}") fails Mistake { .. }
+  expect parse_line("{each("pack", "minimum", "multiple")}: {unclear}") fails Mistake { .. }
 }
 
 test "a substitution has amounts on both sides, or on neither" {

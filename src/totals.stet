@@ -13,16 +13,29 @@ pub data Totals {
   batches: List<Fraction>,
   left_over: List<Fraction?>,
   ingredients: Map<ItemId, List<Amount>>,
+  packs: Map<ItemId, Packs>,
 }
 
-// What a part can draw on: a step's batches, or an ingredient in one measure.
-pub spec type Source = step(Size) | ingredient(ItemId, Measure)
+// How many whole packs of an ingredient to pull, and how many of them aren't used.
+pub data Packs { count: Fraction, left_over: Fraction? }
+
+// Whether these are the fewest whole packs that cover what's used, with all the rest left over.
+spec fn are_packs_for(pulled: Packs?, used: Rational) -> Bool {
+  packs = pulled else return used == zero()
+  packs.count.value() == used.ceiling()
+    and packs.count.value() == used.plus(packs.left_over?.value() else zero())
+}
+
+// What a part can draw on: a step's batches, an ingredient in one measure, or its packs.
+pub spec type Source = step(Size) | ingredient(ItemId, Measure) | packs(ItemId)
 
 spec fn drawn_by_part(part: Part, times: Rational, source: Source) -> Rational {
   match (part.supply, source) {
     (some(supply), :step(at)) if supply.step == at => supply.batches.value().times(times)
     (none, :ingredient(item, measure)) if part.item == item and part.amount.measure == measure =>
       part.amount.value().size.times(times)
+    (none, :packs(item)) if part.item == item and part.packs is some(packs) =>
+      packs.value().times(times)
     else => zero()
   }
 }
@@ -80,13 +93,18 @@ spec fn listed(
   }
 }
 
-type Demand { batches: Map<Size, Fraction> = Map(), ingredients: Map<ItemId, List<Amount>> = Map() }
+type Demand {
+  batches: Map<Size, Fraction> = Map(),
+  ingredients: Map<ItemId, List<Amount>> = Map(),
+  packs: Map<ItemId, Fraction> = Map(),
+}
   claim every _, amounts in @ingredients { has_each_measure_once(amounts) }
 
 spec fn Demand.on(self, source: Source) -> Rational {
   match source {
     :step(at) => @batches.get(at)?.value() else zero()
     :ingredient(item, measure) => size_in(@ingredients.get(item) else [], measure)
+    :packs(item) => @packs.get(item)?.value() else zero()
   }
 }
 
@@ -119,6 +137,11 @@ pub fn for_schedule(book: Book, schedule: Schedule) -> Totals {
         book.item(item)?.density,
       )
     }
+  }
+
+  // An ingredient that has a pack is pulled in the fewest that cover all its uses.
+  claim every item: ItemId {
+    are_packs_for(result.packs.get(item), drawn(book, schedule, result.batches, :packs(item)))
   }
 
   var demand = Demand {}
@@ -161,7 +184,19 @@ pub fn for_schedule(book: Book, schedule: Schedule) -> Totals {
 
   batches.reverse()
   left_over.reverse()
-  Totals { batches, left_over, ingredients: demand.pull_list(book) }
+  Totals { batches, left_over, ingredients: demand.pull_list(book), packs: demand.whole_packs() }
+}
+
+fn Demand.whole_packs(self) -> Map<ItemId, Packs> {
+  claim every item: ItemId { are_packs_for(result.get(item), @on(:packs(item))) }
+
+  var packs = Map<ItemId, Packs>()
+  for item, used in @packs {
+    count = used.ceiling()
+    packs[item] = Packs { count, left_over: count.excess_over(used) }
+  }
+
+  packs
 }
 
 fn Demand.pull_list(self, book: Book) -> Map<ItemId, List<Amount>> {
@@ -223,6 +258,10 @@ fn Demand.add_part(edit self, part: Part, times: Fraction) {
     @batches[supply.step] = @batches.get(supply.step)?.plus(more) else more
   } else {
     add_by_measure(edit @ingredients.get_or_insert(part.item, []), part.amount.scaled(times))
+    if part.packs is some(packs) {
+      more = packs.times(times)
+      @packs[part.item] = @packs.get(part.item)?.plus(more) else more
+    }
   }
 }
 
