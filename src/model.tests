@@ -43,6 +43,9 @@ pub data Entry {
   density: F64? = none,
   yield: Measured? = none,
   lines: List<Measured> = [],
+  minimum: Measured? = none,
+  multiple: Measured? = none,
+  pack: Measured? = none,
 }
 
 pub data Swap { original: Measured, replacement: Measured, has_rate: Bool }
@@ -159,6 +162,25 @@ pub fn random_kitchen_with_extras(seed: u64) -> Kitchen {
     }
   }
 
+  for item in ingredient_count..item_count {
+    if rng.below(3) == 0 {
+      kitchen.entries[item].minimum = random_line(edit rng, kitchen.entries, item)
+    }
+
+    if rng.below(3) == 0 {
+      kitchen.entries[item].multiple = random_line(edit rng, kitchen.entries, item)
+    }
+  }
+
+  // A pack goes by one of its ingredient's uses, or nearly all would be refused.
+  uses = kitchen.courses.flat_map(course => kitchen.usage(course).keys()) catch _ { return kitchen }
+  for item in 0..ingredient_count {
+    if kitchen.entries[item].is_defined and rng.below(3) == 0 {
+      base = uses.first_where(key => key.0 == item)?.1 else random_base(edit rng)
+      kitchen.entries[item].pack = random_comparable(edit rng, item, base)
+    }
+  }
+
   kitchen
 }
 
@@ -202,9 +224,23 @@ pub fn Kitchen.text(self) -> Text {
     if entry.allergens is some(allergens) { text.add("allergens: {allergens}\n") }
     if entry.density is some(density) { text.add("density: {density} g/ml\n") }
     if entry.yield is some(yield) { text.add("yield: {yield.number} {yield.unit}\n") }
+    for (field, stated) in entry.extras() { text.add("{field}: {stated.number} {stated.unit}\n") }
   }
 
   text
+}
+
+fn Entry.extras(self) -> List<(Text, Measured)> {
+  var extras = List<(Text, Measured)>()
+  if @minimum is some(minimum) { extras.push(("minimum", minimum)) }
+  if @multiple is some(multiple) { extras.push(("multiple", multiple)) }
+  if @pack is some(pack) { extras.push(("pack", pack)) }
+  extras
+}
+
+// Fails if a minimum, a multiple or a pack of the line's item would take a guess.
+fn Kitchen.compare_extra(self, line: Measured, stated: Measured) {
+  _ = if line.item < ingredient_count { @multiple(line, stated) } else { @batches(stated) }
 }
 
 // Returns the number of a section's first line in the text.
@@ -301,6 +337,7 @@ fn Kitchen.cook(
   for written in lines {
     line = @swapped(course, written)
     if line.item != written.item { replaced.add(written.item) }
+    for (_, stated) in @entries[line.item].extras() { @compare_extra(line, stated) }
     if line.item < ingredient_count {
       usage.get_or_insert((line.item, line.unit), 0.0) += line.number * times
     } else {
@@ -346,7 +383,20 @@ fn Kitchen.find_missing_densities(
     } catch refused {
       if refused.needs_density is some(needed) { found.add((first_line + at, needed)) }
     }
+
+    for (field, stated) in @entries[item].extras() {
+      @compare_extra(@swapped(course, written), stated) catch refused {
+        if refused.needs_density == item { found.add((@line_of(field, item), item)) }
+      }
+    }
   }
+}
+
+fn Kitchen.line_of(self, field: Str, item: Int) -> Int {
+  first = @line_below(if item < ingredient_count { "ingredient x{item}" } else { "recipe x{item}" })
+  first
+    + (@text().lines()[first - 1..].find_where(line => line.starts_with(field))
+      else panic("no {field}"))
 }
 
 // Whether the kitchen could be cooked if everything in it had a density.

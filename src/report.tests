@@ -9,6 +9,7 @@ data Sheet {
   recipe: Int?,
   batches: F64,
   rows: List<Row>,
+  left_over: F64 = 0.0,
   title: Text = "",
   dishes: List<Text> = [],
 }
@@ -57,7 +58,13 @@ fn step_sheet(kitchen: Kitchen, lines: [Str]) -> Sheet {
   expect is_near(kitchen.batches(measured(recipe, made[1], made[2])), batches, 2)
   title = lines[0].words().list()[2..].join(" ")
   dishes = lines[1].trim_prefix("  For: ").split_text("; ").map(name => "{name}")
-  Sheet { recipe, batches, rows: lines[3..].map(line => row(line, 0)), title, dishes }
+  sheet = Sheet { recipe, batches, rows: [], title, dishes }
+  [number_left, unit_left] = (lines[3].strip_prefix("  Left over: ") else "").words().list()
+    else return Sheet { ..sheet, rows: lines[3..].map(line => row(line, 0)) }
+
+  extra = measured(recipe, number_left, unit_left)
+  expect extra.number > 0.0 and extra.unit == measured(recipe, made[1], made[2]).unit
+  Sheet { ..sheet, rows: lines[4..].map(line => row(line, 0)), left_over: kitchen.batches(extra) }
 }
 
 fn plate_sheet(lines: [Str], dish: Int, course: Course) -> Sheet {
@@ -80,6 +87,8 @@ fn plate_sheet(lines: [Str], dish: Int, course: Course) -> Sheet {
 fn is_near(found: F64, expected: F64, roundings: Int) -> Bool {
   (found - expected).abs() <= expected * 0.000501 * F64(roundings)
 }
+
+fn is_at_most(found: F64, limit: F64) -> Bool { found <= limit or is_near(found, limit, 1) }
 
 // The longest path reads a row of the plate, and then two numbers at each of four steps.
 const roundings_on_a_path = 9
@@ -111,14 +120,78 @@ fn expect_no_shortage_or_waste(kitchen: Kitchen, steps: [Sheet], plates: [Sheet]
   rows = steps.flat_map(sheet => sheet.rows) + plates.flat_map(sheet => sheet.rows)
   for at, step in steps {
     drawn = rows.filter(row => row.step == at).map(row => kitchen.batches(row.measured)).sum()
-    expect is_near(drawn, step.batches, 2)
+    expect is_near(drawn + step.left_over, step.batches, 2)
+    expect_limits_met(kitchen, step)
   }
 }
 
-fn expect_pull_list(kitchen: Kitchen, lines: [Str], usages: [Usage]) {
+fn expect_limits_met(kitchen: Kitchen, step: Sheet) {
+  recipe = kitchen.entries[step.recipe else panic("a step makes a recipe")]
+  minimum = recipe.minimum.map(stated => kitchen.batches(stated)) else 0.0
+  multiple = recipe.multiple.map(stated => kitchen.batches(stated)) else 0.0
+  expect is_at_most(minimum, step.batches)
+  if multiple > 0.0 {
+    expect is_near(step.batches, (step.batches / multiple).round() * multiple, 1)
+  }
+
+  // Any less would run short, or miss the minimum.
+  expect is_at_most(step.left_over, multiple) or is_at_most(step.batches, minimum + multiple)
+}
+
+// Returns all that goes into the steps' leftovers.
+fn cook_leftovers(kitchen: Kitchen, steps: [Sheet]) -> Usage {
+  var usage = Map<(Int, Text), F64>()
+  for step in steps {
+    if step.left_over > 0.0 {
+      cook(kitchen, steps, step.rows, step.left_over / step.batches, edit usage)
+    }
+  }
+
+  usage
+}
+
+// Checks a row such as "60 each x1 (2 packs, 19 each left over)".
+fn expect_packs(kitchen: Kitchen, line: Str, usages: [Usage], roundings: Int) {
+  [digits, unit, name, count_text, noun, ..] = line.words().list() else panic("too short: {line}")
+  item = numbered(name)
+  pack = kitchen.entries[item].pack?.in_base_unit() else panic("no pack: {line}")
+  count = number(count_text.trim_prefix("("))
+  pulled = measured(item, digits, unit)
+  expect count == count.round() and noun.starts_with("packs") == (count > 1.0)
+  expect pulled.unit == pack.unit and is_near(pulled.number, count * pack.number, 1)
+
+  var total = 0.0
+  for usage in usages {
+    for (used, base), size in usage {
+      if used == item {
+        total += kitchen.number_in(Measured { item, number: size, unit: base }, pack.unit)
+      }
+    }
+  }
+
+  expect total > 0.0
+  if line.strip_suffix(" left over)")?.words().list() is some([.., number_left, unit_left]) {
+    extra = measured(item, number_left, unit_left)
+    expect extra.unit == pack.unit and extra.number > 0.0 and is_at_most(extra.number, pack.number)
+    total += extra.number
+  }
+
+  expect is_near(total, count * pack.number, roundings)
+}
+
+fn expect_pull_list(kitchen: Kitchen, lines: [Str], for_plates: [Usage], leftovers: Usage) {
+  // Only the leftovers are worked out from printed numbers.
+  roundings = if leftovers.is_empty() { 1 } else { 1 + roundings_on_a_path }
+  usages = for_plates + [leftovers]
+  var packed = Set<Int>()
   var expected = Map<(Int, Text), F64>(), found = Map<(Int, Text), F64>()
   for usage in usages {
     for (item, unit), number in usage {
+      if kitchen.entries[item].pack is not none {
+        packed.add(item)
+        continue
+      }
+
       is_weighed = unit == "ml"
         and kitchen.entries[item].density is not none
         and usages.any(other => other.has((item, "g")))
@@ -132,6 +205,13 @@ fn expect_pull_list(kitchen: Kitchen, lines: [Str], usages: [Usage]) {
 
   for line in lines {
     words = line.words().list()
+    if line.ends_with(")") {
+      expect packed.has(numbered(words[2]))
+      _ = packed.swap_remove(numbered(words[2]))
+      expect_packs(kitchen, line, usages, roundings)
+      continue
+    }
+
     for amount in words.chunks(3) {
       total = measured(numbered(words[words.size - 1]), amount[0], amount[1])
       expect not found.has((total.item, total.unit))
@@ -139,7 +219,8 @@ fn expect_pull_list(kitchen: Kitchen, lines: [Str], usages: [Usage]) {
     }
   }
 
-  expect_same(found, expected, 1)
+  expect packed.is_empty()
+  expect_same(found, expected, roundings)
 }
 
 // Whether the rows draw on a step, either themselves or through other steps.
@@ -283,7 +364,7 @@ fn check_kitchen(kitchen: Kitchen, units: System) -> Bool {
   }
 
   expect_no_shortage_or_waste(kitchen, steps, plates)
-  expect_pull_list(kitchen, entries(output, "PULL LIST")[0], usages)
+  expect_pull_list(kitchen, entries(output, "PULL LIST")[0], usages, cook_leftovers(kitchen, steps))
   expect_dishes_named(steps, plates)
   expect_substitutions_marked(kitchen, steps, plates)
   expect_units(output, units)
@@ -317,6 +398,30 @@ test "cooking from the sheets gives each dish what it would have had alone" {
 
 test "any other kitchen agrees with the model too" (seed: u64, units: System) {
   _ = check_kitchen(model.random_kitchen(seed), units)
+}
+
+// The lines that say which steps there are, and who they're for.
+fn step_headings(output: Str) -> List<Str> {
+  output.lines().filter(line => line.starts_with("Step ") or line.starts_with("  For: "))
+}
+
+test "spare plates, minimums, multiples and packs add just what they force" {
+  units = each(System.all)
+  var raised = 0, packed = 0, refused = 0
+  for seed in 0..2000 {
+    kitchen = model.random_kitchen_with_extras(u64(seed))
+    plain = printed(model.random_kitchen(u64(seed)), units) catch _ { continue }
+    if check_kitchen(kitchen, units) {
+      output = printed(kitchen, units)
+      expect step_headings(output) == step_headings(plain)
+      if output.contains("Left over:") { raised += 1 }
+      if output.contains(" pack") { packed += 1 }
+    } else {
+      refused += 1
+    }
+  }
+
+  expect raised > 150 and packed > 150 and refused > 100
 }
 
 test "any kitchen with extras agrees with the model" (seed: u64, units: System) {

@@ -42,3 +42,18 @@ awk 'BEGIN {
 "$PROGRAM" wide > out
 expect_line '100 kg  oil9'
 expect_line 'Step 1010: sauce99 \[oil9 for butter\]'
+
+# Every level is raised, the butter comes in packs, and both dishes have spare plates.
+awk '{ print }
+  /^recipe/ { print "minimum: 10 g\nmultiple: 7 g" }
+  /^dish/ { print "spare: 2.5%" }
+  /^ingredient/ { print "pack: 250 g" }' deep > raised
+"$PROGRAM" raised > out
+expect_line '500 g  butter (2 packs, 192 g left over)'
+expect_line '250 g  oil (1 pack, 236 g left over)'
+expect_line 'Left over: 6 g'
+
+# The thousands of digits add up to exactly two packs.
+awk '{ print } /^ingredient/ { print "pack: 50 g" }' uneven > packed
+"$PROGRAM" packed > out
+expect_line '100 g  salt (2 packs)'
