@@ -83,6 +83,16 @@ proof fn arithmetic(a: Fraction, b: Fraction) {
   rational.arithmetic(p, q, r, s)
 }
 
+proof fn ordering(a: Fraction, b: Fraction) {
+  spec p = a.numerator.value()
+  spec q = a.denominator.value()
+  spec r = b.numerator.value()
+  spec s = b.denominator.value()
+  claim a.value().is_at_most(b.value()) == (p * s <= r * q)
+
+  rational.ordering(p, q, r, s)
+}
+
 pub fn Fraction.plus(self, other: Fraction) -> Fraction {
   claim result.value() == @value().plus(other.value())
 
@@ -100,8 +110,15 @@ pub fn Fraction.excess_over(self, other: Fraction) -> Fraction? {
     none => @value().is_at_most(other.value())
   }
 
+  proof ordering(self, other)
   difference = try @numerator.mul(other.denominator).checked_sub(other.numerator.mul(@denominator))
   if difference.is_zero() { return none }
+  proof rational.subtracting(
+    @numerator.value(),
+    @denominator.value(),
+    other.numerator.value(),
+    other.denominator.value(),
+  )
   in_lowest_terms(difference, @denominator.mul(other.denominator))
 }
 
@@ -135,6 +152,7 @@ pub fn Fraction.over(self, other: Fraction) -> Fraction {
 pub fn Fraction.is_below(self, other: Fraction) -> Bool {
   claim result == not other.value().is_at_most(@value())
 
+  proof ordering(other, self)
   @numerator.mul(other.denominator).compare(other.numerator.mul(@denominator)) < 0
 }
 
@@ -142,6 +160,7 @@ pub fn Fraction.is_below(self, other: Fraction) -> Bool {
 pub fn Fraction.ceiling(self) -> Fraction {
   claim result.value() == @value().ceiling()
 
+  proof rational.ceiling_of_ratio(@numerator.value(), @denominator.value())
   one = Nat.from_u64(1)
   division = @numerator.div_rem(@denominator) else panic("no part of a Fraction is zero")
   numerator = if division.remainder.is_zero() {

@@ -1,4 +1,6 @@
 // A recipe's minimum and multiple, and how they raise what a step makes.
+part proofs/limits
+
 import ./fraction { Fraction }
 import ./rational { Rational }
 
@@ -25,6 +27,8 @@ pub fn Limits.raised(self, needed: Fraction) -> Fraction {
   claim if @minimum is none and @multiple is none { result.value() == needed.value() }
 
   least = if @minimum is some(minimum) and needed.is_below(minimum) { minimum } else { needed }
+  proof larger_of_two(self, needed.value(), least.value())
   multiple = @multiple else return least
+  proof next_multiple(least.value(), multiple.value())
   least.over(multiple).ceiling().times(multiple)
 }

@@ -53,13 +53,19 @@ pub spec fn Rational.over(self, other: Rational) -> Rational {
 }
 
 pub spec fn Rational.is_at_most(self, other: Rational) -> Bool {
+  opaque
+
   @above * other.below <= other.above * @below
 }
 
 pub spec fn Rational.is_whole(self) -> Bool { @below == 1 }
 
 // The smallest whole number that isn't below this one.
-pub spec fn Rational.ceiling(self) -> Rational { ratio(@above.ceil_div(@below), 1) }
+pub spec fn Rational.ceiling(self) -> Rational {
+  opaque
+
+  ratio(@above.ceil_div(@below), 1)
+}
 
 // Two ratios are the same Rational just when they're the same number.
 pub proof fn equal_ratios(a: Int, b: Int, c: Int, d: Int) {
@@ -84,6 +90,81 @@ pub proof fn arithmetic(a: Int, b: Int, c: Int, d: Int) {
   if c > 0 {
     equal_ratios(x.above * y.below, x.below * y.above, a * d, b * c)
   }
+}
+
+pub proof fn subtracting(a: Int, b: Int, c: Int, d: Int) {
+  require a >= 0, b > 0, c >= 0, d > 0, a * d >= c * b
+  claim ratio(c, d).plus(ratio(a * d - c * b, b * d)) == ratio(a, b)
+
+  arithmetic(c, d, a * d - c * b, b * d)
+  equal_ratios(c * (b * d) + (a * d - c * b) * d, d * (b * d), a, b)
+}
+
+pub proof fn ordering(a: Int, b: Int, c: Int, d: Int) {
+  require a >= 0, b > 0, c >= 0, d > 0
+  claim ratio(a, b).is_at_most(ratio(c, d)) == (a * d <= c * b)
+
+  x = ratio(a, b)
+  y = ratio(c, d)
+  prove x.above * b == a * x.below and y.above * d == c * y.below
+  prove (x.above * y.below) * (b * d) == (a * d) * (x.below * y.below)
+  prove (y.above * x.below) * (b * d) == (c * b) * (x.below * y.below)
+  same_order(x.above * y.below, y.above * x.below, b * d, a * d, c * b, x.below * y.below)
+}
+
+pub proof fn comparing(x: Rational, y: Rational) {
+  claim x.is_at_most(y) or y.is_at_most(x)
+  claim (x.is_at_most(y) and y.is_at_most(x)) == (x == y)
+
+  equal_ratios(x.above, x.below, y.above, y.below)
+}
+
+pub proof fn chaining(x: Rational, y: Rational, z: Rational) {
+  claim if x.is_at_most(y) and y.is_at_most(z) { x.is_at_most(z) }
+}
+
+pub proof fn dividing(x: Rational, y: Rational, divisor: Rational) {
+  require divisor.above > 0
+  claim x.over(divisor).is_at_most(y.over(divisor)) == x.is_at_most(y)
+
+  ordering(
+    x.above * divisor.below,
+    x.below * divisor.above,
+    y.above * divisor.below,
+    y.below * divisor.above,
+  )
+}
+
+pub proof fn canceling(x: Rational, factor: Rational) {
+  require factor.above > 0
+  claim x.times(factor).over(factor) == x
+
+  prove x == ratio(x.above, x.below) and factor == ratio(factor.above, factor.below)
+
+  arithmetic(x.above * factor.above, x.below * factor.below, factor.above, factor.below)
+  equal_ratios(
+    x.above * factor.above * factor.below,
+    x.below * factor.below * factor.above,
+    x.above,
+    x.below,
+  )
+}
+
+pub proof fn ceiling_of_ratio(a: Int, b: Int) {
+  require a >= 0, b > 0
+  claim ratio(a, b).ceiling() == ratio(a.ceil_div(b), 1)
+
+  x = ratio(a, b)
+  prove x.above * b == a * x.below
+  same_ceiling(x.above, x.below, a, b)
+}
+
+// A ceiling is whole and covers its number, and no smaller whole number does.
+pub proof fn ceiling_is_least(x: Rational, other: Rational) {
+  claim x.ceiling().is_whole() and x.is_at_most(x.ceiling())
+  claim if other.is_whole() and x.is_at_most(other) { x.ceiling().is_at_most(other) }
+
+  prove x.ceiling().above == x.above.ceil_div(x.below) and x.ceiling().below == 1
 }
 
 pub proof fn adding_zero(x: Rational, y: Rational) {

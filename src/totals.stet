@@ -178,6 +178,7 @@ pub fn for_schedule(book: Book, schedule: Schedule) -> Totals {
     raised = step.limits.raised(needed)
     proof one_more_step(book, schedule, at, batches, raised)
     demand.add(step.parts, raised)
+    proof rational.comparing(needed.value(), raised.value())
     left_over.push(raised.excess_over(needed))
     batches.push(raised)
   }
@@ -192,7 +193,13 @@ fn Demand.whole_packs(self) -> Map<ItemId, Packs> {
 
   var packs = Map<ItemId, Packs>()
   for item, used in @packs {
+    invariant every id: ItemId {
+      if _rest.has(id) { not packs.has(id) } else { are_packs_for(packs.get(id), @on(:packs(id))) }
+    }
+
     count = used.ceiling()
+    proof rational.ceiling_is_least(used.value(), count.value())
+    proof rational.comparing(used.value(), count.value())
     packs[item] = Packs { count, left_over: count.excess_over(used) }
   }
 

@@ -24,3 +24,17 @@ proof fn lowest_terms_are_final(above: Int, below: Int) {
 
   if above >= 0 and below > 0 { equal_fractions(lowest.0, lowest.1, above, below) }
 }
+
+proof fn same_order(a: Int, b: Int, left: Int, c: Int, d: Int, right: Int) {
+  require left > 0, right > 0, a * left == c * right, b * left == d * right
+  claim (a <= b) == (c <= d)
+}
+
+proof fn same_ceiling(a: Int, b: Int, c: Int, d: Int) {
+  require a >= 0, b > 0, c >= 0, d > 0, a * d == c * b
+  claim a.ceil_div(b) == c.ceil_div(d)
+
+  whole = a.ceil_div(b)
+  same_order(a, whole * b, d, c, whole * d, b)
+  same_order(a, (whole - 1) * b, d, c, (whole - 1) * d, b)
+}
