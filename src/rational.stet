@@ -107,9 +107,6 @@ pub proof fn ordering(a: Int, b: Int, c: Int, d: Int) {
   x = ratio(a, b)
   y = ratio(c, d)
   prove x.above * b == a * x.below and y.above * d == c * y.below
-  prove (x.above * y.below) * (b * d) == (a * d) * (x.below * y.below)
-  prove (y.above * x.below) * (b * d) == (c * b) * (x.below * y.below)
-  same_order(x.above * y.below, y.above * x.below, b * d, a * d, c * b, x.below * y.below)
 }
 
 pub proof fn comparing(x: Rational, y: Rational) {
@@ -155,7 +152,6 @@ pub proof fn ceiling_of_ratio(a: Int, b: Int) {
   claim ratio(a, b).ceiling() == ratio(a.ceil_div(b), 1)
 
   x = ratio(a, b)
-  prove x.above * b == a * x.below
   same_ceiling(x.above, x.below, a, b)
 }
 
@@ -163,8 +159,6 @@ pub proof fn ceiling_of_ratio(a: Int, b: Int) {
 pub proof fn ceiling_is_least(x: Rational, other: Rational) {
   claim x.ceiling().is_whole() and x.is_at_most(x.ceiling())
   claim if other.is_whole() and x.is_at_most(other) { x.ceiling().is_at_most(other) }
-
-  prove x.ceiling().above == x.above.ceil_div(x.below) and x.ceiling().below == 1
 }
 
 pub proof fn adding_zero(x: Rational, y: Rational) {

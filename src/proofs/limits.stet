@@ -11,11 +11,8 @@ proof fn larger_of_two(limits: Limits, needed: Rational, larger: Rational) {
     larger.is_at_most(made) == (needed.is_at_most(made) and minimum.is_at_most(made))
   } by {
     rational.chaining(needed, minimum, made)
-    rational.chaining(minimum, needed, made)
+    rational.chaining(minimum, needed, made)  // Either may be the larger.
   }
-
-  rational.comparing(needed, minimum)
-  rational.comparing(larger, larger)
 }
 
 proof fn next_multiple(least: Rational, multiple: Rational) {
@@ -28,7 +25,6 @@ proof fn next_multiple(least: Rational, multiple: Rational) {
     if least.is_at_most(other) and other.over(multiple).is_whole() { made.is_at_most(other) }
   } by {
     rational.ceiling_is_least(least.over(multiple), other.over(multiple))
-    rational.dividing(least, other, multiple)
     rational.dividing(made, other, multiple)
   }
 
