@@ -1,5 +1,8 @@
 # Notes
 
+## Open question
+- Is what's on hand always the recipe as it's written? The ticket takes it off "what the menu needs of that recipe", and doesn't mention substitutions. Roux on hand has butter in it, so serving it as `roux [oil for butter]` would break rules 1 and 3. For now, a version that a substitution changes, at any level, is made in full, even if no other step uses what's on hand. To count some that was made with oil, give it a recipe of its own, and substitute that.
+
 ## Rules that must always hold
 1. What I substitute out of a dish is gone from every level of it, however deep.
 2. A substitution in one dish never changes another dish, even one that shares its sauce.
@@ -10,6 +13,8 @@
 7. Everything is made before the step that needs it.
 8. When I get sheets for a dish that has a substitution, everything in that dish is something that my files define.
 9. A dish with no substitution is never refused for having an undefined name in it.
+10. The sheets never count on more than I have on hand.
+11. Files with no `on hand:` line give the same sheets and cards as they did before there was such a line.
 
 ## Other rules
 - Only recipes that the menu uses are checked for loops, yields and densities. A line that can't be read stops the command wherever it is.
@@ -28,3 +33,5 @@
 - A pack can be in any unit, even portions or batches, so long as each use of its ingredient can be compared with it.
 - The message for a pack that can't be compared also gives the line of the first such use.
 - Spare plates are printed with commas, as guests are. Packs are printed without, as batches are.
+- `on hand: 0 l` is refused, as a minimum of zero is. With none on hand, leave the line out.
+- `Use on hand:` is rounded as any printed amount is, so all of 1 l on hand reads `1.057 qt`.
