@@ -24,7 +24,13 @@ pub type Kind = ingredient(Allergens) | recipe(Recipe) | undeclared
 pub data Allergens { listed: List<Text>, is_complete: Bool }
 
 // The lines make one batch.
-pub data Recipe { yield: Amount?, minimum: Stated?, multiple: Stated?, lines: List<Line> }
+pub data Recipe {
+  yield: Amount?,
+  minimum: Stated?,
+  multiple: Stated?,
+  on_hand: Stated?,
+  lines: List<Line>,
+}
 
 // An amount of a section's own item, and the line that gives it.
 pub data Stated { amount: Amount, place: Place }

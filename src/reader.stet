@@ -19,14 +19,14 @@ pub fn read(sources: [Source]) -> Book {
 
 table Heading | takes: Str {
   ingredient  | "an ingredient takes only allergens:, density: and pack:"
-  recipe      | "a recipe takes only yield:, density:, minimum:, multiple: and what goes into it"
+  recipe      | "a recipe takes only yield:, density:, minimum:, multiple:, on hand: and what goes into it"
   dish        | "a dish takes only guests:, spare:, replace: and what each guest is served"
 }
 
 table allows(heading: Heading, statement: Statement) -> Bool {
   :ingredient | :allergens(_) or :density(_) or :pack(_)  => true
   :recipe     | :component(_) or :yield(_) or :density(_) => true
-  :recipe     | :minimum(_) or :multiple(_)               => true
+  :recipe     | :minimum(_) or :multiple(_) or :on_hand(_) => true
   :dish       | :component(_) or :guests(_) or :spare(_) or :replace(_) => true
   _           | _                                         => false
 }
@@ -43,6 +43,7 @@ type Section {
   yield: Amount? = none,
   minimum: Stated? = none,
   multiple: Stated? = none,
+  on_hand: Stated? = none,
   guests: Int? = none,
   spare: Spare? = none,
   substitutions: Substitutions = Substitutions(),
@@ -91,6 +92,8 @@ fn Reader.add(edit self, statement: Statement, place: Place) {
       set_once(edit @section_for(statement, place).minimum, Stated { amount, place }, place)
     :multiple(amount) =>
       set_once(edit @section_for(statement, place).multiple, Stated { amount, place }, place)
+    :on_hand(amount) =>
+      set_once(edit @section_for(statement, place).on_hand, Stated { amount, place }, place)
     :guests(value) => set_once(edit @section_for(statement, place).guests, value, place)
     :spare(value) => set_once(edit @section_for(statement, place).spare, value, place)
     :replace(names) => {
@@ -169,8 +172,8 @@ fn Reader.end_section(edit self) {
       @declare(section, :ingredient(section.allergens else unknown))
     }
     :recipe => {
-      Section { yield, minimum, multiple, lines, .. } = section
-      @declare(section, :recipe(Recipe { yield, minimum, multiple, lines }))
+      Section { yield, minimum, multiple, on_hand, lines, .. } = section
+      @declare(section, :recipe(Recipe { yield, minimum, multiple, on_hand, lines }))
     }
     :dish => @add_dish(section)
   }

@@ -80,7 +80,7 @@ test "nothing can be said twice" {
 
 test "a line has to suit its section" {
   expect refusal("recipe sauce; allergens: none")
-    == "in:2: a recipe takes only yield:, density:, minimum:, multiple: and what goes into it"
+    == "in:2: a recipe takes only yield:, density:, minimum:, multiple:, on hand: and what goes into it"
   expect refusal("ingredient pesto; 10 g pine nuts")
     == "in:2: an ingredient takes only allergens:, density: and pack:"
   expect refusal("dish soup; yield: 1 l")
@@ -113,8 +113,8 @@ test "spare plates are given once, and only in a dish" {
   expect refusal("{each("recipe", "ingredient")} x; spare: 1").contains("takes only")
 }
 
-test "a minimum or a multiple is given once, and only in a recipe" {
-  line = "{each("minimum", "multiple")}: 1 l"
+test "a minimum, a multiple or what's on hand is given once, and only in a recipe" {
+  line = "{each("minimum", "multiple", "on hand")}: 1 l"
   expect refusal("recipe r; {line}; {line}") == "in:3: this is already given in this section"
   expect refusal("{each("dish", "ingredient")} x; {line}").contains("takes only")
 }

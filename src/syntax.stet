@@ -16,6 +16,7 @@ pub type Statement =
   | yield(Amount)
   | minimum(Amount)
   | multiple(Amount)
+  | on_hand(Amount)
   | guests(Int)
   | spare(Spare)
   | replace(Replacement)
@@ -67,17 +68,18 @@ fn parse_detail(text: Str) -> Statement {
   match (field.trim().lower_ascii(), after_colon?.trim()) {
     ("allergens", some(value)) => :allergens(parse_allergens(as_seen(value)))
     ("density", some(value)) => :density(parse_density(value))
-    ("pack", some(value)) => :pack(parse_amount("pack", value))
+    ("pack", some(value)) => :pack(parse_amount("a pack", value))
     ("yield", some(value)) => :yield(parse_yield(value))
-    ("minimum", some(value)) => :minimum(parse_amount("minimum", value))
-    ("multiple", some(value)) => :multiple(parse_amount("multiple", value))
+    ("minimum", some(value)) => :minimum(parse_amount("a minimum", value))
+    ("multiple", some(value)) => :multiple(parse_amount("a multiple", value))
+    ("on hand", some(value)) => :on_hand(parse_amount("what's on hand", value))
     ("guests", some(value)) => :guests(parse_guests(value))
     ("spare", some(value)) => :spare(parse_spare(value))
     ("replace", some(value)) => :replace(parse_replacement(value))
     else => fail Mistake {
       message: "can't read \"{text}\". A line begins with an amount, or with one of: ingredient, "
-        + "recipe, dish, allergens:, density:, pack:, yield:, minimum:, multiple:, guests:, "
-        + "spare:, replace:",
+        + "recipe, dish, allergens:, density:, pack:, yield:, minimum:, multiple:, on hand:, "
+        + "guests:, spare:, replace:",
     }
   }
 }
@@ -157,10 +159,10 @@ fn parse_yield(text: Str) -> Amount {
   }
 }
 
-fn parse_amount(field: Str, text: Str) -> Amount {
+fn parse_amount(subject: Str, text: Str) -> Amount {
   if leading_amount(text) is some((amount, "")) { return amount }
   fail Mistake {
-    message: "a {field} is one amount, as in \"2 l\" or \"30 each\", but found \"{text}\"",
+    message: "{subject} is one amount, as in \"2 l\" or \"30 each\", but found \"{text}\"",
   }
 }
 

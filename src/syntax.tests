@@ -114,6 +114,14 @@ test "a pack, a minimum or a multiple is one amount" {
   expect parse_line("{each("pack", "minimum", "multiple")}: {unclear}") fails Mistake { .. }
 }
 
+test "what's on hand is one amount, written as a minimum is" {
+  expect parse_line("on hand: 3 l") == :on_hand(amount_of(3, 1, :liter))
+  expect parse_line("  On \t Hand : 1/2 batch # Friday's") == :on_hand(amount_of(1, 2, :batch))
+
+  unclear = each("", "2", "l", "0 l", "-1 l", "2 l stock", "1 lb 8 oz", "5%")
+  expect parse_line("on hand: {unclear}") fails Mistake { .. }
+}
+
 test "a substitution has amounts on both sides, or on neither" {
   expect parse_line("replace: 00 flour->rice flour")
     == :replace(Replacement { original: "00 flour", replacement: "rice flour", rate: none })
