@@ -9,8 +9,15 @@ import ./fraction { Fraction }
 import ./limits { Limits }
 import ./rational { Rational }
 
-// One batch of a recipe.
-pub data Step { recipe: ItemId, parts: List<Part>, limits: Limits }
+// One batch of a recipe. `is_substituted` says whether a substitution changes it, at any level, and
+// `on_hand` is how many batches of it are already made.
+pub data Step {
+  recipe: ItemId,
+  parts: List<Part>,
+  limits: Limits,
+  is_substituted: Bool,
+  on_hand: Fraction?,
+}
 
 // What one guest is served, and the step that makes each recipe in it, at any level.
 pub data Plate { parts: List<Part>, step_of: Map<ItemId, Size> }
@@ -27,6 +34,7 @@ pub type Schedule {
   pub readonly steps: List<Step> = [],
   pub readonly plates: List<Plate> = [],
   positions: Map<Step, Size> = Map(),
+  recipes_on_hand: Set<ItemId> = Set(),
 }
   // Everything is made before the step that needs it.
   claim every at, step in @steps { is_supplied(step.parts, at) }
@@ -34,6 +42,26 @@ pub type Schedule {
   claim every plate in @plates {
     every item, at in plate.step_of { at < @steps.size and @steps[at].recipe == item }
   }
+  claim every step in @steps { step.is_substituted == has_substitution(@steps, step.parts) }
+  claim every step in @steps {
+    if step.on_hand is not none { @recipes_on_hand.has(step.recipe) }
+  }
+
+  // What's on hand is never counted for two steps.
+  claim every at, step in @steps {
+    every earlier in 0..at {
+      if @steps[earlier].recipe == step.recipe {
+        @steps[earlier].on_hand is none or step.on_hand is none
+      }
+    }
+  }
+
+spec fn has_substitution(steps: [Step], parts: [Part]) -> Bool {
+  any part in parts {
+    part.replaces is not none
+      or (part.supply is some(supply) and steps.get(supply.step)?.is_substituted == true)
+  }
+}
 
 spec fn is_supplied(parts: [Part], steps_done: Int) -> Bool {
   every part in parts {
@@ -62,6 +90,7 @@ spec fn is_part_for(
   step_of: Map<ItemId, Size>,
 ) -> Bool {
   part.item == dish.substitutions.stand_in(line.item)
+    and (part.replaces is not none) == dish.substitutions.by_original.has(line.item)
     and (dish.substitutions.by_original.has(line.item) or part.amount == line.amount)
     and expansion.quantity_used(book, dish, line) == part.amount.value()
     and is_in_packs(book, part)
@@ -119,7 +148,7 @@ spec fn is_guess_among(book: Book, dish: Dish, lines: [Line], problem: Problem) 
   }
 }
 
-// Whether `batches` is what a recipe's minimum or multiple comes to.
+// Whether `batches` is what a recipe's minimum, multiple or amount on hand comes to.
 spec fn is_in_batches(book: Book, item: ItemId, stated: Stated?, batches: Fraction?) -> Bool {
   match (stated, batches) {
     (some(limit), some(count)) => batches_for(book, item, limit.amount.value()) == count.value()
@@ -133,9 +162,15 @@ spec fn are_limits_of(book: Book, item: ItemId, recipe: Recipe, limits: Limits) 
     and is_in_batches(book, item, recipe.multiple, limits.multiple)
 }
 
-// Whether a recipe's minimum or multiple would take a guess, and the problem is at its line and
-// names the recipe.
-spec fn is_guessed_limit(book: Book, id: ItemId, stated: Stated?, problem: Problem) -> Bool {
+// Whether the step has all that's on hand of its recipe, or none if a substitution changes it.
+spec fn has_on_hand_of(book: Book, recipe: Recipe, step: Step) -> Bool {
+  if step.is_substituted { return step.on_hand is none }
+  is_in_batches(book, step.recipe, recipe.on_hand, step.on_hand)
+}
+
+// Whether a recipe's minimum, multiple or amount on hand would take a guess, and the problem is at
+// its line and names the recipe.
+spec fn is_guessed_amount(book: Book, id: ItemId, stated: Stated?, problem: Problem) -> Bool {
   stated is some(limit)
     and batches_for(book, id, limit.amount.value()) is none
     and book.item(id) is some(item)
@@ -154,6 +189,7 @@ spec fn are_steps_for(book: Book, dish: Dish, steps: [Step], step_of: Map<ItemId
       and recipe_of(book, item) is some(recipe)
       and follows(book, dish, steps[at].parts, recipe.lines, step_of)
       and are_limits_of(book, item, recipe, steps[at].limits)
+      and has_on_hand_of(book, recipe, steps[at])
   }
 }
 
@@ -170,7 +206,7 @@ spec fn makes_just(book: Book, contents: Set<ItemId>, plate: Plate) -> Bool {
 }
 
 // A dish is only refused for an undefined name beside a substitution, an idle substitution, a loop,
-// or a line, a minimum, a multiple or a pack that would take a guess.
+// or a line, a minimum, a multiple, an amount on hand or a pack that would take a guess.
 spec fn is_reason_to_stop(book: Book, dish: Dish, problem: Problem) -> Bool {
   (expansion.refuse_undefined_names(book, dish) fails Problem(undefined) and undefined == problem)
     or (expansion.refuse_idle_substitutions(book, dish) fails Problem(idle) and idle == problem)
@@ -179,8 +215,9 @@ spec fn is_reason_to_stop(book: Book, dish: Dish, problem: Problem) -> Bool {
     or any item in expansion.contents(book, dish) {
       recipe_of(book, item) is some(recipe)
         and (is_guess_among(book, dish, recipe.lines, problem)
-          or is_guessed_limit(book, item, recipe.minimum, problem)
-          or is_guessed_limit(book, item, recipe.multiple, problem))
+          or is_guessed_amount(book, item, recipe.minimum, problem)
+          or is_guessed_amount(book, item, recipe.multiple, problem)
+          or is_guessed_amount(book, item, recipe.on_hand, problem))
     }
 }
 
@@ -263,6 +300,24 @@ spec fn crosses(book: Book, dish: Dish, line: Line) -> Bool {
   basis is some(stated) and amount.is_crossing(line.amount.measure, stated.measure)
 }
 
+// If a dish draws on what's on hand of a recipe, it replaces nothing that went into that, however
+// long the chain of recipes, as they're written, that leads there.
+pub proof fn on_hand_hides_nothing_replaced(book: Book, at: Size, chain: [ItemId]) {
+  require at < book.dishes.size, chain.size > 0
+  require every link in 1..chain.size { is_written_in(book, chain[link - 1], chain[link]) }
+  claim if for_menu(book) returns schedule
+      and schedule.plates[at].step_of.get(chain[0]) is some(step)
+      and schedule.steps[step].on_hand is not none {
+    every link in 1..chain.size {
+      not book.dishes[at].substitutions.by_original.has(chain[link])
+    }
+  }
+}
+
+spec fn is_written_in(book: Book, user: ItemId, item: ItemId) -> Bool {
+  recipe_of(book, user) is some(recipe) and any line in recipe.lines { line.item == item }
+}
+
 // A cook who follows a dish's sheets uses every ingredient on its card, and no other.
 pub proof fn sheets_match_card(book: Book, at: Size, item: ItemId) {
   require at < book.dishes.size
@@ -313,29 +368,72 @@ fn Schedule.add_dish(edit self, book: Book, dish: Dish) {
     if step_of.has(item) { panic("the cooking order has each item once") }
     if book.items[item].kind is :recipe(recipe) {
       prove recipe_of(book, item) is some(same) and identical(same, recipe)
-      step = Step {
-        recipe: item,
-        parts: parts_for(book, dish, recipe.lines, step_of),
-        limits: Limits {
-          minimum: limit_in_batches(book, item, recipe.minimum),
-          multiple: limit_in_batches(book, item, recipe.multiple),
-        },
-      }
-
-      step_of[item] = @find_or_add(step)
+      parts = parts_for(book, dish, recipe.lines, step_of)
+      step_of[item] = @find_or_add(step_for(book, item, recipe, parts, @steps))
     }
   }
 
   @plates.push(Plate { parts: parts_for(book, dish, dish.lines, step_of), step_of })
 }
 
+fn step_for(
+  book: Book,
+  item: ItemId,
+  recipe: Recipe,
+  take parts: List<Part>,
+  earlier: [Step],
+) -> Step {
+  claim if succeeds {
+    result.recipe == item
+      and result.parts == old parts
+      and are_limits_of(book, item, recipe, result.limits)
+      and result.is_substituted == has_substitution(earlier, result.parts)
+      and has_on_hand_of(book, recipe, result)
+  }
+
+  claim if succeeds and recipe.on_hand is some(stated) {
+    batches_for(book, item, stated.amount.value()) is not none
+  }
+
+  claim if fails Problem(problem) {
+    is_guessed_amount(book, item, recipe.minimum, problem)
+      or is_guessed_amount(book, item, recipe.multiple, problem)
+      or is_guessed_amount(book, item, recipe.on_hand, problem)
+  }
+
+  limits = Limits {
+    minimum: stated_in_batches(book, item, recipe.minimum),
+    multiple: stated_in_batches(book, item, recipe.multiple),
+  }
+
+  as_written = stated_in_batches(book, item, recipe.on_hand)
+  is_substituted = parts.any(
+    part => part.replaces is not none
+      or (part.supply is some(supply) and earlier[supply.step].is_substituted)
+  )
+
+  // What's on hand was made as the recipe is written, so it has in it what a substitution takes
+  // out.
+  on_hand: Fraction? = if is_substituted { none } else { as_written }
+  Step { recipe: item, parts, limits, is_substituted, on_hand }
+}
+
 // Dishes share a step only if it's the same in every part, down to the steps that supply it.
 fn Schedule.find_or_add(edit self, step: Step) -> Size {
   proved require is_supplied(step.parts, @steps.size)
+  proved require step.is_substituted == has_substitution(@steps, step.parts)
   claim result < @steps.size and @steps[result] == step
   claim @steps.size >= (old @steps).size and every at, kept in old @steps { @steps[at] == kept }
 
   if @positions.get(step) is some(position) { return position }
+
+  if step.on_hand is not none {
+    if @recipes_on_hand.has(step.recipe) {
+      panic("a recipe has only one step that's as it's written")
+    }
+
+    @recipes_on_hand.add(step.recipe)
+  }
 
   position = @steps.size
   @steps.push(step)
@@ -389,9 +487,9 @@ fn supply_for(book: Book, line: Line, step_of: Map<ItemId, Size>) -> Supply? {
   Supply { step, batches: in_batches(book, line) }
 }
 
-fn limit_in_batches(book: Book, item: ItemId, stated: Stated?) -> Fraction? {
+fn stated_in_batches(book: Book, item: ItemId, stated: Stated?) -> Fraction? {
   claim if succeeds { is_in_batches(book, item, stated, result) }
-  claim if fails Problem(problem) { is_guessed_limit(book, item, stated, problem) }
+  claim if fails Problem(problem) { is_guessed_amount(book, item, stated, problem) }
 
   in_batches(book, (try stated).as_line(item))
 }

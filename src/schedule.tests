@@ -101,8 +101,8 @@ test "a batch of one recipe isn't taken for a batch of another" {
     == ["broth"]
 }
 
-test "a minimum or a multiple that can't be compared with its yield is refused at its line" {
-  field = each("minimum", "multiple")
+test "a recipe's own amount that can't be compared with its yield is refused at its line" {
+  field = each("minimum", "multiple", "on hand")
   dish = "1 l water; dish d; guests: 1000; 1 batch soup"
   expect refusal("recipe soup; yield: 2 l; {field}: 1 g; {dish}")
     == "in:3: \"soup\" is measured by weight here, but its yield (in:1) is by volume, and no "
@@ -124,4 +124,31 @@ test "a pack is compared with each use, after substitutions" {
     == "in:2: \"oil\" is packed by volume here, but its use (in:7) is by weight, and no density is "
       + "stated for it. It replaces \"butter\" (in:12)"
   expect refusal(oil + menu + "; replace: 1 g butter -> 1 ml oil") == "accepted"
+}
+
+const stocked = "recipe roux; on hand: 1 batch; 1 g butter; recipe stock; on hand: 2 batches; "
+  + "1 l water; recipe sauce; on hand: 3 batches; 1 batch roux; 1 batch stock; "
+
+fn batches_on_hand(dishes: Str) -> List<Text> {
+  for_menu(book_of(stocked + dishes + headings)).steps.map(step => step.on_hand?.rounded() else "-")
+}
+
+test "what's on hand is never for a version that a substitution changes, at any level" {
+  plain = "dish plain; guests: 1; 1 batch sauce; "
+  oily = "dish oily; guests: 1; 1 batch sauce; replace: butter -> oil; "
+  expect batches_on_hand(plain + oily) == ["1", "2", "3", "-", "-"]
+  expect batches_on_hand(oily + plain) == ["-", "2", "-", "1", "3"]
+  expect batches_on_hand(oily) == ["-", "2", "-"]
+}
+
+test "a replacement goes by its own amount on hand" {
+  dish = "dish d; guests: 1; 1 batch sauce; replace: 1 batch roux -> 1 batch stock"
+  expect batches_on_hand(dish) == ["2", "-"]
+}
+
+test "an amount on hand is compared for every version of a recipe, if any is on the menu" {
+  roux = "recipe roux; on hand: 1 l; 1 g butter; dish d; guests: 1; 1 batch roux; "
+  expect refusal(roux + "replace: butter -> oil" + headings)
+    == "in:2: \"roux\" has no yield, so it can only be called for in batches"
+  expect refusal(roux + "replace: 1 batch roux -> 1 g oil" + headings) == "accepted"
 }
