@@ -17,6 +17,9 @@ pub spec fn Fraction.value(self) -> Rational {
   rational.ratio(@numerator.value(), @denominator.value())
 }
 
+// A Fraction can't be zero, so none stands for that.
+pub spec fn or_zero(number: Fraction?) -> Rational { number?.value() else rational.zero() }
+
 pub fn whole(number: Int) -> Fraction {
   claim result.value() == rational.ratio(number, 1)
 

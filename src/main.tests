@@ -841,3 +841,36 @@ test "a pack that takes a guess stops the command" with scenarios {
     expect run_command("kitchen {options}") == stopped(1, message)
   })
 }
+
+test "a dish that replaces butter is never served the roux that's on hand" with scenarios {
+  sauces = "{roux_of("butter")}; on hand: 5 kg"
+  dishes = "{dairy_free_pie}; dish Gravy; guests: 30; 10 g roux"
+  steps = """
+    Step 1: roux [oil for butter]
+      For: Pie, no dairy
+      Make: 200 g (1 batch)
+        100 g  oil (in place of butter)
+        100 g  flour
+
+    Step 2: roux
+      For: Gravy
+      Use on hand: 300 g
+      Make: nothing
+
+    PLATING
+    """
+  with_tool(() => {
+    expect run_with_pantry(sauces, dishes, "").stdout.contains(steps)
+  })
+}
+
+test "a mistake in a step that makes nothing still stops the command" with scenarios {
+  (line, place) =
+    each(("minimum: 1 l", "sauces:6"), ("1 l glaze", "sauces:6"), ("1 g egg", "sauces:8"))
+  sauces = "{roux_of("butter")}; on hand: 5 kg; {line}; ingredient egg; pack: 6 each; "
+    + "recipe glaze; yield: 1 kg; 1 kg butter"
+  with_tool(() => {
+    run = run_with_pantry(sauces, "dish Gravy; guests: 30; 10 g roux", "")
+    expect run.exit_code == 1 and run.stdout == "" and run.stderr.starts_with("banquet: {place}: ")
+  })
+}

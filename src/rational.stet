@@ -40,6 +40,13 @@ pub spec fn Rational.plus(self, other: Rational) -> Rational {
   ratio(@above * other.below + other.above * @below, @below * other.below)
 }
 
+// Returns zero if the other is larger.
+pub spec fn Rational.minus(self, other: Rational) -> Rational {
+  opaque
+
+  ratio(@above * other.below - other.above * @below, @below * other.below)
+}
+
 pub spec fn Rational.times(self, other: Rational) -> Rational {
   opaque
 

@@ -32,7 +32,8 @@ pub fn written(book: Book, units: System, only: Section?) -> Text {
 
   var chapters = List<Text>()
   if only != :cards {
-    chapters.push(chapter("PULL LIST", [prep.pull_list()]))
+    pull_list = prep.pull_list()
+    if not pull_list.is_empty() { chapters.push(chapter("PULL LIST", [pull_list])) }
     steps = prep.steps()
     if not steps.is_empty() { chapters.push(chapter("PREP, IN ORDER", steps)) }
     chapters.push(chapter("PLATING", prep.plates()))

@@ -2,7 +2,7 @@
 import unicode
 import ./amount { Amount, System }
 import ./book { Book, ItemId }
-import ./fraction
+import ./fraction { Fraction }
 import ./schedule { Part, Schedule }
 import ./totals { Totals }
 
@@ -121,8 +121,13 @@ fn for_line(dishes: [Text]) -> Text {
 fn Sheets.step(self, at: Int, dishes: [Text]) -> Text {
   claim result.contains(for_line(dishes))
 
+  used = @amount_line("Use on hand", at, @totals.steps[at].used_on_hand)
+  "Step {at + 1}: {@title(at)}{for_line(dishes)}{used}{@making(at)}"
+}
+
+fn Sheets.making(self, at: Int) -> Text {
   step = @schedule.steps[at]
-  batches = @totals.batches[at]
+  batches = @totals.steps[at].made else return "  Make: nothing\n"
   in_batches = Amount(batches, :batch).written(@units)
   output = if @book.yield(step.recipe) is some(yield) {
     "{yield.scaled(batches).written(@units)} ({in_batches})"
@@ -130,18 +135,20 @@ fn Sheets.step(self, at: Int, dishes: [Text]) -> Text {
     in_batches
   }
 
-  per_batch = @book.yield(step.recipe) else Amount(fraction.whole(1), :batch)
-  left_over = @totals.left_over[at].map(
-    extra => "  Left over: {per_batch.scaled(extra).written(@units)}\n"
-  ) else ""
-
+  left_over = @amount_line("Left over", at, @totals.steps[at].left_over)
   var rows = List<List<Text>>()
   for part in step.parts {
     rows.push(["    {part.amount.scaled(batches).written(@units)}", @label(part)])
   }
 
-  "Step {at + 1}: {@title(at)}{for_line(dishes)}  Make: {output}\n{left_over}"
-    + unicode.format_table(rows, [:right])
+  "  Make: {output}\n{left_over}" + unicode.format_table(rows, [:right])
+}
+
+// Gives some batches of a step in its yield's measure, if it has one. With none, there's no line.
+fn Sheets.amount_line(self, name: Str, at: Int, batches: Fraction?) -> Text {
+  count = batches else return ""
+  per_batch = @book.yield(@schedule.steps[at].recipe) else Amount(fraction.whole(1), :batch)
+  "  {name}: {per_batch.scaled(count).written(@units)}\n"
 }
 
 pub fn Sheets.plates(self) -> List<Text> { List.filled_by(@schedule.plates.size, at => @plate(at)) }

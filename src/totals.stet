@@ -3,15 +3,14 @@ part proofs/totals
 
 import ./amount { Amount, Density, Measure }
 import ./book { Book, ItemId }
-import ./fraction { Fraction }
+import ./fraction { Fraction, or_zero }
 import ./rational { Rational, zero }
 import ./schedule { Part, Plate, Schedule, Step }
+import ./sourcing { Sourcing }
 
-// `batches` has how many to make at each step, and `left_over` how many of those nothing draws on.
 // An ingredient has one amount for each measure that it's called for in.
 pub data Totals {
-  batches: List<Fraction>,
-  left_over: List<Fraction?>,
+  steps: List<Sourcing>,
   ingredients: Map<ItemId, List<Amount>>,
   packs: Map<ItemId, Packs>,
 }
@@ -53,16 +52,21 @@ spec fn drawn_by_plates(book: Book, plates: [Plate], source: Source) -> Rational
     .plus(drawn_by_parts(last.parts, count, source))
 }
 
-spec fn drawn_by_steps(steps: [Step], batches: [Fraction], source: Source) -> Rational {
-  if steps.is_empty() or batches.is_empty() { return zero() }
-  drawn_by_steps(steps[1..], batches[1..], source)
-    .plus(drawn_by_parts(steps[0].parts, batches[0].value(), source))
+// A step draws only for what it makes.
+spec fn drawn_by_step(step: Step, sourced: Sourcing, source: Source) -> Rational {
+  batches = sourced.made else return zero()
+  drawn_by_parts(step.parts, batches.value(), source)
+}
+
+spec fn drawn_by_steps(steps: [Step], sourced: [Sourcing], source: Source) -> Rational {
+  if steps.is_empty() or sourced.is_empty() { return zero() }
+  drawn_by_steps(steps[1..], sourced[1..], source).plus(drawn_by_step(steps[0], sourced[0], source))
 }
 
 // All that's taken from a source when every plate is made, and each step makes so many batches.
-pub spec fn drawn(book: Book, schedule: Schedule, batches: [Fraction], source: Source) -> Rational {
+pub spec fn drawn(book: Book, schedule: Schedule, sourced: [Sourcing], source: Source) -> Rational {
   drawn_by_plates(book, schedule.plates, source)
-    .plus(drawn_by_steps(schedule.steps, batches, source))
+    .plus(drawn_by_steps(schedule.steps, sourced, source))
 }
 
 spec fn size_in(amounts: [Amount], measure: Measure) -> Rational {
@@ -109,20 +113,20 @@ spec fn Demand.on(self, source: Source) -> Rational {
 }
 
 pub fn for_schedule(book: Book, schedule: Schedule) -> Totals {
-  // Each step makes the least that its limits allow, and that covers what the plates and the other
-  // steps draw from it.
-  claim result.batches.size == schedule.steps.size == result.left_over.size
-  claim every at, made in result.batches {
-    schedule.steps[at].limits.is_just_enough(
-      made.value(),
-      drawn(book, schedule, result.batches, :step(at)),
+  // Each step uses what's on hand first. It makes the least that its limits allow, and that covers
+  // the rest of what the plates and the other steps draw from it.
+  claim result.steps.size == schedule.steps.size
+  claim every at, sourced in result.steps {
+    sourced.is_least(
+      drawn(book, schedule, result.steps, :step(at)),
+      or_zero(schedule.steps[at].on_hand),
+      schedule.steps[at].limits,
     )
   }
 
-  // Nothing runs short, and all that's made is either drawn or left over.
-  claim every at, made in result.batches {
-    made.value() == drawn(book, schedule, result.batches, :step(at))
-      .plus(result.left_over[at]?.value() else zero())
+  // Nothing runs short, what isn't drawn is left over, and no step uses more than it has on hand.
+  claim every at, sourced in result.steps {
+    sourced.adds_up(drawn(book, schedule, result.steps, :step(at)), schedule.steps[at].on_hand)
   }
 
   // The pull list has exactly what they draw from stores, going only by each item's own density.
@@ -130,9 +134,9 @@ pub fn for_schedule(book: Book, schedule: Schedule) -> Totals {
   claim every item: ItemId {
     every measure: Measure {
       size_in(result.ingredients.get(item) else [], measure) == listed(
-        drawn(book, schedule, result.batches, :ingredient(item, :weight)),
-        drawn(book, schedule, result.batches, :ingredient(item, :volume)),
-        drawn(book, schedule, result.batches, :ingredient(item, measure)),
+        drawn(book, schedule, result.steps, :ingredient(item, :weight)),
+        drawn(book, schedule, result.steps, :ingredient(item, :volume)),
+        drawn(book, schedule, result.steps, :ingredient(item, measure)),
         measure,
         book.item(item)?.density,
       )
@@ -141,7 +145,7 @@ pub fn for_schedule(book: Book, schedule: Schedule) -> Totals {
 
   // An ingredient that has a pack is pulled in the fewest that cover all its uses.
   claim every item: ItemId {
-    are_packs_for(result.packs.get(item), drawn(book, schedule, result.batches, :packs(item)))
+    are_packs_for(result.packs.get(item), drawn(book, schedule, result.steps, :packs(item)))
   }
 
   var demand = Demand {}
@@ -154,38 +158,37 @@ pub fn for_schedule(book: Book, schedule: Schedule) -> Totals {
   }
 
   // Only later steps draw on a step, so going backward finds each one's demand complete.
-  var batches = List<Fraction>(), left_over = List<Fraction?>()
+  var steps = List<Sourcing>()
   for at, step in reverse schedule.steps {
-    invariant batches.size == schedule.steps.size - at == left_over.size
+    invariant steps.size == schedule.steps.size - at
     invariant every source: Source {
       demand.on(source) == drawn_by_plates(book, schedule.plates, source)
-        .plus(drawn_by_steps(schedule.steps[at..], batches.reversed(), source))
+        .plus(drawn_by_steps(schedule.steps[at..], steps.reversed(), source))
     }
 
-    invariant every done, made in batches {
-      schedule.steps[schedule.steps.size - 1 - done].limits.is_just_enough(
-        made.value(),
+    invariant every done, sourced in steps {
+      sourced.is_least(
         demand.on(:step(schedule.steps.size - 1 - done)),
+        or_zero(schedule.steps[schedule.steps.size - 1 - done].on_hand),
+        schedule.steps[schedule.steps.size - 1 - done].limits,
       )
     }
 
-    invariant every done, made in batches {
-      made.value() == demand.on(:step(schedule.steps.size - 1 - done))
-        .plus(left_over[done]?.value() else zero())
+    invariant every done, sourced in steps {
+      sourced.adds_up(
+        demand.on(:step(schedule.steps.size - 1 - done)),
+        schedule.steps[schedule.steps.size - 1 - done].on_hand,
+      )
     }
 
-    needed = copy demand.batches.get(at) else panic("every step supplies a plate or a later step")
-    raised = step.limits.raised(needed)
-    proof one_more_step(book, schedule, at, batches, raised)
-    demand.add(step.parts, raised)
-    proof rational.comparing(needed.value(), raised.value())
-    left_over.push(raised.excess_over(needed))
-    batches.push(raised)
+    sourced = sourcing.for_need(demand.batches.get(at), step.on_hand, step.limits)
+    proof one_more_step(book, schedule, at, steps, sourced)
+    if sourced.made is some(batches) { demand.add(step.parts, batches) }
+    steps.push(sourced)
   }
 
-  batches.reverse()
-  left_over.reverse()
-  Totals { batches, left_over, ingredients: demand.pull_list(book), packs: demand.whole_packs() }
+  steps.reverse()
+  Totals { steps, ingredients: demand.pull_list(book), packs: demand.whole_packs() }
 }
 
 fn Demand.whole_packs(self) -> Map<ItemId, Packs> {

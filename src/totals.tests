@@ -17,7 +17,8 @@ fn of(number: Int, unit: Unit) -> Amount { Amount(fraction.whole(number), unit) 
 test "a shared recipe is made for all that draw on it" {
   text = "recipe stock; yield: 4 l; 2 kg bones; recipe sauce; yield: 1 l; 2 l stock; "
     + "dish roast; guests: 100; 50 ml sauce; dish soup; guests: 40; 250 ml stock; 25 ml sauce"
-  expect totals_of(book_of(text)).batches == [fraction.ratio(11, 2), fraction.whole(6)]
+  expect totals_of(book_of(text)).steps.map(step => step.made)
+    == [fraction.ratio(11, 2), fraction.whole(6)]
   expect total(text, "bones") == [of(11, :kilogram)]
 }
 
@@ -68,9 +69,23 @@ test "a recipe keeps its stated yield and density after a substitution" {
 
 test "a step is raised by its exact need, and not its printed one" {
   stock = "recipe stock; yield: 3 l; multiple: 1 l; 1 kg bones; dish d; guests: 3; "
-  expect totals_of(book_of(stock + "1/3 l stock")).left_over == [none]
+  expect totals_of(book_of(stock + "1/3 l stock")).steps.map(step => step.left_over) == [none]
 
   over = totals_of(book_of(stock + "0.3333334 l stock"))
-  expect over.batches == [fraction.ratio(2, 3)]
-  expect over.left_over == [fraction.ratio(9_999_998, 30_000_000)]
+  expect over.steps.map(step => step.made) == [fraction.ratio(2, 3)]
+  expect over.steps.map(step => step.left_over) == [fraction.ratio(9_999_998, 30_000_000)]
+}
+
+test "what's on hand covers a need by exact amounts, and not printed ones" {
+  stock = "recipe stock; yield: 3 l; on hand: 1 l; minimum: 3 l; 1 kg bones; dish d; guests: 3; "
+  expect total(stock + "1/3 l stock", "bones") == []
+  expect total(stock + "0.3333334 l stock", "bones") == [of(1, :kilogram)]
+}
+
+test "a step that makes nothing adds no measure and no pack to the pull list" {
+  text = "ingredient oil; density: 0.9 g/ml; ingredient egg; pack: 30 each; "
+    + "recipe mayo; on hand: 1 batch; 200 g oil; 1 each egg; "
+    + "dish d; guests: 1; 1 batch mayo; 10 ml oil"
+  expect total(text, "oil") == [of(10, :milliliter)] and total(text, "egg") == []
+  expect totals_of(book_of(text)).packs.is_empty()
 }

@@ -14,19 +14,19 @@ proof fn one_more_step(
   book: Book,
   schedule: Schedule,
   at: Int,
-  later: [Fraction],
-  batches: Fraction,
+  later: [Sourcing],
+  sourced: Sourcing,
 ) {
   require 0 <= at < schedule.steps.size
   claim every source: Source {
     drawn_by_plates(book, schedule.plates, source)
-        .plus(drawn_by_steps(schedule.steps[at..], (later + [batches]).reversed(), source))
+        .plus(drawn_by_steps(schedule.steps[at..], (later + [sourced]).reversed(), source))
       == drawn_by_plates(book, schedule.plates, source)
         .plus(drawn_by_steps(schedule.steps[at + 1..], later.reversed(), source))
-        .plus(drawn_by_parts(schedule.steps[at].parts, batches.value(), source))
+        .plus(drawn_by_step(schedule.steps[at], sourced, source))
   }
 
-  prove (later + [batches]).reversed() == [batches] + later.reversed()
+  prove (later + [sourced]).reversed() == [sourced] + later.reversed()
 }
 
 proof fn one_more_amount(amounts: [Amount], done: Int) {
