@@ -874,3 +874,341 @@ test "a mistake in a step that makes nothing still stops the command" with scena
     expect run.exit_code == 1 and run.stdout == "" and run.stderr.starts_with("banquet: {place}: ")
   })
 }
+
+// The last section is the cream's.
+const stores = """
+  ingredient bones
+    allergens: none
+  ingredient celery
+    allergens: celery
+  ingredient water
+    allergens: none
+  ingredient cream
+    allergens: milk
+
+  """
+
+test "what's on hand is taken off the need, and the step makes the rest" with scenarios {
+  kitchen = """
+    recipe stock
+      yield: 4 l
+      on hand: 3 l
+      2 kg bones
+      200 g celery
+      6 l water
+    recipe sauce
+      yield: 1 l
+      2 l stock
+      250 ml cream
+    dish Soup
+      guests: 20
+      200 ml stock
+    dish Roast
+      guests: 40
+      50 ml sauce
+    """
+  output = """
+    PULL LIST
+    =========
+
+      2.5 kg  bones
+       250 g  celery
+      500 ml  cream
+       7.5 l  water
+
+    PREP, IN ORDER
+    ==============
+
+    Step 1: stock
+      For: Soup; Roast
+      Use on hand: 3 l
+      Make: 5 l (1.25 batches)
+        2.5 kg  bones
+         250 g  celery
+         7.5 l  water
+
+    Step 2: sauce
+      For: Roast
+      Make: 2 l (2 batches)
+           4 l  stock, from step 1
+        500 ml  cream
+
+    PLATING
+    =======
+
+    Soup: 20 guests
+      per guest  in all
+         200 ml     4 l  stock, from step 1
+
+    Roast: 40 guests
+      per guest  in all
+          50 ml     2 l  sauce, from step 2
+
+    ALLERGEN CARDS
+    ==============
+
+    Soup
+      Allergens:
+        celery  in celery
+      Ingredients: bones, celery, water
+
+    Roast
+      Allergens:
+        celery  in celery
+        milk    in cream
+      Ingredients: bones, celery, cream, water
+
+    """
+  expect_printed(stores + kitchen, "", output)
+}
+
+test "the minimum and the multiple apply to what isn't on hand" with scenarios {
+  kitchen = """
+    recipe stock
+      yield: 4 l
+      on hand: 1 l
+      minimum: 2 l
+      2 kg bones
+      200 g celery
+      6 l water
+    recipe sauce
+      yield: 1 l
+      on hand: 1.5 l
+      multiple: 750 ml
+      2 l stock
+      250 ml cream
+    dish Roast
+      guests: 40
+      50 ml sauce
+    """
+  output = """
+    PULL LIST
+    =========
+
+       1 kg  bones
+      100 g  celery
+        1 l  cream (1 pack, 812.5 ml left over)
+        3 l  water
+
+    PREP, IN ORDER
+    ==============
+
+    Step 1: stock
+      For: Roast
+      Use on hand: 1 l
+      Make: 2 l (0.5 batches)
+      Left over: 1.5 l
+         1 kg  bones
+        100 g  celery
+          3 l  water
+
+    Step 2: sauce
+      For: Roast
+      Use on hand: 1.5 l
+      Make: 750 ml (0.75 batches)
+      Left over: 250 ml
+           1.5 l  stock, from step 1
+        187.5 ml  cream
+
+    PLATING
+    =======
+
+    Roast: 40 guests
+      per guest  in all
+          50 ml     2 l  sauce, from step 2
+
+    """
+  expect_printed(stores + "  pack: 1 l\n" + kitchen, "--only sheets", output)
+}
+
+test "a step with nothing to make lists no lines, and nor do the steps before it" with scenarios {
+  kitchen = """
+    recipe stock
+      yield: 4 l
+      on hand: 1 l
+      minimum: 4 l
+      2 kg bones
+      200 g celery
+      6 l water
+    recipe sauce
+      yield: 1 l
+      on hand: 5 l
+      minimum: 3 l
+      2 l stock
+      250 ml cream
+    dish Roast
+      guests: 40
+      50 ml sauce
+      5 ml cream
+    """
+  output = """
+    PULL LIST
+    =========
+
+      200 ml  cream
+
+    PREP, IN ORDER
+    ==============
+
+    Step 1: stock
+      For: Roast
+      Make: nothing
+
+    Step 2: sauce
+      For: Roast
+      Use on hand: 2 l
+      Make: nothing
+
+    PLATING
+    =======
+
+    Roast: 40 guests
+      per guest  in all
+          50 ml     2 l  sauce, from step 2
+           5 ml  200 ml  cream
+
+    ALLERGEN CARDS
+    ==============
+
+    Roast
+      Allergens:
+        celery  in celery
+        milk    in cream
+      Ingredients: bones, celery, cream, water
+
+    """
+  expect_printed(stores + kitchen, "", output)
+}
+
+test "an empty pull list is left out" with scenarios {
+  kitchen = """
+    recipe stock
+      yield: 4 l
+      on hand: 1 batch
+      multiple: 1 batch
+      2 kg bones
+      200 g celery
+      6 l water
+    dish Soup
+      guests: 20
+      200 ml stock
+    """
+  output = """
+    PREP, IN ORDER
+    ==============
+
+    Step 1: stock
+      For: Soup
+      Use on hand: 4 l
+      Make: nothing
+
+    PLATING
+    =======
+
+    Soup: 20 guests
+      per guest  in all
+         200 ml     4 l  stock, from step 1
+
+    ALLERGEN CARDS
+    ==============
+
+    Soup
+      Allergens:
+        celery  in celery
+      Ingredients: bones, celery, water
+
+    """
+  expect_printed(stores + kitchen, "", output)
+}
+
+test "what's on hand is shown in the yield's measure or in batches, in US units" with scenarios {
+  kitchen = """
+    recipe stock
+      yield: 2 gal
+      density: 8 oz per cup
+      on hand: 4 lb
+      10 lb bones
+      3 gal water
+    recipe garnish
+      on hand: 1/2 batch
+      1 lb celery
+    dish Soup
+      guests: 30
+      spare: 2
+      1 cup stock
+      1/16 batch garnish
+    """
+  output = """
+    PULL LIST
+    =========
+
+        7.5 lb  bones
+        1.5 lb  celery
+      2.25 gal  water
+
+    PREP, IN ORDER
+    ==============
+
+    Step 1: stock
+      For: Soup
+      Use on hand: 2 qt
+      Make: 1.5 gal (0.75 batches)
+          7.5 lb  bones
+        2.25 gal  water
+
+    Step 2: garnish
+      For: Soup
+      Use on hand: 0.5 batches
+      Make: 1.5 batches
+        1.5 lb  celery
+
+    PLATING
+    =======
+
+    Soup: 30 guests + 2 spare
+           per guest     in all
+               1 cup      2 gal  stock, from step 1
+      0.0625 batches  2 batches  garnish, from step 2
+
+    """
+  expect_printed(stores + kitchen, "--only sheets --units us", output)
+}
+
+fn expect_stopped(kitchen: Str, message: Str) {
+  options = each("", "--only cards", "--only sheets")
+  with_tool(() => {
+    write_file("kitchen", stores + kitchen.replace("; ", "\n"))
+    expect run_command("kitchen {options}") == stopped(1, message)
+  })
+}
+
+const stock_for_soup = "2 kg bones; 200 g celery; 6 l water; dish Soup; guests: 20; 200 ml stock"
+
+test "an amount on hand that takes a guess stops the command" with scenarios {
+  expect_stopped(
+    "recipe stock; yield: 4 l; on hand: 3 kg; {stock_for_soup}",
+    "kitchen:11: \"stock\" is measured by weight here, but its yield (kitchen:9) is by volume, and "
+      + "no density is stated for it",
+  )
+}
+
+test "a second amount on hand stops the command" with scenarios {
+  expect_stopped(
+    "recipe stock; yield: 4 l; on hand: 1 l; on hand: 2 l; {stock_for_soup}",
+    "kitchen:12: this is already given in this section",
+  )
+}
+
+test "an ingredient can't be on hand" with scenarios {
+  expect_stopped(
+    "on hand: 1 l; recipe stock; yield: 4 l; {stock_for_soup}",
+    "kitchen:9: an ingredient takes only allergens:, density: and pack:",
+  )
+}
+
+test "an amount on hand that can't be read stops the command" with scenarios {
+  expect_stopped(
+    "recipe stock; yield: 4 l; on hand: plenty; {stock_for_soup}",
+    "kitchen:11: what's on hand is one amount, as in \"2 l\" or \"30 each\", but found \"plenty\"",
+  )
+}
