@@ -45,6 +45,7 @@ pub data Entry {
   lines: List<Measured> = [],
   minimum: Measured? = none,
   multiple: Measured? = none,
+  on_hand: Measured? = none,
   pack: Measured? = none,
 }
 
@@ -184,6 +185,22 @@ pub fn random_kitchen_with_extras(seed: u64) -> Kitchen {
   kitchen
 }
 
+// Returns the same kitchen, with some of its recipes on hand.
+pub fn Kitchen.stocked(self, seed: u64) -> Kitchen {
+  var entries = copy @entries, rng = random.new(seed +% 1)
+  for item in ingredient_count..item_count {
+    if rng.below(3) > 0 {
+      amount = random_line(edit rng, @entries, item)
+      entries[item].on_hand = Measured {
+        ..amount,
+        number: amount.number * F64(10.pow(rng.below(4))),
+      }
+    }
+  }
+
+  Kitchen { ..self, entries }
+}
+
 pub fn Course.spare_plates(self) -> Int {
   match @spare {
     none => 0
@@ -234,11 +251,12 @@ fn Entry.extras(self) -> List<(Text, Measured)> {
   var extras = List<(Text, Measured)>()
   if @minimum is some(minimum) { extras.push(("minimum", minimum)) }
   if @multiple is some(multiple) { extras.push(("multiple", multiple)) }
+  if @on_hand is some(on_hand) { extras.push(("on hand", on_hand)) }
   if @pack is some(pack) { extras.push(("pack", pack)) }
   extras
 }
 
-// Fails if a minimum, a multiple or a pack of the line's item would take a guess.
+// Fails if one of the extras of the line's item would take a guess.
 fn Kitchen.compare_extra(self, line: Measured, stated: Measured) {
   _ = if line.item < ingredient_count { @multiple(line, stated) } else { @batches(stated) }
 }

@@ -10,6 +10,7 @@ data Sheet {
   batches: F64,
   rows: List<Row>,
   left_over: F64 = 0.0,
+  used_on_hand: F64 = 0.0,
   title: Text = "",
   dishes: List<Text> = [],
 }
@@ -51,13 +52,25 @@ fn entries(output: Str, title: Str) -> List<List<Str>> {
 
 fn step_sheet(kitchen: Kitchen, lines: [Str]) -> Sheet {
   recipe = numbered(lines[0].words().list()[2])
+  if lines[2].strip_prefix("  Use on hand: ")?.words().list() is some([digits, unit]) {
+    used = measured(recipe, digits, unit)
+    expect used.number > 0.0
+      and used.unit == (kitchen.entries[recipe].yield?.in_base_unit().unit else "batch")
+    rest = step_sheet(kitchen, lines[..2] + lines[3..])
+    return Sheet { ..rest, used_on_hand: kitchen.batches(used) }
+  }
+
+  title = lines[0].words().list()[2..].join(" ")
+  dishes = lines[1].trim_prefix("  For: ").split_text("; ").map(name => "{name}")
+  if lines[2..] == ["  Make: nothing"] {
+    return Sheet { recipe, batches: 0.0, rows: [], title, dishes }
+  }
+
   made = lines[2].words().list()
   has_yield = kitchen.entries[recipe].yield is not none
   expect made.size == if has_yield { 5 } else { 3 }
   batches = number(made[made.size - 2].trim_prefix("("))
   expect is_near(kitchen.batches(measured(recipe, made[1], made[2])), batches, 2)
-  title = lines[0].words().list()[2..].join(" ")
-  dishes = lines[1].trim_prefix("  For: ").split_text("; ").map(name => "{name}")
   sheet = Sheet { recipe, batches, rows: [], title, dishes }
   [number_left, unit_left] = (lines[3].strip_prefix("  Left over: ") else "").words().list()
     else return Sheet { ..sheet, rows: lines[3..].map(line => row(line, 0)) }
@@ -120,9 +133,20 @@ fn expect_no_shortage_or_waste(kitchen: Kitchen, steps: [Sheet], plates: [Sheet]
   rows = steps.flat_map(sheet => sheet.rows) + plates.flat_map(sheet => sheet.rows)
   for at, step in steps {
     drawn = rows.filter(row => row.step == at).map(row => kitchen.batches(row.measured)).sum()
-    expect is_near(drawn + step.left_over, step.batches, 2)
-    expect_limits_met(kitchen, step)
+    expect is_near(drawn + step.left_over, step.used_on_hand + step.batches, 2)
+    expect is_near(step.used_on_hand, min(drawn, on_hand_for(kitchen, step)), 2)
+    if step.batches > 0.0 {
+      expect is_near(step.used_on_hand, on_hand_for(kitchen, step), 1)
+      expect_limits_met(kitchen, step)
+    }
   }
+}
+
+// What's on hand was made without substitutions.
+fn on_hand_for(kitchen: Kitchen, step: Sheet) -> F64 {
+  if not changes_in(step.title).is_empty() { return 0.0 }
+  recipe = kitchen.entries[step.recipe else panic("a step makes a recipe")]
+  recipe.on_hand.map(stated => kitchen.batches(stated)) else 0.0
 }
 
 fn expect_limits_met(kitchen: Kitchen, step: Sheet) {
@@ -179,10 +203,7 @@ fn expect_packs(kitchen: Kitchen, line: Str, usages: [Usage], roundings: Int) {
   expect is_near(total, count * pack.number, roundings)
 }
 
-fn expect_pull_list(kitchen: Kitchen, lines: [Str], for_plates: [Usage], leftovers: Usage) {
-  // Only the leftovers are worked out from printed numbers.
-  roundings = if leftovers.is_empty() { 1 } else { 1 + roundings_on_a_path }
-  usages = for_plates + [leftovers]
+fn expect_pull_list(kitchen: Kitchen, lines: [Str], usages: [Usage], roundings: Int) {
   var packed = Set<Int>()
   var expected = Map<(Int, Text), F64>(), found = Map<(Int, Text), F64>()
   for usage in usages {
@@ -364,7 +385,11 @@ fn check_kitchen(kitchen: Kitchen, units: System) -> Bool {
   }
 
   expect_no_shortage_or_waste(kitchen, steps, plates)
-  expect_pull_list(kitchen, entries(output, "PULL LIST")[0], usages, cook_leftovers(kitchen, steps))
+
+  // Only the leftovers are worked out from printed numbers.
+  leftovers = cook_leftovers(kitchen, steps)
+  roundings = if leftovers.is_empty() { 1 } else { 1 + roundings_on_a_path }
+  expect_pull_list(kitchen, entries(output, "PULL LIST")[0], usages + [leftovers], roundings)
   expect_dishes_named(steps, plates)
   expect_substitutions_marked(kitchen, steps, plates)
   expect_units(output, units)
@@ -426,4 +451,90 @@ test "spare plates, minimums, multiples and packs add just what they force" {
 
 test "any kitchen with extras agrees with the model" (seed: u64, units: System) {
   _ = check_kitchen(model.random_kitchen_with_extras(seed), units)
+}
+
+// Checks that a step makes the same food as it did with nothing on hand.
+fn expect_same_recipe(step: Sheet, plain: Sheet) {
+  expect step.rows.map(row => row.label) == plain.rows.map(row => row.label)
+  for at, Row { measured: line, .. } in step.rows {
+    expect line.unit == plain.rows[at].measured.unit
+    expect is_near(line.number / step.batches, plain.rows[at].measured.number / plain.batches, 4)
+  }
+}
+
+// Returns what the sheets' own rows take from stores.
+fn taken_from_stores(sheets: [Sheet]) -> Usage {
+  var usage = Map<(Int, Text), F64>()
+  for Row { measured: line, step, .. } in sheets.flat_map(sheet => sheet.rows) {
+    if step is none {
+      usage.get_or_insert((line.item, line.unit), 0.0) += line.number
+    }
+  }
+
+  usage
+}
+
+// Puts some recipes on hand, and compares the sheets with those that the tests above check. Returns
+// the steps, or none if the kitchen has to be refused.
+fn check_stocked_kitchen(seed: u64, units: System) -> List<Sheet>? {
+  bare = model.random_kitchen_with_extras(seed)
+  kitchen = bare.stocked(seed)
+  _ = kitchen.courses.map(course => kitchen.usage(course)) catch _ {
+    expect_refusal(kitchen, units)
+    return none
+  }
+
+  output = printed(kitchen, units)
+  plain = printed(bare, units)
+  expect step_headings(output) == step_headings(plain)
+  expect output.cut_text("PLATING").1 == plain.cut_text("PLATING").1
+
+  steps = entries(output, "PREP").map(lines => step_sheet(kitchen, lines))
+  for at, lines in entries(plain, "PREP") {
+    if steps[at].batches > 0.0 { expect_same_recipe(steps[at], step_sheet(bare, lines)) }
+  }
+
+  for item in Set.of(steps.filter_map(step => step.recipe)) {
+    used = steps.filter(step => step.recipe == item).map(step => step.used_on_hand).sum()
+    expect is_at_most(
+      used,
+      kitchen.entries[item].on_hand.map(stated => kitchen.batches(stated)) else 0.0,
+    )
+  }
+
+  plating = entries(output, "PLATING")
+  plates = List.filled_by(plating.size, at => plate_sheet(plating[at], at, kitchen.courses[at]))
+  expect_no_shortage_or_waste(kitchen, steps, plates)
+
+  taken = taken_from_stores(steps + plates)
+  expect output.starts_with("PULL LIST") == not taken.is_empty()
+  if not taken.is_empty() {
+    expect_pull_list(kitchen, entries(output, "PULL LIST")[0], [taken], 2)
+  }
+
+  expect_units(output, units)
+  steps
+}
+
+test "what's on hand is used first, and the sheets cover only the rest" {
+  units = each(System.all)
+  var steps = List<Sheet>(), in_two_versions = 0
+  for seed in 0..2000 {
+    found = check_stocked_kitchen(u64(seed), units) else continue
+    steps.extend(found)
+    if found.any(
+      step => step.used_on_hand > 0.0 and found.count(other => other.recipe == step.recipe) > 1
+    ) {
+      in_two_versions += 1
+    }
+  }
+
+  topped_up = steps.count(step => step.used_on_hand > 0.0 and step.batches > 0.0)
+  covered = steps.count(step => step.used_on_hand > 0.0 and step.batches == 0.0)
+  idle = steps.count(step => step.used_on_hand == 0.0 and step.batches == 0.0)
+  expect topped_up > 200 and covered > 100 and idle > 15 and in_two_versions > 15
+}
+
+test "any kitchen with recipes on hand passes those checks" (seed: u64, units: System) {
+  _ = check_stocked_kitchen(seed, units)
 }
