@@ -110,6 +110,8 @@ pub fn Fraction.plus(self, other: Fraction) -> Fraction {
 pub fn Fraction.excess_over(self, other: Fraction) -> Fraction? {
   claim match result {
     some(excess) => other.value().plus(excess.value()) == @value()
+      and excess.value() == @value().minus(other.value())
+      and not @value().is_at_most(other.value())
     none => @value().is_at_most(other.value())
   }
 

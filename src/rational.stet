@@ -102,7 +102,13 @@ pub proof fn arithmetic(a: Int, b: Int, c: Int, d: Int) {
 pub proof fn subtracting(a: Int, b: Int, c: Int, d: Int) {
   require a >= 0, b > 0, c >= 0, d > 0, a * d >= c * b
   claim ratio(c, d).plus(ratio(a * d - c * b, b * d)) == ratio(a, b)
+  claim ratio(a, b).minus(ratio(c, d)) == ratio(a * d - c * b, b * d)
 
+  x = ratio(a, b)
+  y = ratio(c, d)
+  prove x.above * b == a * x.below and y.above * d == c * y.below
+  ordering(c, d, a, b)
+  equal_ratios(x.above * y.below - y.above * x.below, x.below * y.below, a * d - c * b, b * d)
   arithmetic(c, d, a * d - c * b, b * d)
   equal_ratios(c * (b * d) + (a * d - c * b) * d, d * (b * d), a, b)
 }
@@ -172,6 +178,11 @@ pub proof fn adding_zero(x: Rational, y: Rational) {
   about x.plus(y)
   claim if y == zero() { x.plus(y) == x }
   claim if x == zero() { x.plus(y) == y }
+}
+
+pub proof fn comparing_with_zero(x: Rational) {
+  claim zero().is_at_most(x) and x.is_at_most(zero()) == (x.above == 0)
+  claim x.minus(zero()) == x
 }
 
 pub proof fn multiplying_zero(x: Rational, y: Rational) {

@@ -163,9 +163,16 @@ spec fn are_limits_of(book: Book, item: ItemId, recipe: Recipe, limits: Limits) 
 }
 
 // Whether the step has all that's on hand of its recipe, or none if a substitution changes it.
+// Either way, the amount takes no guess.
 spec fn has_on_hand_of(book: Book, recipe: Recipe, step: Step) -> Bool {
-  if step.is_substituted { return step.on_hand is none }
-  is_in_batches(book, step.recipe, recipe.on_hand, step.on_hand)
+  if not step.is_substituted {
+    return is_in_batches(book, step.recipe, recipe.on_hand, step.on_hand)
+  }
+
+  step.on_hand is none
+    and if recipe.on_hand is some(stated) {
+      batches_for(book, step.recipe, stated.amount.value()) is not none
+    }
 }
 
 // Whether a recipe's minimum, multiple or amount on hand would take a guess, and the problem is at
@@ -312,6 +319,12 @@ pub proof fn on_hand_hides_nothing_replaced(book: Book, at: Size, chain: [ItemId
       not book.dishes[at].substitutions.by_original.has(chain[link])
     }
   }
+
+  if for_menu(book) returns schedule
+      and schedule.plates[at].step_of.get(chain[0]) is some(step)
+      and schedule.steps[step].on_hand is not none {
+    nothing_is_replaced(book, book.dishes[at], schedule, schedule.plates[at].step_of, chain)
+  }
 }
 
 spec fn is_written_in(book: Book, user: ItemId, item: ItemId) -> Bool {
@@ -389,10 +402,6 @@ fn step_for(
       and are_limits_of(book, item, recipe, result.limits)
       and result.is_substituted == has_substitution(earlier, result.parts)
       and has_on_hand_of(book, recipe, result)
-  }
-
-  claim if succeeds and recipe.on_hand is some(stated) {
-    batches_for(book, item, stated.amount.value()) is not none
   }
 
   claim if fails Problem(problem) {

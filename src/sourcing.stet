@@ -24,9 +24,14 @@ pub fn for_need(needed: Fraction?, on_hand: Fraction?, limits: Limits) -> Sourci
   claim result.is_least(or_zero(needed), or_zero(on_hand), limits)
   claim result.adds_up(or_zero(needed), on_hand)
 
+  proof rational.comparing_with_zero(or_zero(needed))
+  proof rational.comparing_with_zero(or_zero(on_hand))
+  proof rational.comparing(or_zero(on_hand), or_zero(on_hand))
   all_on_hand = Sourcing { used_on_hand: needed, made: none, left_over: none }
   need = needed else return all_on_hand
   rest = if on_hand is some(there) { need.excess_over(there) else return all_on_hand } else { need }
   made = limits.raised(rest)
+  proof rational.comparing(rest.value(), made.value())
+  proof rational.regrouping(or_zero(on_hand), rest.value(), or_zero(made.excess_over(rest)))
   Sourcing { used_on_hand: on_hand, made, left_over: made.excess_over(rest) }
 }
