@@ -57,3 +57,21 @@ expect_line 'Left over: 6 g'
 awk '{ print } /^ingredient/ { print "pack: 50 g" }' uneven > packed
 "$PROGRAM" packed > out
 expect_line '100 g  salt (2 packs)'
+
+# A little is on hand at every level, and none of it is for the dish without butter.
+awk '{ print } /^recipe/ { print "on hand: 10 mg" }' deep > stocked
+"$PROGRAM" stocked > out
+expect_line '99.99 g  butter'
+expect_line '7 g  oil'
+
+# The top 300 levels cover the plain dish, so all its steps below them make nothing.
+awk '{ print } /^recipe/ { print "on hand: 1 g" }' deep > covered
+"$PROGRAM" covered > out
+expect_line '7 g  oil'
+[ "$(grep -c 'Use on hand: 1 g' out)" = 300 ]
+[ "$(grep -c 'Make: nothing' out)" = 19702 ]
+
+# Each of the 1,001 levels takes its 10 mg off an amount with thousands of digits.
+awk '{ print } /^recipe/ { print "on hand: 10 mg" }' uneven > topped_up
+"$PROGRAM" topped_up > out
+expect_line '89.99 g  salt'
