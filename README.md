@@ -40,6 +40,7 @@ Give it one or more UTF-8 text files. Each has sections of three kinds, in any o
 | `recipe` | `yield: 2 l` | What one batch makes. Without it, the recipe can only be called for in batches. |
 | `recipe` | `minimum: 2 l` | The least that a step makes. Optional. |
 | `recipe` | `multiple: 1 batch` | A step makes a whole number of these. Optional. |
+| `recipe` | `on hand: 3 l` | How much is already made. It's used first. Optional. |
 | `recipe`, `dish` | `1 1/2 cups stock` | A number, a unit, and the name of an ingredient or a recipe. |
 | `dish` | `guests: 120` | How many are served, from 1 up. |
 | `dish` | `spare: 4` or `spare: 2.5%` | Plates to make besides the guests'. Optional. |
@@ -77,7 +78,7 @@ Each of these lines can be given once in its section. None of them changes a car
 
 **`spare:`** is a whole number from 1 up, or a percentage of the dish's guests, which is rounded up to a whole plate. Spare plates are made just as the guests' are, with the dish's substitutions. The plating heading reads `Lunch: 143 guests + 8 spare`, and "in all" covers them.
 
-**`minimum:` and `multiple:`** are each one amount, in batches or in any unit that a line could call for the recipe in. A step makes the smallest amount that covers all that's drawn from it, reaches the minimum, and is a whole number of multiples. That goes by exact amounts, not printed ones. A need of 1 l, with a minimum of 5 l and a multiple of 2 l, makes 6 l:
+**`minimum:` and `multiple:`** are each one amount, in batches or in any unit that a line could call for the recipe in. A step makes the smallest amount that covers all that's drawn from it and isn't on hand, reaches the minimum, and is a whole number of multiples. That goes by exact amounts, not printed ones. A need of 1 l, with a minimum of 5 l and a multiple of 2 l, makes 6 l:
 
     Make: 6 l (1.5 batches)
     Left over: 5 l
@@ -95,6 +96,24 @@ A minimum or a multiple is compared with its recipe's yield, and a pack with eac
 
     banquet: recipes.txt:3: "salt" is packed by weight here, but its use (menu.txt:4) is by volume, and no density is stated for it
 
+### What's on hand
+
+**`on hand:`** says how much of a recipe is already made. It's one amount, written as a minimum is, and can be given once in a recipe. It's taken off what the menu needs of that recipe, and the step makes only the rest:
+
+    Step 1: stock
+      For: Soup; Roast
+      Use on hand: 3 l
+      Make: 5 l (1.25 batches)
+
+- `Use on hand:` is the amount that's used, in the yield's measure, or in batches if there's no yield. It's left out if none is used.
+- The minimum and the multiple apply to the rest. `Left over:` counts only what's newly made and not drawn.
+- The step's lines, the earlier steps and the pull list cover only what's made. An empty pull list is left out.
+- A step with nothing to make says `Make: nothing` and lists no lines, whatever its minimum. So does an earlier step that nothing draws on any more. Steps keep their numbers and their `For:` lines, and the plating and the cards don't change.
+
+**What's on hand is taken to be the recipe as it's written.** So it's never used for a version that a substitution changes, at any level: roux on hand has butter in it, and `roux [oil for butter]` is made in full. A dish with a substitution still uses what's on hand of the recipes that it leaves unchanged, and a replacement goes by its own `on hand:`.
+
+The amount is compared with the recipe's yield as a minimum is. If it can't be, the command stops at that line, even if only a substituted version is on the menu. Other mistakes still stop the command in a step that makes nothing.
+
 ### Weight and volume
 
 A density is needed when a line's amount is a weight and the recipe's yield or the substitution's rate is a volume, or the reverse. It has to be the density of the thing that's measured: the recipe that has the yield, or what the substitution takes out. Without one, the command stops:
@@ -111,14 +130,14 @@ Amounts are worked out as exact fractions. They're printed to four significant d
 
 These hold for any recipes and menu once they've been read, on any run that doesn't crash.
 
-- **Substitutions.** A dish's contents are just what its plate leads to, at any depth, and nothing that it replaces is among them. Its steps call for their recipes' items with that dish's substitutions and no other's.
+- **Substitutions.** A dish's contents are just what its plate leads to, at any depth, and nothing that it replaces is among them. Its steps call for their recipes' items with that dish's substitutions and no other's. A dish never draws on what's on hand of a recipe if it replaces anything that's written in that recipe, at any depth.
 - **Undefined names.** No sheets or cards are made if a dish with a substitution has anything undefined in it, at any depth. A dish with no substitution is never refused for an undefined name. Telling which names have headings is part of reading, so it's only tested, and so are the dish, the name and the line that the message gives.
-- **Cards.** A card's ingredients are exactly the dish's, and exactly those that its plate and steps call for. Its allergens are exactly those stated for them, and its unknowns are exactly those whose allergens aren't fully stated. It has a row for each allergen and one that names every unknown, and it says "none" only if there are neither. Lining the rows up as a table is only tested.
-- **Densities.** To meet a yield or a substitution's rate, an amount passes between weight and volume only by the density of the item that's being measured. If a line needs one that's missing, no sheets or cards are made. Refusing a line for that, or for a yield that's missing or in another measure, gives the line's place and the item's name. The same goes for a minimum or a multiple against its yield, and for each use against its pack, where the place is that of the `minimum:`, `multiple:` or `pack:`. Printing that, and the exit code, are only tested.
-- **Quantities.** Fractions are added, multiplied and divided exactly. Each line has its written amount, or what its substitution makes of that. A dish's plates are its guests and its spare ones, with a percentage rounded up. Each step makes the fewest batches that cover what the plates and the other steps draw from it, reach its recipe's minimum and are a whole number of its multiples. With neither, that's exactly what's drawn. What's left over is exactly the rest. An ingredient's totals are exactly what the plates and the steps draw from stores, and a volume is added to a weight only for an ingredient that has a density and is also used by weight. If it has a pack, the count is the fewest whole packs that cover all its uses, and what's left over is exactly the rest. Turning these numbers into rows of the sheets, including the `Left over:` lines and the pack notes, is only tested. So is that dishes share a step whenever it comes out the same, and so are raised together.
+- **Cards.** A card's ingredients are exactly the dish's, and exactly those that its plate and steps call for, counting the steps that make nothing. Its allergens are exactly those stated for them, and its unknowns are exactly those whose allergens aren't fully stated. It has a row for each allergen and one that names every unknown, and it says "none" only if there are neither. Lining the rows up as a table is only tested.
+- **Densities.** To meet a yield or a substitution's rate, an amount passes between weight and volume only by the density of the item that's being measured. If a line needs one that's missing, no sheets or cards are made. Refusing a line for that, or for a yield that's missing or in another measure, gives the line's place and the item's name. The same goes for a minimum, a multiple or an amount on hand against its yield, and for each use against its pack, where the place is that of the `minimum:`, `multiple:`, `on hand:` or `pack:`. Printing that, and the exit code, are only tested.
+- **Quantities.** Fractions are added, subtracted, multiplied and divided exactly. Each line has its written amount, or what its substitution makes of that. A dish's plates are its guests and its spare ones, with a percentage rounded up. A step that no substitution changes takes what the plates and the other steps draw from it out of what's on hand, as far as that goes and no further. If nothing more is needed, it makes nothing. Otherwise each step makes the fewest batches that cover the remaining need, reach its recipe's minimum and are a whole number of its multiples. With neither, that's exactly the remaining need. What's left over is exactly what's made and not drawn. An ingredient's totals are exactly what the plates and the steps draw from stores for what they make, and a volume is added to a weight only for an ingredient that has a density and is also used by weight. If it has a pack, the count is the fewest whole packs that cover all its uses, and what's left over is exactly the rest. Turning these numbers into rows of the sheets, including the `Use on hand:`, `Make: nothing` and `Left over:` lines and the pack notes, is only tested. So is that dishes share a step whenever it comes out the same, and so are raised together.
 - **Rounding.** A number's rounded digits are within 0.05% of it, so it's never rounded to nothing. Choosing its unit and placing the decimal point are only tested.
 - **Order.** Each step draws only on earlier steps. A dish has a step for each recipe in it and no other, and a step's `For:` line names just the dishes that draw on it.
-- **Refusals.** A menu is refused only for a line, a minimum, a multiple or a pack whose amount would take a guess, a substitution that changes nothing, an undefined name in a dish with a substitution, or a loop. Finding loops is only tested.
+- **Refusals.** A menu is refused only for a line, a minimum, a multiple, an amount on hand or a pack whose amount would take a guess, a substitution that changes nothing, an undefined name in a dish with a substitution, or a loop. Finding loops is only tested.
 
 One part of reading is proved too. Once an `allergens:` line has been split into entries, each is either listed or marks the list as incomplete, and only `none` makes the list complete and empty. That a missing line means unknown is only tested, and so is telling punctuation from an allergen.
 
@@ -126,7 +145,7 @@ One part of reading is proved too. Once an `allergens:` line has been split into
 
 The proofs rely on these, and the command crashes if one is false:
 - The ordering of a dish's contents has all of them and nothing else, with each recipe once, after those that it calls for.
-- Every step supplies a plate or a later step.
+- No two steps are given what's on hand of the same recipe.
 - An ingredient that has a pack and is on the pull list has a count of packs.
 - A fraction is only reduced by a number that divides both its parts.
 
@@ -137,3 +156,5 @@ Besides what's named above: the rest of reading the files, the sizes and names o
 The main test cooks from the printed sheets of 2,000 random kitchens, in both systems of units. They have every unit, undefined names, recipes with no yield, and up to eight dishes. It compares the food, the pull list, the plating and every word of the cards with a plain model's. It also checks that the same kitchens are refused, that a refusal for a missing density names a line and an item that need one, and that a refusal for an undefined name gives a line that brings that name into that dish.
 
 A second test adds spare plates, minimums, multiples and packs to those kitchens, and makes the same checks. The steps have to stay the same, each has to meet its minimum and multiple with no more left over than they force, and the pull list has to cover the plates and the leftovers.
+
+A third puts some of their recipes on hand, and compares the sheets with those that it gets without. The steps, the plating and the cards have to stay the same. What's on hand has to be used first, within its amount and never for a substituted version, and the pull list has to match the lines that are still printed.
