@@ -25,7 +25,6 @@ pub fn for_need(needed: Fraction?, on_hand: Fraction?, limits: Limits) -> Sourci
   claim result.adds_up(or_zero(needed), on_hand)
 
   proof rational.comparing_with_zero(or_zero(needed))
-  proof rational.comparing_with_zero(or_zero(on_hand))
   proof rational.comparing(or_zero(on_hand), or_zero(on_hand))
   all_on_hand = Sourcing { used_on_hand: needed, made: none, left_over: none }
   need = needed else return all_on_hand

@@ -58,13 +58,11 @@ proof fn nothing_is_replaced(
   claim every link in 1..chain.size { not dish.substitutions.by_original.has(chain[link]) }
 
   if chain.size > 1 and recipe_of(book, chain[0]) is some(recipe) {
-    prove is_written_in(book, chain[0], chain[1])
     if recipe.lines.find_where(line => line.item == chain[1]) is some(position) {
       part = schedule.steps[step_of[chain[0]]].parts[position]
       prove is_part_for(book, dish, part, recipe.lines[position], step_of)
       prove part.replaces is none
       if chain.size > 2 {
-        prove is_written_in(book, chain[1], chain[2])
         nothing_is_replaced(book, dish, schedule, step_of, chain[1..])
       }
     }
