@@ -1,0 +1,50 @@
+# Reviews
+
+## 2027-01-06, at 8934ffe
+
+### Bug: two dishes don't share a sauce that comes out the same, so its minimum is made twice
+
+    ingredient bones
+    ingredient leek
+    recipe stock
+      yield: 4 l
+      2 kg bones
+    recipe veg stock
+      yield: 4 l
+      1 kg leek
+    recipe sauce
+      yield: 1 l
+      minimum: 5 l
+      2 l stock
+    dish A
+      guests: 10
+      100 ml sauce
+      replace: stock -> veg stock
+    dish B
+      guests: 10
+      100 ml sauce
+      replace: 1 batch stock -> 1 batch veg stock
+
+**The right answer** is one step of sauce, `For: A; B`, that makes 5 l with 3 l left over, from 10 l of veg stock and 2.5 kg of leek. Both stocks yield 4 l, so in both dishes a liter of sauce takes exactly 2 l of veg stock. README.md says "Dishes share the steps that come out the same", and that they're added together before the minimum applies. Rule 6 in NOTES.md rules out extra that no minimum forces. The program gives this answer if B says `replace: 4 l stock -> 4 l veg stock`.
+
+**The program** exits with 0 and no warning, and prints two steps called `sauce [veg stock for stock]`. Each makes 5 l with 4 l left over, one from `10 l` of veg stock and the other from `2.5 batches`, which is 10 l. It makes 20 l of veg stock and pulls 5 kg of leek, twice what's needed. Nothing runs short, and no allergen is involved.
+
+### For the owner to decide
+
+I tried each of these. They follow README.md or NOTES.md, but could hurt a user. The worst are first.
+
+1. **Should a dish be flagged if it keeps an allergen of what it replaces?** With headings for both `butter` and `unsalted butter`, "Pie, no dairy" with `replace: butter -> oil` keeps the unsalted butter, with no warning. Its card does show milk.
+2. **Should more ways of saying "I don't know" show as UNKNOWN?** `allergens: not known`, `unknown.`, `unknown (ask)`, `n.a.` and `milk; unknown` are each printed as one allergen, as in `not known  in x`. The card doesn't say "none", but someone who looks only for UNKNOWN will miss them.
+3. **How should `replace:` read a name that begins with a size?** `1 each 8 oz steak` is allowed, but `replace: 8 oz steak -> 6 oz tofu` is read as a rate from `steak` to `tofu`. That's refused, unless the dish also has plain `steak` and `tofu` is defined. Then the plain steak is replaced, and the 8 oz steak stays on the plate and the card, with no warning. `replace: 1 each 8 oz steak -> 1 each 6 oz tofu` works, but README.md doesn't say so.
+4. **Should a recipe keep its yield and density after a substitution?** Roux that yields 200 g from 100 g each of butter and flour, with `replace: 100 g butter -> 50 g oil`, says `Make: 200 g` from 150 g of ingredients. The cook runs short, with no warning.
+5. **Should amounts that can't be measured be refused?** `2 each egg` with `replace: egg -> oil` pulls `20 each  oil` for ten guests, and `1 batch butter` pulls `10 batches  butter`, with no warning.
+6. **Is what's on hand only for the recipe as it's written?** This is the open question in NOTES.md. With 1 kg of roux on hand, 200 g of `roux [oil for butter]` is made in full. That's the safe choice, and I'd keep it.
+7. **Should `Use on hand:` be rounded down?** All of 1 l reads `1.057 qt`, which is 0.3 ml more than there is.
+8. **Should these two be accepted?** `on hand: 0 l` is refused with "what's on hand is one amount", which doesn't say that zero is the trouble. A name with a pasted left-to-right mark (U+200E) is refused for "a control character", though README.md says that names ignore invisible characters. Both messages give the line.
+
+### What else I tried, and found no bug in
+
+- 8,000 random kitchens, against a model in exact fractions that I wrote for this review. They mixed substitutions, rates, densities, spare plates, minimums, multiples, packs and amounts on hand, in both systems of units. It agreed on which 3,831 to refuse, and on the pull list, the steps' amounts and the cards of the rest. The model also tells steps apart by their lines' measures, so it doesn't show the bug above.
+- About 150 odd lines: numbers, two amounts, comments, allergens, densities, guests, spare plates, and names that differ in case, accents or invisible characters.
+- The same file twice, files in another order, CRLF, a link, a pipe, a folder, a file cut short, a full disk, and the program's own output as its input.
+- Large inputs. 3,000 recipes in 12 levels with 500 dishes took 3 s. A dish of 100,000 lines, one of 5,000 substitutions and a loop of 50,000 recipes each took under a second.
