@@ -128,30 +128,36 @@ Amounts are worked out as exact fractions. They're printed to four significant d
 
 ### Proved
 
-These hold for any recipes and menu once they've been read, on any run that doesn't crash.
+These hold for any recipes and menu, on any run that doesn't crash. They begin once the files have been read, and they're about the exact amounts, before rounding. Reading the files and printing the results are [only tested](#only-tested), except where this list says otherwise.
 
-- **Substitutions.** A dish's contents are just what its plate leads to, at any depth, and nothing that it replaces is among them. Its steps call for their recipes' items with that dish's substitutions and no other's. A dish never draws on what's on hand of a recipe if it replaces anything that's written in that recipe, at any depth.
-- **Undefined names.** No sheets or cards are made if a dish with a substitution has anything undefined in it, at any depth. A dish with no substitution is never refused for an undefined name. Telling which names have headings is part of reading, so it's only tested, and so are the dish, the name and the line that the message gives.
-- **Cards.** A card's ingredients are exactly the dish's, and exactly those that its plate and steps call for, counting the steps that make nothing. Its allergens are exactly those stated for them, and its unknowns are exactly those whose allergens aren't fully stated. It has a row for each allergen and one that names every unknown, and it says "none" only if there are neither. Lining the rows up as a table is only tested.
-- **Densities.** To meet a yield or a substitution's rate, an amount passes between weight and volume only by the density of the item that's being measured. If a line needs one that's missing, no sheets or cards are made. Refusing a line for that, or for a yield that's missing or in another measure, gives the line's place and the item's name. The same goes for a minimum, a multiple or an amount on hand against its yield, and for each use against its pack, where the place is that of the `minimum:`, `multiple:`, `on hand:` or `pack:`. Printing that, and the exit code, are only tested.
-- **Quantities.** Fractions are added, subtracted, multiplied and divided exactly. Each line has its written amount, or what its substitution makes of that. A dish's plates are its guests and its spare ones, with a percentage rounded up. A step that no substitution changes takes what the plates and the other steps draw from it out of what's on hand, as far as that goes and no further. If nothing more is needed, it makes nothing. Otherwise each step makes the fewest batches that cover the remaining need, reach its recipe's minimum and are a whole number of its multiples. With neither, that's exactly the remaining need. What's left over is exactly what's made and not drawn. An ingredient's totals are exactly what the plates and the steps draw from stores for what they make, and a volume is added to a weight only for an ingredient that has a density and is also used by weight. If it has a pack, the count is the fewest whole packs that cover all its uses, and what's left over is exactly the rest. Turning these numbers into rows of the sheets, including the `Use on hand:`, `Make: nothing` and `Left over:` lines and the pack notes, is only tested. So is that dishes share a step whenever it comes out the same, and so are raised together.
-- **Rounding.** A number's rounded digits are within 0.05% of it, so it's never rounded to nothing. Choosing its unit and placing the decimal point are only tested.
-- **Order.** Each step draws only on earlier steps. A dish has a step for each recipe in it and no other, and a step's `For:` line names just the dishes that draw on it.
-- **Refusals.** A menu is refused only for a line, a minimum, a multiple, an amount on hand or a pack whose amount would take a guess, a substitution that changes nothing, an undefined name in a dish with a substitution, or a loop. Finding loops is only tested.
+- **Substitutions.** A dish has in it just what its lines call for, at every level, and nothing that it replaces. Its steps use its own substitutions, and no other dish's.
+- **Undefined names.** No sheets or cards are made if a dish with a substitution has an undefined name in it, at any level. A dish with no substitution is never refused for one.
+- **Cards.** A card lists exactly the ingredients that the dish's plate and steps call for, counting the steps that make nothing. It has a row for each allergen that's stated for them, and no other. An UNKNOWN row names just those whose allergens aren't fully stated. It says "none" only if it has no such rows.
+- **Allergen lines.** Each entry of an `allergens:` line is either listed or counted as unknown. Only `none` makes an ingredient free of allergens.
+- **Densities.** Volume becomes weight, or weight volume, only by the stated density of the thing that's measured. If a line, a minimum, a multiple, an amount on hand or a pack needs a density that's missing, no sheets or cards are made. That refusal gives the line and the name, and so does one for a yield that's missing or in another measure.
+- **Amounts.** The arithmetic is exact. Each line has its written amount, or what its substitution makes of that. A dish's plates are its guests and its spare ones, with a percentage rounded up.
+- **What's on hand.** A step uses what's on hand first, and never more than there is or than it needs. A dish never uses what's on hand of a recipe if it replaces anything in that recipe, at any level.
+- **What's made.** If nothing more is needed, a step makes nothing. Otherwise it makes the least that covers the rest of the need, reaches its minimum and is a whole number of its multiples. What's left over is exactly what it makes and nothing uses.
+- **The pull list.** An ingredient's total is exactly what the plates and the steps use for what they make. A volume is added to a weight only if the ingredient has a density and is also used by weight. Its packs are the fewest that cover all its uses, and the rest is left over.
+- **Order.** Each step draws only on earlier steps. A dish has a step for each recipe in it, and no other. A step's `For:` line names just the dishes that have that step, even if what's on hand means that they take nothing from it.
+- **Rounding.** A number's rounded digits are within 0.05% of it, up or down, so it's never rounded to nothing.
+- **Refusals.** A menu is refused only for an amount that would take a guess, a substitution that changes nothing, an undefined name in a dish with a substitution, or a loop.
 
-One part of reading is proved too. Once an `allergens:` line has been split into entries, each is either listed or marks the list as incomplete, and only `none` makes the list complete and empty. That a missing line means unknown is only tested, and so is telling punctuation from an allergen.
+**It isn't proved that dishes share a step whenever it comes out the same,** and in one case they don't. If one dish's substitution gives an amount in batches, and another's gives the same amount in liters, each gets its own step. Each step is then raised to the minimum and the multiple, so more may be made than is needed. [REVIEWS.md](REVIEWS.md) has an example.
 
 ### Checked at run time
 
-The proofs rely on these, and the command crashes if one is false:
-- The ordering of a dish's contents has all of them and nothing else, with each recipe once, after those that it calls for.
-- No two steps are given what's on hand of the same recipe.
+The proofs rely on these. They're checked on every run, and the command crashes if one is false:
+- When a dish's recipes are put in order, none is lost, added or repeated, and each comes after those that it calls for.
+- What's on hand of a recipe is never counted for two steps.
 - An ingredient that has a pack and is on the pull list has a count of packs.
 - A fraction is only reduced by a number that divides both its parts.
 
 ### Only tested
 
-Besides what's named above: the rest of reading the files, the sizes and names of the units, the warnings, the wording of messages, the marks on substituted recipes and lines, `--units` and `--only`, and putting the chapters together.
+- **Reading the files.** That includes the numbers, the units and their sizes, which spellings are the same name, and which names have headings. It also includes splitting an `allergens:` line into entries, telling punctuation from an allergen, and taking a missing line as unknown.
+- **Printing.** That includes turning the amounts into the rows, notes and `Use on hand:`, `Make:` and `Left over:` lines of the sheets, and choosing each number's unit and decimal point. It also includes numbering the steps, marking what's substituted, lining up the tables, putting the chapters together, `--units` and `--only`.
+- **Mistakes.** That's finding loops, the warnings, the wording of messages and the exit codes. For an undefined name, it's also which dish, name and line the message gives.
 
 The main test cooks from the printed sheets of 2,000 random kitchens, in both systems of units. They have every unit, undefined names, recipes with no yield, and up to eight dishes. It compares the food, the pull list, the plating and every word of the cards with a plain model's. It also checks that the same kitchens are refused, that a refusal for a missing density names a line and an item that need one, and that a refusal for an undefined name gives a line that brings that name into that dish.
 
