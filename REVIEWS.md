@@ -46,5 +46,6 @@ I tried each of these. They follow README.md or NOTES.md, but could hurt a user.
 
 - 8,000 random kitchens, against a model in exact fractions that I wrote for this review. They mixed substitutions, rates, densities, spare plates, minimums, multiples, packs and amounts on hand, in both systems of units. It agreed on which 3,831 to refuse, and on the pull list, the steps' amounts and the cards of the rest. The model also tells steps apart by their lines' measures, so it doesn't show the bug above.
 - About 150 odd lines: numbers, two amounts, comments, allergens, densities, guests, spare plates, and names that differ in case, accents or invisible characters.
-- The same file twice, files in another order, CRLF, a link, a pipe, a folder, a file cut short, a full disk, and the program's own output as its input.
+- The same file twice, files in another order, CRLF, a link, a pipe, a folder, a full disk, and the program's own output as its input.
+- The example's files, cut short at every byte. None crashed. A cut that leaves a valid file can't be noticed, so a menu that ends just before a `replace:` line keeps the butter, and the card shows milk.
 - Large inputs. 3,000 recipes in 12 levels with 500 dishes took 3 s. A dish of 100,000 lines, one of 5,000 substitutions and a loop of 50,000 recipes each took under a second.
