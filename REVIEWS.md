@@ -49,3 +49,56 @@ I tried each of these. They follow README.md or NOTES.md, but could hurt a user.
 - The same file twice, files in another order, CRLF, a link, a pipe, a folder, a full disk, and the program's own output as its input.
 - The example's files, cut short at every byte. None crashed. A cut that leaves a valid file can't be noticed, so a menu that ends just before a `replace:` line keeps the butter, and the card shows milk.
 - Large inputs. 3,000 recipes in 12 levels with 500 dishes took 3 s. A dish of 100,000 lines, one of 5,000 substitutions and a loop of 50,000 recipes each took under a second.
+
+## 2027-01-06, a second review, at b2e7c33
+
+The code hasn't changed since the review above, so its bug and its questions still stand.
+
+### Bug: a note that begins with "Recipe" drops the lines below it, and the card says "none"
+
+    ingredient chicken
+      allergens: none
+    ingredient peanuts
+      allergens: peanut
+    recipe satay
+      yield: 1 kg
+      900 g chicken
+      Recipe note: toast first
+      100 g peanuts
+    dish Satay
+      guests: 10
+      100 g satay
+
+**The right answer** is to stop at line 8, as it does for `Topping:` or `Continues on next page` there, or at least to warn. README.md says that a mistake in the files stops the command, and SPEC.md that a card must reflect what actually goes into the dish.
+
+**The program** exits with 0 and no warning. The peanuts aren't on the pull list, the step makes 1 kg from 900 g of chicken, and the card reads:
+
+    Satay
+      Allergens: none
+      Ingredients: chicken
+
+`Recipe continues on next page`, `RECIPE (continued)` and `Recipe for the topping:` do the same, and so does `Recipe is in the binder` among a dish's lines. It takes a note without its `#`, and the format does allow each of these as the heading of a recipe that nothing uses. I count it because a slip that's otherwise caught makes a dish with peanuts pass for allergen-free.
+
+### Another case of the first review's bug
+
+It doesn't take batches. With oil at `0.9 g/ml`, one dish's `replace: 100 g butter -> 90 g oil` and another's `replace: 100 g butter -> 100 ml oil` give the same roux. Each needs 100 g, and the roux has `minimum: 1 kg`. The right answer is one step of 1 kg, and the program makes two. README.md names only the case with batches.
+
+### For the owner to decide
+
+I tried each of these. The worst are first.
+
+1. **Should `# 2` at the end of a name be a comment?** If only `ingredient mix # 1` is defined, with `allergens: none`, a dish of `1 g mix # 2` gets a card that says "none", with no warning. Both are read as `mix`. Written `#1` and `#2`, there's a warning, and the card says UNKNOWN.
+2. **Should a recipe that's indented inside a dish be refused?** The dish's lines after it go to the recipe, even if they're indented as the dish's are. Ten guests with `30 g peanuts` each got 3 g in all, in the marinade, with no warning.
+3. **Should a comma inside brackets split allergens?** Labels often say `gluten (wheat, barley, rye)`. The card gets the rows `barley`, `gluten (wheat` and `rye)`. Nothing is lost, but a guest would find it garbled. Cards also respell some words, so `Eiweiß` is printed as `eiweiss`.
+4. **Should a shortfall that's too small to print bring on a whole minimum?** Sixteen cups of stock are printed as `3.785 l`. With `on hand: 3.785 l` and `minimum: 20 l`, the step says `Make: 20 l` and `Left over: 20 l`, for want of 0.4 ml.
+5. **Does speed matter for very large books with uneven amounts?** I used four-digit yields, densities and mixed units, with a rate in every third dish. 300 recipes in 4 levels with 40 dishes took 0.2 s, and 1,000 in 8 levels with 100 dishes took 7 s. With 3,000 recipes and 500 dishes, 6 levels took 39 s, and 12 levels took 8.5 minutes and printed 100 MB. That last took 44 s with round yields and densities. I don't count it as a bug, since no real menu is that large.
+6. **Should these two be accepted?** `density: 9 G PER 10 ML` is refused for its `PER`, though the other keywords and the units can be in capitals. So are two files joined into one, if the second has a byte order mark before its first heading. Both messages give the line, but it looks correct.
+
+### What else I tried, and found no bug in
+
+- 3,000 small kitchens with known answers, with fractions of hundreds of digits and up to 2^63 - 1 guests. What's on hand was at the need, or just over or under it, and many multiples and packs fitted exactly.
+- 1,500 random kitchens, of which 910 were accepted, each against a copy with its sections and lines shuffled, and with capitals, tabs, no-break spaces, decomposed accents and comments. Only `PER` made a difference.
+- 20,000 small random edits of the example. None crashed, and none that was refused printed any sheets.
+- UTF-16, Latin-1 and bare CR files, and Unicode line breaks inside a comment. All are refused.
+- Input and output pipes that stall for 75 s, a named pipe, a non-blocking or closed output, and a signal during a read. None gave part of an answer with exit code 0.
+- Repeated, empty and wrong options, and file names with a dash, a newline or bytes that aren't UTF-8.
