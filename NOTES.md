@@ -1,8 +1,5 @@
 # Notes
 
-## Open question
-- Is what's on hand always the recipe as it's written? The ticket takes it off "what the menu needs of that recipe", and doesn't mention substitutions. Roux on hand has butter in it, so serving it as `roux [oil for butter]` would break rules 1 and 3. For now, a version that a substitution changes, at any level, is made in full, even if no other step uses what's on hand. To count some that was made with oil, give it a recipe of its own, and substitute that.
-
 ## Rules that must always hold
 1. What I substitute out of a dish is gone from every level of it, however deep.
 2. A substitution in one dish never changes another dish, even one that shares its sauce.
@@ -14,7 +11,7 @@
 8. When I get sheets for a dish that has a substitution, everything in that dish is something that my files define.
 9. A dish with no substitution is never refused for having an undefined name in it.
 10. The sheets never count on more than I have on hand.
-11. Files with no `on hand:` line give the same sheets and cards as they did before there was such a line.
+11. What's on hand is the recipe as it's written. It never serves a version that a substitution changes.
 
 ## Other rules
 - Only recipes that the menu uses are checked for loops, yields and densities. A line that can't be read stops the command wherever it is.
