@@ -1175,11 +1175,7 @@ test "what's on hand is shown in the yield's measure or in batches, in US units"
 }
 
 fn expect_stopped(kitchen: Str, message: Str) {
-  options = each("", "--only cards", "--only sheets")
-  with_tool(() => {
-    write_file("kitchen", stores + kitchen.replace("; ", "\n"))
-    expect run_command("kitchen {options}") == stopped(1, message)
-  })
+  expect_refused(stores + kitchen.replace("; ", "\n"), message)
 }
 
 const stock_for_soup = "2 kg bones; 200 g celery; 6 l water; dish Soup; guests: 20; 200 ml stock"
@@ -1210,5 +1206,37 @@ test "an amount on hand that can't be read stops the command" with scenarios {
   expect_stopped(
     "recipe stock; yield: 4 l; on hand: plenty; {stock_for_soup}",
     "kitchen:11: what's on hand is one amount, as in \"2 l\" or \"30 each\", but found \"plenty\"",
+  )
+}
+
+// Runs the command on one file, which it has to refuse whatever it's asked to print.
+fn expect_refused(kitchen: Str, message: Str) {
+  options = each("", "--only cards", "--only sheets")
+  with_tool(() => {
+    write_file("kitchen", kitchen)
+    expect run_command("kitchen {options}") == stopped(1, message)
+  })
+}
+
+test "a note that begins with \"Recipe\" doesn't hide the peanuts below it" with scenarios {
+  kitchen = """
+    ingredient chicken
+      allergens: none
+    ingredient peanuts
+      allergens: peanut
+    recipe satay
+      yield: 1 kg
+      900 g chicken
+      Recipe note: toast first
+      100 g peanuts
+    dish Satay
+      guests: 10
+      100 g satay
+    """
+  expect_refused(
+    kitchen,
+    "kitchen:8: this line reads as a heading, but it's indented further than the heading above it "
+      + "(kitchen:5). If it's a note, begin it with #. If it's a heading, line it up with that one, "
+      + "below all of that section's lines",
   )
 }
