@@ -124,3 +124,66 @@ test "a pack is given once, and only for an ingredient" {
     == "in:3: this is already given in this section"
   expect refusal("{each("dish", "recipe")} x; pack: 1 l").contains("takes only")
 }
+
+table Space | text: Str {
+  plain     | " "
+  tab       | "\t"
+  no_break  | "\u{a0}"
+  thin      | "\u{2009}"
+  wide      | "\u{3000}"
+}
+
+data Block { heading: Heading, indent: List<Space>, line_indent: List<Space>, begins_file: Bool }
+
+fn Block.text(self, name: Str) -> Text {
+  lines: List<Text> = match @heading {
+    :ingredient => ["allergens: peanut"]
+    :recipe => ["1 g peanuts"]
+    :dish => ["guests: 1", "1 g peanuts"]
+  }
+
+  margin = @line_indent.map(space => space.text).join("")
+  "{@indent.map(space => space.text).join("")}{@heading.name} {name}\n\n#\n"
+    + lines.map(line => "{margin}{line}\n").join("")
+}
+
+test "a section never begins inside another, and any other indenting is free" (
+  blocks: List<Block>,
+) {
+  var files: List<Text> = [""], flat = "", above: Int? = none, nested: Place? = none
+  for at, block in blocks {
+    if block.begins_file {
+      files.push("")
+      above = none
+    }
+
+    last = files.size - 1
+    if nested is none and above is some(indent) and block.indent.size > indent {
+      nested = Place { file: "{last}", line: files[last].count("\n") + 1 }
+    }
+
+    above = block.indent.size
+    files[last].add(block.text("x{at}"))
+    flat.add(Block { ..block, indent: [], line_indent: [] }.text("x{at}"))
+  }
+
+  sources = List.filled_by(files.size, at => source("{at}", files[at].bytes))
+  found = read(sources) catch problem {
+    expect problem.place == nested
+    return
+  }
+
+  expect nested is none
+  expect line_counts(found) == line_counts(book_of(flat))
+}
+
+fn line_counts(found: Book) -> List<(Text, Int)> {
+  found.dishes.map(dish => (dish.name, dish.lines.size))
+    + found.items.map(item => (item.name, if item.kind is :recipe(it) { it.lines.size } else { 0 }))
+}
+
+test "an indented heading is blamed, and not the section that it cuts short" {
+  expect refusal("recipe r;   Recipe note: stir;   1 g x").starts_with("in:2: this line reads as")
+  expect refusal("dish d;   1 g r;   recipe r;     1 g x;   guests: 1")
+    .starts_with("in:3: this line reads as")
+}
