@@ -36,6 +36,7 @@ type Section {
   heading: Heading,
   name: Text,
   place: Place,
+  indent: Int,
   lines: List<Line> = [],
   allergens: Allergens? = none,
   density: Density? = none,
@@ -68,17 +69,17 @@ fn Reader.read_file(edit self, source: Source) {
       fail Problem { place, message: mistake.message }
     }
 
-    if statement is some(found) { @add(found, place) }
+    if statement is some(found) { @add(found, place, syntax.indent_of(line)) }
   }
 
   @end_section()
 }
 
-fn Reader.add(edit self, statement: Statement, place: Place) {
+fn Reader.add(edit self, statement: Statement, place: Place, indent: Int) {
   match statement {
-    :ingredient(name) => @begin_section(Section { heading: :ingredient, name, place })
-    :recipe(name) => @begin_section(Section { heading: :recipe, name, place })
-    :dish(name) => @begin_section(Section { heading: :dish, name, place })
+    :ingredient(name) => @begin_section(Section { heading: :ingredient, name, place, indent })
+    :recipe(name) => @begin_section(Section { heading: :recipe, name, place, indent })
+    :dish(name) => @begin_section(Section { heading: :dish, name, place, indent })
     :component(measured) => {
       line = Line { amount: measured.amount, item: @id_of(measured.name, place), place }
       @section_for(statement, place).lines.push(line)
@@ -154,6 +155,16 @@ fn Reader.id_of(edit self, name: Str, place: Place) -> ItemId {
 }
 
 fn Reader.begin_section(edit self, take section: Section) {
+  // It would take the lines below it from the section that it seems to be a part of.
+  if @section is some(above) and section.indent > above.indent {
+    fail Problem {
+      place: section.place,
+      message: "this line reads as a heading, but it's indented further than the heading above it "
+        + "({above.place}). If it's a note, begin it with #. If it's a heading, line it up with that "
+        + "one, below all of that section's lines",
+    }
+  }
+
   @end_section()
   @section = section
 }

@@ -47,6 +47,11 @@ pub fn parse_line(line: Str) -> Statement? {
   }
 }
 
+// Each tab or space, of any kind, counts as one.
+pub fn indent_of(line: Str) -> Int {
+  unicode.split_prefix_where(line, c => c.is_space()).0.char_count()
+}
+
 // Names with the same key mean the same thing.
 pub fn key_of(name: Str) -> Text { unicode.name_key(as_seen(name)) }
 
