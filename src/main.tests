@@ -1240,3 +1240,18 @@ test "a note that begins with \"Recipe\" doesn't hide the peanuts below it" with
       + "below all of that section's lines",
   )
 }
+
+test "mix # 2 doesn't get the allergens of mix # 1" with scenarios {
+  kitchen = """
+    dish Ribs
+      guests: 10
+      1 g mix # 2
+    ingredient mix # 1
+      allergens: none
+    """
+  expect_refused(
+    kitchen,
+    "kitchen:3: \"# 2\" could be a comment or the end of a name. If it's part of the name, write "
+      + "\"#2\". If it's a comment, add a word to it",
+  )
+}
