@@ -31,6 +31,41 @@ fn any_line_with(measured: Str) -> Text {
   each("{measured}", "replace: {measured} -> 1 g oil", "replace: 1 g oil -> {measured}")
 }
 
+// Every kind of line that can end in a name.
+fn any_line_ending_in(name: Str) -> Text {
+  each(
+    "ingredient {name}",
+    "recipe {name}",
+    "dish {name}",
+    "1 g {name}",
+    "replace: oil -> {name}",
+    "replace: 1 g oil -> 2 g {name}",
+  )
+}
+
+type Digit = Int where 0 <= it < digits.size
+
+const digits: List<Text> = ["0", "1", "2", "9", "２", "٣", "4\u{200b}"]
+
+test "a name never loses the number at its end" (first: Digit, rest: List<Digit>) {
+  number = ([first] + rest).map(at => digits[at]).join("")
+  line = any_line_ending_in("mix")
+  space = each(" ", "\t", "\u{a0} ")
+  expect parse_line("{line}{space}#{space}{number}{each("", space)}") fails Mistake { .. }
+  expect parse_line("{line} #{number}") != parse_line(line)
+}
+
+test "every other comment stays a comment" {
+  line = any_line_ending_in("mix")
+  comment = each("", "1 stick", "no 2", "2nd", "1.5", "1 2", "2 # 3", "½", "\u{200b}")
+  expect parse_line("{line} # {comment}") == parse_line(line)
+}
+
+test "a line with no name can have a number as its comment" {
+  line = each("", "guests: 10", "spare: 1", "yield: 2 l", "allergens: soy", "pack: 1 kg")
+  expect parse_line("{line} # 12") == parse_line(line)
+}
+
 fn is_weight_or_volume(unit: Unit) -> Bool { unit.measure is :weight | :volume }
 
 test "no part of an amount is ever taken for part of a name" (first: Unit, second: Unit) {
