@@ -50,7 +50,7 @@ Give it one or more UTF-8 text files. Each has sections of three kinds, in any o
 - **Numbers** are above zero, and look like `2`, `0.5`, `3/4` or `1 1/2`.
 - **Units** are `mg g kg oz lb` for weight, `ml cl dl l tsp tbsp cup pt qt gal` and `fl oz` for volume (US sizes, so a cup is 236.6 ml), and `each`, `portion` and `batch`. Every line needs one, as in `3 each egg`. A line has one amount, so `1 lb 8 oz butter` and `1 cup + 2 tbsp flour` are refused. Write `24 oz butter`.
 - **Names** ignore case, extra spaces and invisible characters. One that no file defines gets a warning, and counts as an ingredient with unknown allergens. If it goes into a dish that has a substitution, the command stops.
-- **Comments** are lines that begin with `#`, or follow a `#` that has a space on each side.
+- **Comments** are lines that begin with `#`, or follow a `#` that has a space on each side. A heading, a line with an amount and a name, or a `replace:` line is refused if its comment is nothing but digits, as in `1 g mix # 2`. Write `mix #2`, which is a name. The rule has a limit: every other comment stays one, so `butter # 1 stick` is `butter`, and `mix # 2a` is `mix`.
 - **Indenting** is optional, but a heading is refused if it's indented further than the heading above it in the same file. Each tab or space, of any kind, counts as one. That catches a note such as `Recipe note: toast first` among indented lines. The rule has a limit: a note that begins with `ingredient`, `recipe` or `dish`, and isn't indented further, is still read as a heading and takes the lines below it. So begin every note with `#`.
 
 ### Allergens

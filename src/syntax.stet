@@ -36,15 +36,31 @@ pub fn parse_line(line: Str) -> Statement? {
     fail Mistake { message: "this line has a control character in it" }
   }
 
-  words = without_comment(unicode.words(line))
+  (words, comment) = split_comment(unicode.words(line))
   [first, ..] = words else return none
   after_first = words[1..].join(" ")
-  match first.lower_ascii() {
+  statement: Statement = match first.lower_ascii() {
     "ingredient" => :ingredient(parse_name(after_first))
     "recipe" => :recipe(parse_name(after_first))
     "dish" => :dish(parse_name(after_first))
     else => parse_detail(words.join(" "))
   }
+
+  // Or else "mix # 1" and "mix # 2" would be the same thing.
+  if ends_in_name(statement)
+      and not comment.is_empty()
+      and comment.char_list().all(c => unicode.is_digit(c)) {
+    fail Mistake {
+      message: "\"# {comment}\" could be a comment or the end of a name. If it's part of the name, "
+        + "write \"#{comment}\". If it's a comment, add a word to it",
+    }
+  }
+
+  statement
+}
+
+fn ends_in_name(statement: Statement) -> Bool {
+  statement is :ingredient(_) | :recipe(_) | :dish(_) | :component(_) | :replace(_)
 }
 
 // Each tab or space, of any kind, counts as one.
@@ -61,9 +77,10 @@ fn as_seen(text: Str) -> Text {
 }
 
 // A # inside a line only begins a comment if it stands alone, since "flour #1" is a name.
-fn without_comment(words: [Str]) -> List<Str> {
-  if words.first() is some(first) and first.starts_with("#") { return [] }
-  copy words[..(words.find("#") else words.size)]
+fn split_comment(words: [Str]) -> (List<Str>, Text) {
+  if words.first() is some(first) and first.starts_with("#") { return ([], "") }
+  mark = words.find("#") else return (words, "")
+  (words[..mark], as_seen(words[mark + 1..].join(" ")))
 }
 
 fn parse_detail(text: Str) -> Statement {
