@@ -1255,3 +1255,24 @@ test "mix # 2 doesn't get the allergens of mix # 1" with scenarios {
       + "\"#2\". If it's a comment, add a word to it",
   )
 }
+
+test "the 8 oz steak isn't served in a dish that replaces it" with scenarios {
+  grill = """
+    dish Grill
+      guests: 10
+      1 each 8 oz steak
+      2 oz steak
+      replace: 8 oz steak -> 6 oz tofu
+    """
+  meats = "ingredient 8 OZ Steak\ningredient 6 oz tofu\ningredient steak\ningredient tofu\n"
+  arguments = each("menu pantry", "pantry menu", "menu pantry --only cards")
+  with_tool(() => {
+    write_file("menu", grill)
+    write_file("pantry", meats)
+    message = "menu:5: \"8 oz steak\" is defined at pantry:1, but here it reads as an amount of "
+      + "\"steak\". To replace \"8 oz steak\", put a count before it, as in "
+      + "\"replace: 1 each 8 oz steak -> 1 each 6 oz tofu\". To replace \"steak\", write its amount "
+      + "another way"
+    expect run_command(arguments) == stopped(1, message)
+  })
+}
