@@ -1,3 +1,4 @@
+import ./amount { Unit }
 import ./helpers { book_of }
 
 fn source(name: Str, contents: [u8]) -> Source { Source { name, contents } }
@@ -186,4 +187,56 @@ test "an indented heading is blamed, and not the section that it cuts short" {
   expect refusal("recipe r;   Recipe note: stir;   1 g x").starts_with("in:2: this line reads as")
   expect refusal("dish d;   1 g r;   recipe r;     1 g x;   guests: 1")
     .starts_with("in:3: this line reads as")
+}
+
+test "a defined name that's written before an arrow is replaced, or the line is refused" (
+  unit: Unit,
+) {
+  name = "{each("8 ", "8", "1 1/2 ", ".5 ")}{unit.symbol} steak"
+  spelling = each("{name}", name.upper_ascii(), name.replace(" ", " \u{200b} "))
+  definition = each("ingredient {spelling}", "recipe {spelling}\n1 g beef")
+  pantry = source("pantry", definition.bytes)
+  is_pantry_first = each(true, false)
+  count = each("", "1 each ")
+  dish = "dish d\nguests: 1\n1 each {name}\n2 oz steak\nreplace: {count}{name} -> {count}6 oz tofu"
+  menu = source("menu", dish.bytes)
+  found = read(if is_pantry_first { [pantry, menu] } else { [menu, pantry] }) catch problem {
+    expect count == "" and "{problem.place}" == "menu:5"
+    return
+  }
+
+  served = found.dishes[0].lines.map(line => found.dishes[0].substitutions.stand_in(line.item))
+  expect served.map(item => found.name(item)) == ["6 oz tofu", "steak"]
+}
+
+test "a rate is only refused if its whole left side has an ingredient or recipe heading" {
+  other = each(
+    "ingredient steak",
+    "ingredient 6 oz tofu",
+    "ingredient 8 oz steak tips",
+    "ingredient 1/2 lb steak",
+    "dish 8 oz steak; guests: 1; 1 each 8 oz steak",
+  )
+  expect refusal("dish d; guests: 1; 2 oz steak; replace: 8 oz steak -> 6 oz tofu; {other}")
+    == "accepted"
+}
+
+test "a rate that's also a name comes before its dish's other mistakes" {
+  mistake = each(
+    "replace: steak -> lamb",
+    "replace: tofu -> lamb",
+    "replace: lamb -> lamb",
+    "yield: 1 l",
+    "salt to taste",
+  )
+  unclear = "replace: 8 oz steak -> 6 oz tofu"
+  blame = "\"8 oz steak\" is defined at in:4"
+  expect refusal("dish d; {unclear}; {mistake}; ingredient 8 oz steak").starts_with("in:2: {blame}")
+  expect refusal("dish d; {mistake}; {unclear}; ingredient 8 oz steak").starts_with("in:3: {blame}")
+  expect refusal("dish d; 1 g x; replace: 8 oz steak -> 6 oz steak; ingredient 8 oz steak")
+    .starts_with("in:3: {blame}")
+
+  // An earlier section's are still found first.
+  expect refusal("dish a; 1 g x; dish d; {unclear}; ingredient 8 oz steak")
+    == "in:1: \"a\" needs a guests: line"
 }
