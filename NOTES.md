@@ -15,7 +15,8 @@
 
 ## Other rules
 - Only recipes that the menu uses are checked for loops, yields and densities. A line that can't be read stops the command wherever it is.
-- The command stops at the first mistake. `--only cards` stops for the same mistakes as a full run. Within a dish, an undefined name comes before its other mistakes.
+- The command stops at the first mistake. `--only cards` stops for the same mistakes as a full run. Mistakes in how the files are written come first, and then each dish's in turn, beginning with an undefined name.
+- A rate whose left side is also a defined name is a mistake in how the files are written. It comes before all the other mistakes of its dish, even those on earlier lines.
 - An undefined replacement is refused at its `replace:` line. A warning gives a name's first mention in the files, which may be another line than the refusal's.
 - A name or a field can't be defined twice, even in different files. A dish may share its name with a recipe, and a `dish` heading doesn't define a name.
 - A recipe or a dish with nothing in it is refused, and so are files with no dish.

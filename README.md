@@ -67,6 +67,12 @@ A recipe keeps its stated yield and density after a substitution. If they'd be d
 
 The command stops if a substitution changes nothing in its dish, if a replacement is itself replaced, or if it's made from what it replaces.
 
+**To replace a name that begins with a size,** put a count before it:
+
+    replace: 1 each 8 oz steak -> 1 each 6 oz tofu
+
+`replace: 8 oz steak -> 6 oz tofu` reads as a rate from `steak` to `tofu`. So a line with a rate is refused if its whole left side is also an ingredient or a recipe that any file defines. To give that rate for plain steak, write the amount another way, as in `1/2 lb steak`.
+
 **If a dish has a `replace:` line, everything that goes into it needs an `ingredient` or `recipe` heading** in some file. That's at every level and after its substitutions, so it includes each replacement and what goes into it. A heading with nothing under it is enough. A name that's itself replaced needs none, and nor does one that's only in a replaced recipe. Otherwise the warnings list every undefined name in the menu, and the command stops, whatever `--only` says:
 
     banquet: recipes.txt:9: "butter, softened" isn't defined, and it goes into "Pie, no dairy", which has a substitution. Correct the name, or give it an ingredient or recipe heading

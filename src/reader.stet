@@ -12,9 +12,47 @@ const byte_order_mark = "\u{feff}"
 pub data Source { name: Text, contents: List<u8> }
 
 pub fn read(sources: [Source]) -> Book {
-  var reader = Reader {}
-  for source in sources { reader.read_file(source) }
+  files = sources.map(source => entries_of(source))
+  var reader = Reader { definitions: definitions_in(files) }
+  for entries in files { reader.read_file(entries) }
   reader.book
+}
+
+// A line that isn't blank. If it can't be read, that's reported when its turn comes.
+type Entry { place: Place, indent: Int, content: Content }
+type Content = statement(Statement) | mistake(Text)
+
+fn entries_of(source: Source) -> List<Entry> {
+  var entries = List<Entry>(), place = Place { file: source.name, line: 0 }
+  contents = source.contents.strip_prefix(byte_order_mark) else source.contents[..]
+  for bytes in contents.split('\n') {
+    place.line += 1
+    if bytes.trim_end().utf8() is some(line) {
+      content = Content.statement(syntax.parse_line(line) else continue) catch mistake {
+        :mistake(mistake.message)
+      }
+
+      entries.push(Entry { place, indent: syntax.indent_of(line), content })
+    } else {
+      entries.push(Entry { place, indent: 0, content: :mistake("this line isn't UTF-8 text") })
+    }
+  }
+
+  entries
+}
+
+// Returns the first heading of each ingredient and recipe.
+fn definitions_in(files: [List<Entry>]) -> Map<Text, Place> {
+  var definitions = Map<Text, Place>()
+  for entries in files {
+    for entry in entries {
+      if entry.content is :statement(:ingredient(name) | :recipe(name)) {
+        _ = definitions.get_or_insert(syntax.key_of(name), entry.place)
+      }
+    }
+  }
+
+  definitions
 }
 
 table Heading | takes: Str {
@@ -50,29 +88,45 @@ type Section {
   substitutions: Substitutions = Substitutions(),
 }
 
-// Both Maps are keyed by `syntax.key_of`. A dish may have the same name as a recipe.
+// The Maps are keyed by `syntax.key_of`. A dish may have the same name as a recipe.
 type Reader {
+  definitions: Map<Text, Place>,
   book: Book = Book {},
   item_ids: Map<Text, ItemId> = Map(),
   dish_places: Map<Text, Place> = Map(),
   section: Section? = none,
 }
 
-fn Reader.read_file(edit self, source: Source) {
-  var place = Place { file: source.name, line: 0 }
-  contents = source.contents.strip_prefix(byte_order_mark) else source.contents[..]
-  for bytes in contents.split('\n') {
-    place.line += 1
-    line = bytes.trim_end().utf8()
-      else fail Problem { place, message: "this line isn't UTF-8 text" }
-    statement = syntax.parse_line(line) catch mistake {
-      fail Problem { place, message: mistake.message }
+fn Reader.read_file(edit self, entries: [Entry]) {
+  for at, Entry { place, indent, content } in entries {
+    match content {
+      :statement(statement) => @add(statement, place, indent)
+      :mistake(message) => fail Problem { place, message }
     }
 
-    if statement is some(found) { @add(found, place, syntax.indent_of(line)) }
+    if content is :statement(:dish(_)) { @refuse_unclear_rates(entries[at + 1..]) }
   }
 
   @end_section()
+}
+
+// "8 oz steak" may be a name, or an amount of steak. This looks ahead to the end of the dish, since
+// the wrong reading can cause its other mistakes.
+fn Reader.refuse_unclear_rates(self, below_heading: [Entry]) {
+  for entry in below_heading {
+    if entry.content is :statement(:ingredient(_) | :recipe(_) | :dish(_)) { return }
+    if entry.content is :statement(:replace(names))
+        and names.rate is not none
+        and @definitions.get(syntax.key_of(names.left_side)) is some(heading) {
+      fail Problem {
+        place: entry.place,
+        message: "\"{names.left_side}\" is defined at {heading}, but here it reads as an amount of "
+          + "\"{names.original}\". To replace \"{names.left_side}\", put a count before it, as in "
+          + "\"replace: 1 each 8 oz steak -> 1 each 6 oz tofu\". To replace \"{names.original}\", "
+          + "write its amount another way",
+      }
+    }
+  }
 }
 
 fn Reader.add(edit self, statement: Statement, place: Place, indent: Int) {

@@ -24,7 +24,8 @@ pub type Statement =
 // Such as "100 g butter".
 pub data Measured { amount: Amount, name: Text }
 
-pub data Replacement { original: Text, replacement: Text, rate: Rate? }
+// `left_side` is all that comes before the arrow, including any amount.
+pub data Replacement { left_side: Text, original: Text, replacement: Text, rate: Rate? }
 
 // What's wrong with a line, for the chef to read.
 pub data Mistake { message: Text }
@@ -212,11 +213,13 @@ fn parse_replacement(text: Str) -> Replacement {
 
   match (leading_measured(left), leading_measured(right)) {
     (none, none) => Replacement {
+      left_side: left,
       original: parse_name(left),
       replacement: parse_name(right),
       rate: none,
     }
     (some(taken_out), some(put_in)) => Replacement {
+      left_side: left,
       original: taken_out.name,
       replacement: put_in.name,
       rate: Rate { original: taken_out.amount, replacement: put_in.amount },

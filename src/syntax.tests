@@ -158,12 +158,20 @@ test "what's on hand is one amount, written as a minimum is" {
 }
 
 test "a substitution has amounts on both sides, or on neither" {
-  expect parse_line("replace: 00 flour->rice flour")
-    == :replace(Replacement { original: "00 flour", replacement: "rice flour", rate: none })
+  expect parse_line("replace: 00 flour->rice flour") == :replace(Replacement {
+    left_side: "00 flour",
+    original: "00 flour",
+    replacement: "rice flour",
+    rate: none,
+  })
 
   rate = Rate { original: amount_of(1, 1, :piece), replacement: amount_of(3, 1, :tablespoon) }
-  expect parse_line("replace: 1 each egg -> 3 tbsp aquafaba")
-    == :replace(Replacement { original: "egg", replacement: "aquafaba", rate })
+  expect parse_line("replace: 1 each egg -> 3 tbsp aquafaba") == :replace(Replacement {
+    left_side: "1 each egg",
+    original: "egg",
+    replacement: "aquafaba",
+    rate,
+  })
 }
 
 test "a line that's unclear is refused" {
