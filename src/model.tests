@@ -1,5 +1,5 @@
 // Random kitchens, and a slow, plain model of what goes into their dishes. It calls none of the
-// program's code, shares nothing between dishes, and works in floats.
+// program's code, cooks each dish by itself, and works in floats.
 import random { Rng }
 
 // Items are numbered, and named x0, x1 and so on. The first few are ingredients.
@@ -201,6 +201,53 @@ pub fn Kitchen.stocked(self, seed: u64) -> Kitchen {
   Kitchen { ..self, entries }
 }
 
+// Returns the same kitchen, with two more dishes like each one that has a substitution. Their
+// substitutions are written in other ways, which may or may not come to the same amounts.
+pub fn Kitchen.with_twins(self, seed: u64) -> Kitchen {
+  var courses = copy @courses, rng = random.new(seed +% 2)
+  for course in @courses.filter(course => not course.swaps.is_empty()) {
+    for _ in 0..2 {
+      twin = Course { ..course, swaps: course.swaps.map(swap => @restated(edit rng, swap)) }
+      courses.insert(rng.below(courses.size + 1), twin)
+    }
+  }
+
+  Kitchen { ..self, courses }
+}
+
+// This only multiplies, and by short numbers, so that amounts that should be equal are exactly so.
+fn Kitchen.restated(self, edit rng: Rng, swap: Swap) -> Swap {
+  same_amount = Measured { ..swap.original, item: swap.replacement.item }
+  var taken_out = copy swap.original
+  var put_in = if swap.has_rate { swap.replacement } else { same_amount }
+  entry = @entries[put_in.item]
+
+  // The wrong density is that of what's taken out, or of water.
+  wrong_density = @entries[taken_out.item].density else 1.0
+  density = if rng.below(4) == 0 { wrong_density } else { entry.density else 1.0 }
+  match (rng.below(4), put_in.unit, entry.yield) {
+    (0, _, _) => {}
+    (1, _, some(yield)) if put_in.unit == yield.unit => {
+      taken_out.number *= yield.number
+      put_in.unit = "batch"
+    }
+    (_, "batch", some(yield)) => put_in = Measured { ..yield, number: put_in.number * yield.number }
+    (_, "ml" | "cl" | "dl" | "l", _) => put_in = Measured {
+      ..put_in,
+      number: put_in.in_base_unit().number * density,
+      unit: "g",
+    }
+    (_, "g" | "kg", _) => {
+      taken_out.number *= density
+      put_in = Measured { ..put_in.in_base_unit(), unit: "ml" }
+    }
+    else => {}
+  }
+
+  if rng.below(8) == 0 { put_in.number += 0.25 }
+  Swap { original: taken_out, replacement: put_in, has_rate: true }
+}
+
 pub fn Course.spare_plates(self) -> Int {
   match @spare {
     none => 0
@@ -367,6 +414,65 @@ fn Kitchen.cook(
         edit usage,
         edit replaced,
       )
+    }
+  }
+}
+
+// Returns the dishes that share this dish's step for a recipe, including itself, in the menu's
+// order.
+pub fn Kitchen.sharing(self, dish: Int, recipe: Int) -> List<Int> {
+  var dishes = List<Int>()
+  for at, other in @courses {
+    if @calls_for(other, other.lines, recipe) and @comes_out_alike(recipe, @courses[dish], other) {
+      dishes.push(at)
+    }
+  }
+
+  dishes
+}
+
+fn Kitchen.calls_for(self, course: Course, lines: [Measured], item: Int) -> Bool {
+  lines
+    .map(written => @swapped(course, written).item)
+    .any(used => used == item or @calls_for(course, @entries[used].lines, item))
+}
+
+fn Kitchen.comes_out_alike(self, item: Int, one: Course, other: Course) -> Bool {
+  @entries[item].lines.all(written => {
+    line = @swapped(one, written)
+    other_line = @swapped(other, written)
+    if line.item != other_line.item { return false }
+    multiple = @multiple(line, other_line) catch _ { return false }
+    (multiple - 1.0).abs() < 1e-12 and @comes_out_alike(line.item, one, other)
+  })
+}
+
+// Returns the base unit that each of the lines is measured in for this dish.
+pub fn Kitchen.measures(self, dish: Int, lines: [Measured]) -> List<Text> {
+  course = @courses[dish]
+  lines.map(written => {
+    line = if course.swap_of(written.item) is none { written } else { @swapped(course, written) }
+    line.in_base_unit().unit
+  })
+}
+
+// Returns all that goes into a dish, with each step measured as the first dish that shares it has
+// it.
+pub fn Kitchen.usage_as_shared(self, dish: Int) -> Usage {
+  var usage = Map<(Int, Text), F64>()
+  course = @courses[dish]
+  @cook_shared(dish, course.lines, F64(course.guests + course.spare_plates()), edit usage)
+  usage
+}
+
+fn Kitchen.cook_shared(self, dish: Int, lines: [Measured], times: F64, edit usage: Usage) {
+  for written in lines {
+    line = @swapped(@courses[dish], written)
+    if line.item < ingredient_count {
+      usage.get_or_insert((line.item, line.unit), 0.0) += line.number * times
+    } else {
+      first = @sharing(dish, line.item)[0]
+      @cook_shared(first, @entries[line.item].lines, times * @batches(line), edit usage)
     }
   }
 }

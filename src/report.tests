@@ -260,6 +260,21 @@ fn expect_dishes_named(steps: [Sheet], plates: [Sheet]) {
   }
 }
 
+fn expect_shared_when_alike(kitchen: Kitchen, steps: [Sheet], plates: [Sheet]) {
+  for at, plate in plates {
+    expect units_of(plate) == kitchen.measures(at, kitchen.courses[at].lines)
+  }
+
+  for step in steps {
+    recipe = step.recipe else panic("a step makes a recipe")
+    dishes = step.dishes.map(name => numbered(name.trim_prefix("d")))
+    expect dishes == kitchen.sharing(dishes[0], recipe)
+    expect units_of(step) == kitchen.measures(dishes[0], kitchen.entries[recipe].lines)
+  }
+}
+
+fn units_of(sheet: Sheet) -> List<Text> { sheet.rows.map(row => row.measured.unit) }
+
 fn changes_in(title: Str) -> List<Text> {
   inside = title.cut('[').1 else return []
   inside.trim_suffix("]").split_text("; ").map(change => "{change}")
@@ -365,11 +380,12 @@ fn expect_refusal(kitchen: Kitchen, units: System) {
 
 // Returns false if the kitchen is one that has to be refused.
 fn check_kitchen(kitchen: Kitchen, units: System) -> Bool {
-  usages = kitchen.courses.map(course => kitchen.usage(course)) catch _ {
+  _ = kitchen.courses.map(course => kitchen.usage(course)) catch _ {
     expect_refusal(kitchen, units)
     return false
   }
 
+  usages = List.filled_by(kitchen.courses.size, dish => kitchen.usage_as_shared(dish))
   output = printed(kitchen, units)
   steps = entries(output, "PREP").map(lines => step_sheet(kitchen, lines))
   plating = entries(output, "PLATING")
@@ -377,6 +393,7 @@ fn check_kitchen(kitchen: Kitchen, units: System) -> Bool {
   expect plating.size == usages.size and cards.size == usages.size
 
   plates = List.filled_by(plating.size, at => plate_sheet(plating[at], at, kitchen.courses[at]))
+  expect_shared_when_alike(kitchen, steps, plates)
   for at, expected in usages {
     var cooked = Map<(Int, Text), F64>()
     cook(kitchen, steps, plates[at].rows, 1.0, edit cooked)
@@ -423,6 +440,40 @@ test "cooking from the sheets gives each dish what it would have had alone" {
 
 test "any other kitchen agrees with the model too" (seed: u64, units: System) {
   _ = check_kitchen(model.random_kitchen(seed), units)
+}
+
+// Returns the steps that two dishes share, though they measure some line differently.
+fn shared_across_measures(kitchen: Kitchen) -> List<Sheet> {
+  entries(printed(kitchen, :metric), "PREP")
+    .map(lines => step_sheet(kitchen, lines))
+    .filter(step => {
+      lines = kitchen.entries[step.recipe else panic("a step makes a recipe")].lines
+      step.dishes.any(
+        name => kitchen.measures(numbered(name.trim_prefix("d")), lines) != units_of(step)
+      )
+    })
+}
+
+fn is_replaced_by_recipe(row: Row) -> Bool { row.step is not none and row.label.ends_with(")") }
+
+test "dishes share a step whenever it comes out the same, and never otherwise" {
+  var shared = List<Sheet>()
+  for seed in 0..6000 {
+    kitchen = model.random_kitchen_with_extras(u64(seed))
+    if kitchen.courses.all(course => course.swaps.is_empty()) { continue }
+    _ = kitchen.courses.map(course => kitchen.usage(course)) catch _ { continue }
+    for variant in 0..4 {
+      twins = kitchen.with_twins(u64(4 * seed + variant))
+      if check_kitchen(twins, :metric) { shared.extend(shared_across_measures(twins)) }
+    }
+  }
+
+  // The test would show little if few of the twins came out the same, or none by way of a yield.
+  expect shared.size > 200 and shared.count(step => step.rows.any(is_replaced_by_recipe)) > 30
+}
+
+test "any kitchen with twin dishes agrees with the model" (seed: u64, units: System) {
+  _ = check_kitchen(model.random_kitchen_with_extras(seed).with_twins(seed), units)
 }
 
 // The lines that say which steps there are, and who they're for.

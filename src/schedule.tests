@@ -71,6 +71,21 @@ test "a substitution gives a dish its own steps, but only for the recipes that i
     == ["roux", "stock", "sauce", "roux", "sauce"]
 }
 
+// How many steps make roux, for two dishes that each put something in for its 100 g of butter.
+fn versions_of_roux(one: Str, other: Str) -> Int {
+  fats = "ingredient butter; density: 1 g/ml; ingredient lard; ingredient oil; density: 0.9 g/ml; "
+    + "pack: 1 l; recipe ghee; yield: 1 l; density: 0.8 g/ml; 1 kg lard; recipe roux; 100 g butter; "
+  dish = "guests: 1; 1 batch roux; replace: 100 g butter ->"
+  recipes_made("{fats}dish a; {dish} {one}; dish b; {dish} {other}").count(name => name == "roux")
+}
+
+test "amounts are compared exactly, through the yield and density of what goes in" {
+  expect versions_of_roux("90 g oil", each("100 ml oil", "1 dl oil", "0.09 kg oil")) == 1
+  expect versions_of_roux("1/10 batch ghee", each("100 ml ghee", "80 g ghee")) == 1
+  expect versions_of_roux("90 g oil", each("90 ml oil", "100.000000000000000000001 ml oil")) == 2
+  expect versions_of_roux("90 g lard", each("90 ml lard", "90 each lard", "90 g oil")) == 2
+}
+
 test "a substitution that changes nothing is refused" {
   expect refusal(sauces + "dish d; guests: 1; 1 batch stock; replace: butter -> oil" + headings)
     == "in:11: nothing that goes into \"d\" calls for \"butter\""
