@@ -12,6 +12,7 @@
 9. A dish with no substitution is never refused for having an undefined name in it.
 10. The sheets never count on more than I have on hand.
 11. What's on hand is the recipe as it's written. It never serves a version that a substitution changes.
+12. Dishes share a step whenever it comes out the same, and never otherwise.
 
 ## Other rules
 - Only recipes that the menu uses are checked for loops, yields and densities. A line that can't be read stops the command wherever it is.

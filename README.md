@@ -61,7 +61,9 @@ Allergens are free text, so any other words are printed as an allergen. `allerge
 
 ### Substitutions
 
-Either side can be an ingredient or a recipe, and a dish's substitutions also apply inside its replacements. A recipe that they change gets a step of its own, such as `roux [olive oil for butter]`. Dishes share the steps that come out the same. To serve a dish both ways, write two dishes.
+Either side can be an ingredient or a recipe, and a dish's substitutions also apply inside its replacements. A recipe that they change gets a step of its own, such as `roux [olive oil for butter]`. To serve a dish both ways, write two dishes.
+
+**Dishes share a step when it comes out the same:** line for line and at every level, it has the same things, in place of the same things, in exactly equal amounts. Amounts are compared through the yield and the stated density of what goes in, so `90 g oil` is `100 ml oil` at `0.9 g/ml`. With no density, a weight and a volume stay two steps, and nothing is refused. A shared step's lines are measured as the first dish on its `For:` line has them, and the pull list goes by those lines.
 
 A recipe keeps its stated yield and density after a substitution. If they'd be different, write a second recipe and substitute that.
 
@@ -143,14 +145,13 @@ These hold for any recipes and menu, on any run that doesn't crash. They begin o
 - **Allergen lines.** Each entry of an `allergens:` line is either listed or counted as unknown. Only `none` makes an ingredient free of allergens.
 - **Densities.** Volume becomes weight, or weight volume, only by the stated density of the thing that's measured. If a line, a minimum, a multiple, an amount on hand or a pack needs a density that's missing, no sheets or cards are made. That refusal gives the line and the name, and so does one for a yield that's missing or in another measure.
 - **Amounts.** The arithmetic is exact. Each line has its written amount, or what its substitution makes of that. A dish's plates are its guests and its spare ones, with a percentage rounded up.
+- **Shared steps.** Dishes share a step only if each of its lines is exactly what each of them calls for, by the yield and density of what goes in. Its lines are measured as the first of them has them.
 - **What's on hand.** A step uses what's on hand first, and never more than there is or than it needs. A dish never uses what's on hand of a recipe if it replaces anything in that recipe, at any level.
 - **What's made.** If nothing more is needed, a step makes nothing. Otherwise it makes the least that covers the rest of the need, reaches its minimum and is a whole number of its multiples. What's left over is exactly what it makes and nothing uses.
 - **The pull list.** An ingredient's total is exactly what the plates and the steps use for what they make. A volume is added to a weight only if the ingredient has a density and is also used by weight. Its packs are the fewest that cover all its uses, and the rest is left over.
 - **Order.** Each step draws only on earlier steps. A dish has a step for each recipe in it, and no other. A step's `For:` line names just the dishes that have that step, even if what's on hand means that they take nothing from it.
 - **Rounding.** A number's rounded digits are within 0.05% of it, up or down, so it's never rounded to nothing.
 - **Refusals.** A menu is refused only for an amount that would take a guess, a substitution that changes nothing, an undefined name in a dish with a substitution, or a loop.
-
-**It isn't proved that dishes share a step whenever it comes out the same,** and in one case they don't. If one dish's substitution gives an amount in batches, and another's gives the same amount in liters, each gets its own step. Each step is then raised to the minimum and the multiple, so more may be made than is needed. [REVIEWS.md](REVIEWS.md) has an example.
 
 ### Checked at run time
 
@@ -163,11 +164,14 @@ The proofs rely on these. They're checked on every run, and the command crashes 
 ### Only tested
 
 - **Reading the files.** That includes the numbers, the units and their sizes, which spellings are the same name, and which names have headings. It also includes splitting an `allergens:` line into entries, telling punctuation from an allergen, and taking a missing line as unknown.
+- **Finding the steps to share.** It's only tested that two steps that come out the same are always made as one.
 - **Printing.** That includes turning the amounts into the rows, notes and `Use on hand:`, `Make:` and `Left over:` lines of the sheets, and choosing each number's unit and decimal point. It also includes numbering the steps, marking what's substituted, lining up the tables, putting the chapters together, `--units` and `--only`.
 - **Mistakes.** That's finding loops, the warnings, the wording of messages and the exit codes. For an undefined name, it's also which dish, name and line the message gives.
 
-The main test cooks from the printed sheets of 2,000 random kitchens, in both systems of units. They have every unit, undefined names, recipes with no yield, and up to eight dishes. It compares the food, the pull list, the plating and every word of the cards with a plain model's. It also checks that the same kitchens are refused, that a refusal for a missing density names a line and an item that need one, and that a refusal for an undefined name gives a line that brings that name into that dish.
+The main test cooks from the printed sheets of 2,000 random kitchens, in both systems of units. They have every unit, undefined names, recipes with no yield, and up to eight dishes. It compares the food, which dishes share each step, the pull list, the plating and every word of the cards with a plain model's. It also checks that the same kitchens are refused, that a refusal for a missing density names a line and an item that need one, and that a refusal for an undefined name gives a line that brings that name into that dish.
 
 A second test adds spare plates, minimums, multiples and packs to those kitchens, and makes the same checks. The steps have to stay the same, each has to meet its minimum and multiple with no more left over than they force, and the pull list has to cover the plates and the leftovers.
 
 A third puts some of their recipes on hand, and compares the sheets with those that it gets without. The steps, the plating and the cards have to stay the same. What's on hand has to be used first, within its amount and never for a substituted version, and the pull list has to match the lines that are still printed.
+
+A fourth adds twins of the dishes, with their substitutions restated in other measures, rightly or a little wrongly. It makes the main test's checks.

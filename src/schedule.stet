@@ -29,7 +29,7 @@ pub data Part { item: ItemId, amount: Amount, replaces: ItemId?, supply: Supply?
 // The step that makes a part, and how many of its batches the part takes.
 pub data Supply { step: Size, batches: Fraction }
 
-// There's a plate for each of the book's dishes.
+// There's a plate for each of the book's dishes. `positions` is keyed by `Step.comparable`.
 pub type Schedule {
   pub readonly steps: List<Step> = [],
   pub readonly plates: List<Plate> = [],
@@ -38,7 +38,7 @@ pub type Schedule {
 }
   // Everything is made before the step that needs it.
   claim every at, step in @steps { is_supplied(step.parts, at) }
-  claim every step, at in @positions { at < @steps.size and @steps[at] == step }
+  claim every _, at in @positions { at < @steps.size }
   claim every plate in @plates {
     every item, at in plate.step_of { at < @steps.size and @steps[at].recipe == item }
   }
@@ -92,14 +92,40 @@ spec fn is_part_for(
   part.item == dish.substitutions.stand_in(line.item)
     and (part.replaces is not none) == dish.substitutions.by_original.has(line.item)
     and (dish.substitutions.by_original.has(line.item) or part.amount == line.amount)
-    and expansion.quantity_used(book, dish, line) == part.amount.value()
-    and is_in_packs(book, part)
-    and match part.supply {
-      some(supply) => step_of.has(part.item)
-        and step_of[part.item] == supply.step
-        and batches_for(book, part.item, part.amount.value()) == supply.batches.value()
-      none => recipe_of(book, part.item) is none
+    and expansion.quantity_used(book, dish, line) is some(quantity)
+    and is_as_much(book, part.item, quantity, part.amount.value())
+    and is_counted(book, part)
+    and if part.supply is some(supply) {
+      step_of.has(part.item) and step_of[part.item] == supply.step
     }
+}
+
+// Whether two amounts of an item are exactly equal, going only by its own yield and density.
+spec fn is_as_much(book: Book, item: ItemId, one: Quantity, other: Quantity) -> Bool {
+  if one == other { return true }
+  if recipe_of(book, item) is not none {
+    return batches_for(book, item, one) is some(batches)
+      and batches_for(book, item, other) == batches
+  }
+
+  density = book.item(item)?.density
+  one.size_in(:weight, density) is some(grams) and other.size_in(:weight, density) == grams
+}
+
+// Whether the parts also have the very measures that the lines have in this dish.
+spec fn are_measured_for(book: Book, dish: Dish, parts: [Part], lines: [Line]) -> Bool {
+  parts.size == lines.size and every at, part in parts {
+    expansion.quantity_used(book, dish, lines[at]) == part.amount.value()
+  }
+}
+
+// Whether the part's batches and packs are what its amount comes to.
+spec fn is_counted(book: Book, part: Part) -> Bool {
+  is_in_packs(book, part) and match part.supply {
+    some(supply) => recipe_of(book, part.item) is not none
+      and batches_for(book, part.item, part.amount.value()) == supply.batches.value()
+    none => recipe_of(book, part.item) is none
+  }
 }
 
 // Whether the part has its amount in packs, just if its item has a pack.
@@ -202,7 +228,48 @@ spec fn are_steps_for(book: Book, dish: Dish, steps: [Step], step_of: Map<ItemId
 
 spec fn serves(book: Book, dish: Dish, steps: [Step], plate: Plate) -> Bool {
   follows(book, dish, plate.parts, dish.lines, plate.step_of)
+    and are_measured_for(book, dish, plate.parts, dish.lines)
     and are_steps_for(book, dish, steps, plate.step_of)
+}
+
+// Whether each of a dish's steps is measured as that dish has it, unless an earlier dish shares it.
+spec fn measures_own_steps(book: Book, steps: [Step], plates: [Plate], at: Int) -> Bool {
+  plates.get(at) is some(plate)
+    and book.dishes.get(at) is some(dish)
+    and every item, step in plate.step_of {
+      is_step_for(book, dish, steps, step)
+        or any earlier in 0..at { plates[earlier].step_of.get(item) == step }
+    }
+}
+
+spec fn is_step_for(book: Book, dish: Dish, steps: [Step], at: Int) -> Bool {
+  steps.get(at) is some(step)
+    and recipe_of(book, step.recipe) is some(recipe)
+    and are_measured_for(book, dish, step.parts, recipe.lines)
+}
+
+// Whether the steps differ at most in how they measure their replacements.
+spec fn are_alike(book: Book, one: Step, other: Step) -> Bool {
+  one.recipe == other.recipe
+    and one.limits == other.limits
+    and one.is_substituted == other.is_substituted
+    and one.on_hand == other.on_hand
+    and one.parts.size == other.parts.size
+    and every at, part in one.parts { are_parts_alike(book, part, other.parts[at]) }
+}
+
+spec fn are_parts_alike(book: Book, one: Part, other: Part) -> Bool {
+  one == Part { ..other, amount: one.amount }
+    and (one.replaces is not none or one.amount == other.amount)
+    and (one.supply is not none
+      or is_as_much(book, one.item, one.amount.value(), other.amount.value()))
+}
+
+// The Schedule's own claims can't say this, since it doesn't hold the book.
+spec fn Schedule.is_indexed(self, book: Book) -> Bool {
+  every key, at in @positions {
+    are_alike(book, key, @steps[at]) and every part in @steps[at].parts { is_counted(book, part) }
+  }
 }
 
 // Whether the plate has a step for each recipe among the dish's contents, and for nothing else.
@@ -235,6 +302,11 @@ pub fn for_menu(book: Book) -> Schedule {
       and every at, plate in result.plates { serves(book, book.dishes[at], result.steps, plate) }
   }
 
+  // A shared step is measured as the first of its dishes has it.
+  claim if succeeds {
+    every at in 0..result.plates.size { measures_own_steps(book, result.steps, result.plates, at) }
+  }
+
   claim if succeeds {
     every at, plate in result.plates {
       makes_just(book, expansion.contents(book, book.dishes[at]), plate)
@@ -255,7 +327,14 @@ pub fn for_menu(book: Book) -> Schedule {
 
   var schedule = Schedule {}
   for done, dish in book.dishes {
-    invariant schedule.plates.size == done
+    invariant schedule.plates.size == done and schedule.is_indexed(book)
+    invariant every at in 0..done {
+      measures_own_steps(book, schedule.steps, schedule.plates, at)
+    }
+
+    invariant every at, step in schedule.steps {
+      any earlier in 0..done { schedule.plates[earlier].step_of.get(step.recipe) == at }
+    }
 
     // Later dishes only add steps, so they can't disturb the plates that are done.
     invariant every at, plate in schedule.plates {
@@ -354,12 +433,17 @@ spec fn pulls(parts: [Part], item: ItemId) -> Bool {
 }
 
 fn Schedule.add_dish(edit self, book: Book, dish: Dish) {
+  proved require @is_indexed(book)
+  claim if succeeds { @is_indexed(book) }
   claim @steps.size >= (old @steps).size and every at, step in old @steps { @steps[at] == step }
   claim if succeeds {
     @plates.last() is some(plate)
       and identical(@plates, old @plates + [plate])
       and serves(book, dish, @steps, plate)
       and makes_just(book, expansion.contents(book, dish), plate)
+      and every at in (old @steps).size..@steps.size {
+        plate.step_of.get(@steps[at].recipe) == at and is_step_for(book, dish, @steps, at)
+      }
   }
 
   claim if succeeds and not dish.substitutions.by_original.is_empty() {
@@ -374,7 +458,11 @@ fn Schedule.add_dish(edit self, book: Book, dish: Dish) {
   var step_of = Map<ItemId, Size>()
   order = expansion.cooking_order(book, dish)
   for done, item in order {
-    invariant are_steps_for(book, dish, @steps, step_of)
+    invariant are_steps_for(book, dish, @steps, step_of) and @is_indexed(book)
+    invariant every at in (old @steps).size..@steps.size {
+      step_of.get(@steps[at].recipe) == at and is_step_for(book, dish, @steps, at)
+    }
+
     invariant every at in 0..done { recipe_of(book, order[at]) is none or step_of.has(order[at]) }
 
     prove expansion.contents(book, dish).has(item)
@@ -382,7 +470,7 @@ fn Schedule.add_dish(edit self, book: Book, dish: Dish) {
     if book.items[item].kind is :recipe(recipe) {
       prove recipe_of(book, item) is some(same) and identical(same, recipe)
       parts = parts_for(book, dish, recipe.lines, step_of)
-      step_of[item] = @find_or_add(step_for(book, item, recipe, parts, @steps))
+      step_of[item] = @find_or_add(book, step_for(book, item, recipe, parts, @steps))
     }
   }
 
@@ -427,14 +515,20 @@ fn step_for(
   Step { recipe: item, parts, limits, is_substituted, on_hand }
 }
 
-// Dishes share a step only if it's the same in every part, down to the steps that supply it.
-fn Schedule.find_or_add(edit self, step: Step) -> Size {
+// Dishes share a step if it comes out the same in every part, down to the steps that supply it. It
+// stays measured as the first of them has it.
+fn Schedule.find_or_add(edit self, book: Book, step: Step) -> Size {
   proved require is_supplied(step.parts, @steps.size)
   proved require step.is_substituted == has_substitution(@steps, step.parts)
-  claim result < @steps.size and @steps[result] == step
+  proved require @is_indexed(book), every part in step.parts { is_counted(book, part) }
+  claim @is_indexed(book)
+  claim result < @steps.size and are_alike(book, @steps[result], step)
+  claim every part in @steps[result].parts { is_counted(book, part) }
+  claim every at in (old @steps).size..@steps.size { at == result and @steps[at] == step }
   claim @steps.size >= (old @steps).size and every at, kept in old @steps { @steps[at] == kept }
 
-  if @positions.get(step) is some(position) { return position }
+  key = step.comparable(book)
+  if @positions.get(key) is some(position) { return position }
 
   if step.on_hand is not none {
     if @recipes_on_hand.has(step.recipe) {
@@ -446,12 +540,28 @@ fn Schedule.find_or_add(edit self, step: Step) -> Size {
 
   position = @steps.size
   @steps.push(step)
-  @positions[step] = position
+  @positions[key] = position
   position
+}
+
+// Returns the step in a form that doesn't depend on how its substitutions were measured.
+fn Step.comparable(self, book: Book) -> Step {
+  proved require every part in @parts { is_counted(book, part) }
+  claim are_alike(book, result, self)
+
+  Step { ..self, parts: @parts.map(part => Part { ..part, amount: part.comparable_amount(book) }) }
+}
+
+// A replacement is compared in batches if it's a recipe, and otherwise by weight if it can be.
+fn Part.comparable_amount(self, book: Book) -> Amount {
+  if @replaces is none { return @amount }
+  if @supply is some(supply) { return Amount(supply.batches, :batch) }
+  @amount.converted(:weight, book.items[@item].density) catch _ { @amount }
 }
 
 fn parts_for(book: Book, dish: Dish, lines: [Line], step_of: Map<ItemId, Size>) -> List<Part> {
   claim if succeeds { follows(book, dish, result, lines, step_of) }
+  claim if succeeds { are_measured_for(book, dish, result, lines) }
   claim if fails Problem(problem) { is_guess_among(book, dish, lines, problem) }
 
   lines.map(line => part_for(book, dish, line, step_of))
@@ -459,6 +569,10 @@ fn parts_for(book: Book, dish: Dish, lines: [Line], step_of: Map<ItemId, Size>) 
 
 fn part_for(book: Book, dish: Dish, written: Line, step_of: Map<ItemId, Size>) -> Part {
   claim if succeeds { is_part_for(book, dish, result, written, step_of) }
+  claim if succeeds {
+    expansion.quantity_used(book, dish, written) == result.amount.value()
+  }
+
   claim match guess_for(book, dish, written) {
     some(guess) => fails Problem(problem)
       and book.item(guess.item) is some(blamed)
