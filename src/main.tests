@@ -1398,3 +1398,47 @@ test "a roux is made once, and its oil is measured as the first dish has it" wit
     """
   expect_printed(kitchen, "--only sheets", output)
 }
+
+test "a label's brackets stay whole on the card, and a doubt in them shows" with scenarios {
+  kitchen = """
+    ingredient crumbs
+      allergens: gluten (wheat, barley, rye), milk
+    ingredient praline
+      allergens: milk, nuts (almond, tbd)
+    dish Crumble
+      guests: 10
+      30 g crumbs
+    dish Sundae
+      guests: 10
+      10 g crumbs
+      20 g praline
+    """
+  output = """
+    ALLERGEN CARDS
+    ==============
+
+    Crumble
+      Allergens:
+        gluten (wheat, barley, rye)  in crumbs
+        milk                         in crumbs
+      Ingredients: crumbs
+
+    Sundae
+      Allergens:
+        gluten (wheat, barley, rye)  in crumbs
+        milk                         in crumbs, praline
+        nuts (almond, tbd)           in praline
+        UNKNOWN                      may be in praline
+      Ingredients: crumbs, praline
+
+    """
+  expect_printed(kitchen, "--only cards", output)
+}
+
+test "a bracket that's never closed stops the command" with scenarios {
+  expect_refused(
+    "ingredient crumbs\n  allergens: gluten (wheat, milk\ndish Crumble\n  guests: 10\n  30 g crumbs\n",
+    "kitchen:2: a ( is never closed. Write a ) where its list ends, as in "
+      + "\"allergens: gluten (wheat, rye), milk\"",
+  )
+}
