@@ -1,3 +1,4 @@
+import ./book { Problem }
 import ./helpers { book_of }
 
 const pantry = "ingredient butter; allergens: milk; ingredient cream; allergens: Milk; "
@@ -72,4 +73,59 @@ test "an allergen stays on the card while anything still has it" {
   mash = "dish Mash; guests: 1; 1 g butter; 1 g cream; replace: butter -> lard"
   expect first_card("ingredient lard; {mash}")
     == "Mash\n  Allergens:\n    milk     in cream\n    UNKNOWN  may be in lard\n  Ingredients: cream, lard\n"
+}
+
+table Term | text: Str   | is_doubt: Bool {
+  gluten   | "gluten"    | false
+  nuts     | "tree nuts" | false
+  soy      | "大豆"      | false
+  tbd      | "tbd"       | true
+  unknown  | "unknown"   | true
+  question | "?"         | true
+}
+
+// An entry as a label gives it, such as "nuts (almond, tbd)". Brackets always follow an allergen.
+type Label = plain(Term) | detailed(first: Label, rest: List<Label>, after: Label?)
+
+fn Label.text(self) -> Text {
+  match self {
+    :plain(term) => term.text
+    :detailed(first, rest, after) => {
+      inside = ([first] + rest).map(label => label.text()).join(", ")
+      "nuts ({inside}){after.map(label => " or seeds ({label.text()})") else ""}"
+    }
+  }
+}
+
+fn Label.has_doubt(self) -> Bool {
+  match self {
+    :plain(term) => term.is_doubt
+    :detailed(first, rest, after) =>
+      first.has_doubt() or rest.any(label => label.has_doubt()) or after?.has_doubt() == true
+  }
+}
+
+fn card_stating(allergens: Str) -> Text {
+  first_card("ingredient x; allergens: {allergens}; dish d; guests: 1; 1 g x")
+}
+
+test "every allergen that's stated is on the card, whole" (first: Label, rest: List<Label>) {
+  labels = [first] + rest
+  named = labels.filter(label => not (label is :plain(term) and term.is_doubt))
+  var rows = Set.of(named.map(label => "{label.text()} in x")).keys().sorted()
+  if labels.any(label => label.has_doubt()) { rows.push("UNKNOWN may be in x") }
+
+  stated = labels.map(label => label.text()).join(", ")
+  lines = card_stating(each(stated, stated.upper_ascii())).lines()
+  expect lines[2..lines.size - 1].map(line => line.words().list().join(" ")).sorted()
+    == rows.sorted()
+}
+
+test "a label that lacks any of its closing brackets is refused" (labels: List<Label>) {
+  stated = labels.map(label => label.text()).join(", ")
+  for at, byte in stated.bytes {
+    if byte == ')' {
+      expect card_stating("{stated[..at]}{stated[at + 1..]}") fails Problem { .. }
+    }
+  }
 }
