@@ -13,6 +13,7 @@
 10. The sheets never count on more than I have on hand.
 11. What's on hand is the recipe as it's written. It never serves a version that a substitution changes.
 12. Dishes share a step whenever it comes out the same, and never otherwise.
+13. Every allergen that I state for something in a dish is on its card, whole.
 
 ## Other rules
 - Only recipes that the menu uses are checked for loops, yields and densities. A line that can't be read stops the command wherever it is.
@@ -23,10 +24,12 @@
 - A recipe or a dish with nothing in it is refused, and so are files with no dish.
 - A recipe can't state allergens. They always come from its ingredients.
 - Allergens are compared as names are, so "milk" and "dairy" are two allergens.
+- Only `(` and `)` are brackets in an `allergens:` line, and they can nest. A `)` that closes nothing is just a character. A gap in brackets, as in `nuts ()` or `nuts (almond, )`, shows UNKNOWN.
 - Pieces and portions never convert to each other, or to weight or volume. A line's count isn't rounded up, so a step may ask for 7.5 eggs, even if eggs have a pack.
 - When a line calls for batches of a recipe that's replaced, the replacement matches the original's yield, and not its number of batches.
 - Units can also be spelled out, as in `grams` or `tablespoons`, and can touch their number, as in `100g`.
 - A name can begin with a size after a count, as in `2 each 8 oz steak`. After a weight or a volume that's refused as a second amount, even if the name is defined, so write `5 lb steak 8 oz`.
+- A comment's digits can be in any script. `# 1 2` and `# 1.5` aren't only digits, so they stay comments.
 - A line with a control character other than a tab is refused.
 - A spare percentage can be any number that a line can have, as in `2 1/2%`, and can be over 100. A space may come before its sign.
 - A pack can be in any unit, even portions or batches, so long as each use of its ingredient can be compared with it.

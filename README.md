@@ -57,6 +57,8 @@ Give it one or more UTF-8 text files. Each has sections of three kinds, in any o
 
 Cards show UNKNOWN for an ingredient if its `allergens:` line is missing or blank, or if an entry is `unknown`, `n/a`, `tbd`, `tbc` or only punctuation, such as `?` or `-`. `soy, unknown` shows both.
 
+A comma inside round brackets doesn't split, so `gluten (wheat, barley, rye)` is one allergen, and is printed whole. If something listed in the brackets would count as unknown by itself, as in `nuts (almond, tbd)`, the card shows UNKNOWN as well. A line with a `(` that's never closed is refused.
+
 Allergens are free text, so any other words are printed as an allergen. `allergens: ask supplier` puts "ask supplier" on the card, with no UNKNOWN.
 
 ### Substitutions
@@ -142,7 +144,7 @@ These hold for any recipes and menu, on any run that doesn't crash. They begin o
 - **Substitutions.** A dish has in it just what its lines call for, at every level, and nothing that it replaces. Its steps use its own substitutions, and no other dish's.
 - **Undefined names.** No sheets or cards are made if a dish with a substitution has an undefined name in it, at any level. A dish with no substitution is never refused for one.
 - **Cards.** A card lists exactly the ingredients that the dish's plate and steps call for, counting the steps that make nothing. It has a row for each allergen that's stated for them, and no other. An UNKNOWN row names just those whose allergens aren't fully stated. It says "none" only if it has no such rows.
-- **Allergen lines.** Each entry of an `allergens:` line is either listed or counted as unknown. Only `none` makes an ingredient free of allergens.
+- **Allergen lines.** An `allergens:` line has one entry more than it has commas outside brackets, and each is either listed or counted as unknown. A list with a `(` that's never closed isn't accepted. Only `none` makes an ingredient free of allergens.
 - **Densities.** Volume becomes weight, or weight volume, only by the stated density of the thing that's measured. If a line, a minimum, a multiple, an amount on hand or a pack needs a density that's missing, no sheets or cards are made. That refusal gives the line and the name, and so does one for a yield that's missing or in another measure.
 - **Amounts.** The arithmetic is exact. Each line has its written amount, or what its substitution makes of that. A dish's plates are its guests and its spare ones, with a percentage rounded up.
 - **Shared steps.** Dishes share a step only if each of its lines is exactly what each of them calls for, by the yield and density of what goes in. Its lines are measured as the first of them has them.
@@ -163,7 +165,7 @@ The proofs rely on these. They're checked on every run, and the command crashes 
 
 ### Only tested
 
-- **Reading the files.** That includes the numbers, the units and their sizes, which spellings are the same name, and which names have headings. It also includes splitting an `allergens:` line into entries, telling punctuation from an allergen, and taking a missing line as unknown.
+- **Reading the files.** That includes the numbers, the units and their sizes, which spellings are the same name, which names have headings, and the refusals for an indented heading, a comment of digits and a rate that's also a name. It also includes the words of each entry of an `allergens:` line, finding what's listed in its brackets, telling punctuation from an allergen, and taking a missing line as unknown.
 - **Finding the steps to share.** It's only tested that two steps that come out the same are always made as one.
 - **Printing.** That includes turning the amounts into the rows, notes and `Use on hand:`, `Make:` and `Left over:` lines of the sheets, and choosing each number's unit and decimal point. It also includes numbering the steps, marking what's substituted, lining up the tables, putting the chapters together, `--units` and `--only`.
 - **Mistakes.** That's finding loops, the warnings, the wording of messages and the exit codes. For an undefined name, it's also which dish, name and line the message gives.

@@ -128,23 +128,25 @@ fn parse_allergens(text: Str) -> Allergens {
 
   // Every entry is listed, apart from those that say there may be more.
   claim if succeeds and not text.is_empty() and text.lower_ascii() != "none" {
-    result.listed == entries_of(text).filter(entry => not is_doubt(entry))
-      and result.is_complete == not entries_of(text).any(entry => is_doubt(entry))
+    entries_of(text) returns stated
+      and result.listed == stated.whole.filter(entry => not is_doubt(entry))
+      and result.is_complete
+        == not (stated.whole.any(entry => is_doubt(entry))
+          or stated.in_brackets.any(entry => is_doubt(entry)))
   }
 
   if text.lower_ascii() == "none" { return Allergens { listed: [], is_complete: true } }
   if text.is_empty() { return Allergens { listed: [], is_complete: false } }
 
-  var allergens = Allergens { listed: [], is_complete: true }
   entries = entries_of(text)
-  for done, allergen in entries {
-    invariant allergens.listed == entries[..done].filter(entry => not is_doubt(entry))
+  var allergens = Allergens { listed: [], is_complete: not entries.in_brackets.any(says_unknown) }
+  for done, allergen in entries.whole {
+    invariant allergens.listed == entries.whole[..done].filter(entry => not is_doubt(entry))
 
     match allergen {
       "" => fail Mistake { message: "an allergen is missing beside a comma" }
       "none" => fail Mistake { message: "\"none\" can't be listed with other allergens" }
-      "unknown" | "n/a" | "tbd" | "tbc" => allergens.is_complete = false
-      _ if is_only_punctuation(allergen) => allergens.is_complete = false
+      _ if says_unknown(allergen) => allergens.is_complete = false
       else => allergens.listed.push(allergen)
     }
   }
@@ -152,10 +154,71 @@ fn parse_allergens(text: Str) -> Allergens {
   allergens
 }
 
-fn entries_of(text: Str) -> List<Text> {
-  claim result.size == text.parts(',').size > 0
+// "nuts (almond, tbd)" is one whole entry. `in_brackets` has each thing that's listed in brackets,
+// at any depth, and has no brackets of its own.
+type Entries { whole: List<Text> = [], in_brackets: List<Text> = [] }
 
-  text.split(',').map(entry => unicode.name_key(entry))
+fn entries_of(text: Str) -> Entries {
+  claim fails == (open_brackets(text.bytes) > 0)
+  claim if succeeds { result.whole.size == commas_outside_brackets(text.bytes) + 1 }
+
+  var entries = Entries {}, depth = 0, start = 0, inner_start: Int? = none
+  for at, byte in text.bytes {
+    invariant depth == open_brackets(text.bytes[..at])
+    invariant entries.whole.size == commas_outside_brackets(text.bytes[..at])
+
+    if byte is ',' | ')' and inner_start is some(inner) {
+      entries.in_brackets.push(unicode.name_key(text[inner..at]))
+    }
+
+    match byte {
+      '(' => {
+        depth += 1
+        inner_start = at + 1
+      }
+      ')' if depth > 0 => {
+        depth -= 1
+        inner_start = none
+      }
+      ',' if depth > 0 => inner_start = at + 1
+      ',' => {
+        entries.whole.push(unicode.name_key(text[start..at]))
+        start = at + 1
+      }
+      else => {}
+    }
+  }
+
+  if depth > 0 {
+    fail Mistake {
+      message: "a ( is never closed. Write a ) where its list ends, as in "
+        + "\"allergens: gluten (wheat, rye), milk\"",
+    }
+  }
+
+  entries.whole.push(unicode.name_key(text[start..]))
+  entries
+}
+
+// A ) that closes nothing is just a character.
+spec fn open_brackets(text: [u8]) -> Int {
+  claim result >= 0
+
+  last = text.last() else return 0
+  before = open_brackets(text[..text.size - 1])
+  if last == '(' { before + 1 } else if last == ')' { max(before - 1, 0) } else { before }
+}
+
+spec fn commas_outside_brackets(text: [u8]) -> Int {
+  claim result >= 0
+
+  last = text.last() else return 0
+  before = text[..text.size - 1]
+  commas_outside_brackets(before) + if last == ',' and open_brackets(before) == 0 { 1 } else { 0 }
+}
+
+fn says_unknown(entry: Text) -> Bool {
+  entry is "unknown" | "n/a" | "tbd" | "tbc" or is_only_punctuation(entry)
 }
 
 spec fn is_doubt(entry: Text) -> Bool {

@@ -106,17 +106,41 @@ type Mark = Int where 0 <= it < marks.size
 
 const marks: List<Text> = ["?", "？", "-", "–", "—", ".", "…", "_", "*", "/", "(", " )"]
 
+// Expects the line to be read as `expected`, unless a ( in it is never closed.
+fn expect_allergens(stated: Str, expected: Statement) {
+  line = "allergens: {stated}"
+  for at, byte in stated.bytes {
+    if byte == '(' and stated[at..].count("(") > stated[at..].count(")") {
+      expect parse_line(line) fails Mistake { .. }
+      return
+    }
+  }
+
+  expect parse_line(line) == expected
+}
+
 test "an entry that names nothing leaves the list incomplete" (first: Mark, rest: List<Mark>) {
   blank = each(([first] + rest).map(at => marks[at]).join(""), "N/A", "TBD", "tbc")
-  expect parse_line("allergens: {blank}") == allergens([], false)
-  expect parse_line(each("allergens: soy, {blank}", "allergens: {blank}, soy"))
-    == allergens(["soy"], false)
+  expect_allergens(blank, allergens([], false))
+  expect_allergens(each("soy, {blank}", "{blank}, soy"), allergens(["soy"], false))
 }
 
 test "an entry that names something is listed, whatever marks are around it" (mark: Mark) {
   name = each("soy", "7", "大豆", "🥜")
   entry = each("{name}{marks[mark]}", "{marks[mark].trim()}{name}")
-  expect parse_line("allergens: {entry}") == allergens([entry], true)
+  expect_allergens(entry, allergens([entry], true))
+}
+
+test "a gap in brackets is a doubt, but a word that has brackets of its own isn't" {
+  gap = each("nuts ()", "nuts (almond, )", "nuts (almond,, pecan)", "nuts (n/a)", "nuts (-)")
+  expect_allergens(gap, allergens([gap], false))
+  plain = each("nuts (none)", "unknown (ask)", "nuts (tbd (ask))", "nuts (pine (raw), pecan).")
+  expect_allergens(plain, allergens([plain], true))
+}
+
+test "a ) that closes nothing is just a character" {
+  expect_allergens("1) soy, 2) nuts (a, b)", allergens(["1) soy", "2) nuts (a, b)"], true))
+  expect parse_line("allergens: soy), nuts (a") fails Mistake { .. }
 }
 
 test "a density is a weight for a volume" {
