@@ -1442,3 +1442,95 @@ test "a bracket that's never closed stops the command" with scenarios {
       + "\"allergens: gluten (wheat, rye), milk\"",
   )
 }
+
+test "lines that only resemble the refused ones still work" with scenarios {
+  kitchen = """
+    # 2
+    ingredient butter
+      allergens: milk
+    ingredient oil
+      allergens: none
+    ingredient mix #1
+      allergens: none
+    ingredient mix #2
+      allergens: mustard
+    ingredient 8 oz steak
+      allergens: none
+    ingredient 6 oz tofu
+      allergens: soy
+    recipe rub
+      yield: 200 g
+      100 g butter # 1 stick
+      100 g mix #2
+    """
+  dishes = """
+        dish A
+          guests: 10 # 12
+          10 g rub
+          1 each 8 oz steak
+          replace: 100 g butter -> 90 g oil
+        dish B
+          guests: 10
+          10 g rub
+          1 each 8 oz steak
+          replace: 100 g butter -> 90 ml oil
+          replace: 1 each 8 oz steak -> 1 each 6 oz tofu
+    """
+  output = """
+    PULL LIST
+    =========
+
+           10 each  6 oz tofu
+           10 each  8 oz steak
+             100 g  mix #2
+      45 g + 45 ml  oil
+
+    PREP, IN ORDER
+    ==============
+
+    Step 1: rub [oil for butter]
+      For: A
+      Make: 100 g (0.5 batches)
+        45 g  oil (in place of butter)
+        50 g  mix #2
+
+    Step 2: rub [oil for butter]
+      For: B
+      Make: 100 g (0.5 batches)
+        45 ml  oil (in place of butter)
+         50 g  mix #2
+
+    PLATING
+    =======
+
+    A: 10 guests
+      per guest   in all
+           10 g    100 g  rub [oil for butter], from step 1
+         1 each  10 each  8 oz steak
+
+    B: 10 guests
+      per guest   in all
+           10 g    100 g  rub [oil for butter], from step 2
+         1 each  10 each  6 oz tofu (in place of 8 oz steak)
+
+    ALLERGEN CARDS
+    ==============
+
+    A
+      Allergens:
+        mustard  in mix #2
+      Ingredients: 8 oz steak, mix #2, oil
+
+    B
+      Allergens:
+        mustard  in mix #2
+        soy      in 6 oz tofu
+      Ingredients: 6 oz tofu, mix #2, oil
+
+    """
+  with_tool(() => {
+    write_file("kitchen", kitchen)
+    write_file("dishes", dishes)
+    expect run_command("kitchen dishes") == CommandResult { stdout: output }
+  })
+}

@@ -75,3 +75,23 @@ expect_line '7 g  oil'
 awk '{ print } /^recipe/ { print "on hand: 10 mg" }' uneven > topped_up
 "$PROGRAM" topped_up > out
 expect_line '89.99 g  salt'
+
+# One more dish gives the same oil by volume, and shares all 20,001 steps with the oily one.
+{
+  cat deep
+  printf 'density: 0.8 g/ml\ndish twin\nguests: 3\n1 g r20000\nreplace: 4 g butter -> 5 ml oil\n'
+} > twins
+"$PROGRAM" twins > out
+expect_line '10 g  oil'
+[ "$(grep -c 'For: oily; twin' out)" = 20001 ]
+
+# The only doubt is inside 100,000 brackets.
+awk 'BEGIN {
+  printf "dish d\nguests: 1\n1 g praline\ningredient praline\nallergens: "
+  for (n = 0; n < 100000; n++) printf "nuts (almond, "
+  printf "tbd"
+  for (n = 0; n < 100000; n++) printf ")"
+}' > nested
+"$PROGRAM" nested --only cards > out
+[ "$(grep -c ' in praline' out)" = 2 ]
+tail -n 2 out | tr -s ' ' | grep -q 'UNKNOWN may be in praline'
