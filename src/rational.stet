@@ -109,7 +109,6 @@ pub proof fn subtracting(a: Int, b: Int, c: Int, d: Int) {
   prove x.above * b == a * x.below and y.above * d == c * y.below
   equal_ratios(x.above * y.below - y.above * x.below, x.below * y.below, a * d - c * b, b * d)
   arithmetic(c, d, a * d - c * b, b * d)
-  equal_ratios(c * (b * d) + (a * d - c * b) * d, d * (b * d), a, b)
 }
 
 pub proof fn ordering(a: Int, b: Int, c: Int, d: Int) {

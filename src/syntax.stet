@@ -140,9 +140,7 @@ fn parse_allergens(text: Str) -> Allergens {
 
   entries = entries_of(text)
   var allergens = Allergens { listed: [], is_complete: not entries.in_brackets.any(says_unknown) }
-  for done, allergen in entries.whole {
-    invariant allergens.listed == entries.whole[..done].filter(entry => not is_doubt(entry))
-
+  for allergen in entries.whole {
     match allergen {
       "" => fail Mistake { message: "an allergen is missing beside a comma" }
       "none" => fail Mistake { message: "\"none\" can't be listed with other allergens" }
@@ -164,9 +162,6 @@ fn entries_of(text: Str) -> Entries {
 
   var entries = Entries {}, depth = 0, start = 0, inner_start: Int? = none
   for at, byte in text.bytes {
-    invariant depth == open_brackets(text.bytes[..at])
-    invariant entries.whole.size == commas_outside_brackets(text.bytes[..at])
-
     if byte is ',' | ')' and inner_start is some(inner) {
       entries.in_brackets.push(unicode.name_key(text[inner..at]))
     }

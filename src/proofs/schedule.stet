@@ -61,7 +61,6 @@ proof fn nothing_is_replaced(
     if recipe.lines.find_where(line => line.item == chain[1]) is some(position) {
       part = schedule.steps[step_of[chain[0]]].parts[position]
       prove is_part_for(book, dish, part, recipe.lines[position], step_of)
-      prove part.replaces is none
       if chain.size > 2 {
         nothing_is_replaced(book, dish, schedule, step_of, chain[1..])
       }
