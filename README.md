@@ -144,10 +144,10 @@ These hold for any recipes and menu, on any run that doesn't crash. They begin o
 - **Substitutions.** A dish has in it just what its lines call for, at every level, and nothing that it replaces. Its steps use its own substitutions, and no other dish's.
 - **Undefined names.** No sheets or cards are made if a dish with a substitution has an undefined name in it, at any level. A dish with no substitution is never refused for one.
 - **Cards.** A card lists exactly the ingredients that the dish's plate and steps call for, counting the steps that make nothing. It has a row for each allergen that's stated for them, and no other. An UNKNOWN row names just those whose allergens aren't fully stated. It says "none" only if it has no such rows.
-- **Allergen lines.** An `allergens:` line has one entry more than it has commas outside brackets, and each is either listed or counted as unknown. A list with a `(` that's never closed isn't accepted. Only `none` makes an ingredient free of allergens.
+- **Allergen lines.** A list of allergens has one entry more than it has commas outside brackets, and each is either listed or counted as unknown. A list with a `(` that's never closed isn't accepted. Only `none` makes an ingredient free of allergens.
 - **Densities.** Volume becomes weight, or weight volume, only by the stated density of the thing that's measured. If a line, a minimum, a multiple, an amount on hand or a pack needs a density that's missing, no sheets or cards are made. That refusal gives the line and the name, and so does one for a yield that's missing or in another measure.
 - **Amounts.** The arithmetic is exact. Each line has its written amount, or what its substitution makes of that. A dish's plates are its guests and its spare ones, with a percentage rounded up.
-- **Shared steps.** Dishes share a step only if each of its lines is exactly what each of them calls for, by the yield and density of what goes in. Its lines are measured as the first of them has them.
+- **Shared steps.** Dishes share a step only if each of its lines is exactly what each of them calls for, by the yield and density of what goes in. The step is measured as the first of those dishes has it.
 - **What's on hand.** A step uses what's on hand first, and never more than there is or than it needs. A dish never uses what's on hand of a recipe if it replaces anything in that recipe, at any level.
 - **What's made.** If nothing more is needed, a step makes nothing. Otherwise it makes the least that covers the rest of the need, reaches its minimum and is a whole number of its multiples. What's left over is exactly what it makes and nothing uses.
 - **The pull list.** An ingredient's total is exactly what the plates and the steps use for what they make. A volume is added to a weight only if the ingredient has a density and is also used by weight. Its packs are the fewest that cover all its uses, and the rest is left over.
