@@ -78,7 +78,7 @@ fn as_seen(text: Str) -> Text {
 }
 
 // A # inside a line only begins a comment if it stands alone, since "flour #1" is a name.
-fn split_comment(words: [Str]) -> (List<Str>, Text) {
+fn split_comment(take words: List<Str>) -> (List<Str>, Text) {
   if words.first() is some(first) and first.starts_with("#") { return ([], "") }
   mark = words.find("#") else return (words, "")
   (words[..mark], as_seen(words[mark + 1..].join(" ")))
