@@ -61,6 +61,8 @@ A comma inside round brackets doesn't split, so `gluten (wheat, barley, rye)` is
 
 Allergens are free text, so any other words are printed as an allergen. `allergens: ask supplier` puts "ask supplier" on the card, with no UNKNOWN.
 
+The list has a limit: a comment ends an `allergens:` line as it does any other, with no warning. So `allergens: red # 40, milk` states only `red`, and the milk isn't on the card. Write `red #40, milk`.
+
 ### Substitutions
 
 Either side can be an ingredient or a recipe, and a dish's substitutions also apply inside its replacements. A recipe that they change gets a step of its own, such as `roux [olive oil for butter]`. To serve a dish both ways, write two dishes.
@@ -76,6 +78,8 @@ The command stops if a substitution changes nothing in its dish, if a replacemen
     replace: 1 each 8 oz steak -> 1 each 6 oz tofu
 
 `replace: 8 oz steak -> 6 oz tofu` reads as a rate from `steak` to `tofu`. So a line with a rate is refused if its whole left side is also an ingredient or a recipe that any file defines. To give that rate for plain steak, write the amount another way, as in `1/2 lb steak`.
+
+That check has a limit: only a rate's left side is checked against the defined names. So `replace: 100 g beef -> 6 oz tofu` means plain tofu, even if `6 oz tofu` is defined.
 
 **If a dish has a `replace:` line, everything that goes into it needs an `ingredient` or `recipe` heading** in some file. That's at every level and after its substitutions, so it includes each replacement and what goes into it. A heading with nothing under it is enough. A name that's itself replaced needs none, and nor does one that's only in a replaced recipe. Otherwise the warnings list every undefined name in the menu, and the command stops, whatever `--only` says:
 
@@ -109,14 +113,14 @@ A minimum or a multiple is compared with its recipe's yield, and a pack with eac
 
 ### What's on hand
 
-**`on hand:`** says how much of a recipe is already made. It's one amount, written as a minimum is, and can be given once in a recipe. It's taken off what the menu needs of that recipe, and the step makes only the rest:
+**`on hand:`** says how much of a recipe is already made. It's one amount, written as a minimum is, and can be given once in a recipe. It has to be above zero, so with none on hand, leave the line out. It's taken off what the menu needs of that recipe, and the step makes only the rest:
 
     Step 1: stock
       For: Soup; Roast
       Use on hand: 3 l
       Make: 5 l (1.25 batches)
 
-- `Use on hand:` is the amount that's used, in the yield's measure, or in batches if there's no yield. It's left out if none is used.
+- `Use on hand:` is the amount that's used, in the yield's measure, or in batches if there's no yield. It's rounded as every printed amount is, and is left out if none is used.
 - The minimum and the multiple apply to the rest. `Left over:` counts only what's newly made and not drawn.
 - The step's lines, the earlier steps and the pull list cover only what's made. An empty pull list is left out.
 - A step with nothing to make says `Make: nothing` and lists no lines, whatever its minimum. So does an earlier step that nothing draws on any more. Steps keep their numbers and their `For:` lines, and the plating and the cards don't change.
