@@ -1,7 +1,10 @@
 import ./book { Book }
 import ./reader { Source }
 
-// Reads a file named "in". To keep tests short, "; " also ends a line.
+// To keep tests short, "; " also ends a line.
+pub fn as_lines(text: Str) -> Text { text.replace("; ", "\n") }
+
+// Reads a file named "in".
 pub fn book_of(text: Str) -> Book {
-  reader.read([Source { name: "in", contents: copy text.replace("; ", "\n").bytes }])
+  reader.read([Source { name: "in", contents: copy as_lines(text).bytes }])
 }

@@ -1,31 +1,64 @@
 // These tests run the real main on a simulated machine.
 import server/scenarios { CommandResult, run_command, start_command, write_file }
+import ./helpers { as_lines }
 
-const recipes = """
-  ingredient butter
-    allergens: milk
-  ingredient flour
-    allergens: wheat
+// A file's name and its text, in which "; " also ends a line.
+pub type File = (Str, Str)
 
-  recipe roux
-    yield: 200 g
-    100 g butter
-    100 g flour
+pub const pantry: File = (
+  "pantry",
   """
+    ingredient bones
+      allergens: none
+    ingredient butter
+      allergens: milk
+    ingredient celery
+      allergens: celery
+    ingredient flour
+      allergens: wheat
+    ingredient oil
+      allergens: none
+    ingredient water
+      allergens: none
+    """,
+)
 
-const menu = """
-  dish Gravy
-    guests: 30
-    10 g roux
-  """
+pub const roux = "recipe roux; yield: 200 g; 100 g butter; 100 g flour"
+pub const gravy = "dish Gravy; guests: 30; 10 g roux"
 
-fn with_tool(scene: fn()) {
-  scenarios.run(main, autostart: false, files: [("recipes", recipes), ("menu", menu)], scene)
+pub const dairy_free_pie =
+  "dish Pie, no dairy; guests: 10; 20 g roux; 5 g butter; replace: butter -> oil"
+
+fn with_files(files: [File], scene: fn()) {
+  scenarios.run(main, autostart: false, () => {
+    for (name, text) in files { write_file(name, as_lines(text)) }
+    scene()
+  })
 }
 
-fn stopped(exit_code: u8, message: Str) -> CommandResult {
-  CommandResult { exit_code, stderr: "banquet: {message}\n" }
+// Runs the command on the files, in their order.
+pub fn run(files: [File], options: Str) -> CommandResult {
+  var outcome = CommandResult {}
+  with_files(files, () => {
+    outcome = run_command("{files.map(file => file.0).join(" ")} {options}")
+  })
+
+  outcome
 }
+
+pub fn expect_printed(files: [File], options: Str, output: Str, warnings: Str = "") {
+  expect run(files, options) == CommandResult { stdout: output, stderr: warnings }
+}
+
+// The command has to refuse the files and print nothing, whatever it's asked for.
+pub fn expect_refused(files: [File], message: Str, warnings: Str = "") {
+  options = each("", "--only cards", "--only sheets", "--units us")
+  expect run(files, options)
+    == CommandResult { exit_code: 1, stderr: "{warnings}banquet: {message}\n" }
+}
+
+const recipes: File = ("recipes", roux)
+const menu: File = ("menu", gravy)
 
 const sheets = """
   PULL LIST
@@ -65,10 +98,9 @@ const cards = """
   """
 
 test "the files can come in any order" with scenarios {
-  arguments = each("recipes menu", "menu recipes")
-  with_tool(() => {
-    expect run_command(arguments) == CommandResult { stdout: "{sheets}\n{cards}" }
-  })
+  output = "{sheets}\n{cards}"
+  expect_printed([pantry, recipes, menu], "", output)
+  expect_printed([menu, recipes, pantry], "", output)
 }
 
 const example_recipes: [u8] = embed "../example/recipes.txt"
@@ -77,70 +109,46 @@ const example_output: [u8] = embed "../example/output.txt"
 
 test "the example prints its output, with a version of each recipe for the dish without butter"
     with scenarios {
-  with_tool(() => {
-    write_file("recipes", example_recipes)
-    write_file("menu", example_menu)
-    expect run_command("recipes menu") == CommandResult { stdout: example_output.utf8_lossy() }
-  })
+  expect_printed(
+    [("recipes", example_recipes.utf8_lossy()), ("menu", example_menu.utf8_lossy())],
+    "",
+    example_output.utf8_lossy(),
+  )
 }
 
 test "options choose what's printed, and in which units" with scenarios {
-  with_tool(() => {
-    expect run_command("recipes menu --only sheets") == CommandResult { stdout: sheets }
-    expect run_command("recipes menu --only cards") == CommandResult { stdout: cards }
-    expect run_command("recipes menu --units us").stdout.contains("Make: 10.58 oz (1.5 batches)")
-  })
+  files = [pantry, recipes, menu]
+  expect_printed(files, "--only sheets", sheets)
+  expect_printed(files, "--only cards", cards)
+  expect run(files, "--units us").stdout.contains("Make: 10.58 oz (1.5 batches)")
 }
 
 test "a missing density stops the command, which names the ingredient and the line" with scenarios {
-  options = each("", "--only cards", "--only sheets")
-  with_tool(() => {
-    write_file("soup", "dish Soup\n  guests: 8\n  1 tbsp roux\n")
-    message =
-      "soup:3: \"roux\" is measured by volume here, but its yield (recipes:6) is by weight, "
-        + "and no density is stated for it"
-    expect run_command("recipes menu soup {options}") == stopped(1, message)
-  })
+  expect_refused(
+    [pantry, ("recipes", roux), ("menu", gravy), ("soup", "dish Soup; guests: 8; 1 tbsp roux")],
+    "soup:3: \"roux\" is measured by volume here, but its yield (recipes:1) is by weight, and no "
+      + "density is stated for it",
+  )
 }
 
 test "a name that isn't defined gets a warning, and unknown allergens" with scenarios {
-  with_tool(() => {
-    run = run_command("menu")
-    expect run.exit_code == 0 and run.stdout.contains("UNKNOWN  may be in roux")
-    expect run.stderr
-      == "banquet: warning: menu:3: \"roux\" isn't defined, so it's taken as an "
-        + "ingredient with unknown allergens\n"
-  })
+  outcome = run([("menu", gravy)], "")
+  expect outcome.exit_code == 0 and outcome.stdout.contains("UNKNOWN  may be in roux")
+  expect outcome.stderr == warning("menu:3", "roux")
 }
 
 test "every file is read, and every name that isn't defined gets a warning" with scenarios {
-  with_tool(() => {
-    names = ["a", "b", "c", "d", "e"]
-    for name in names { write_file(name, "dish {name}\nguests: 1\n1 g {name}") }
-    run = run_command("{names.join(" ")} --only cards")
-    expect run.exit_code == 0 and run.stderr.lines().size == names.size
-    for name in names {
-      expect run.stdout.contains("UNKNOWN  may be in {name}\n")
-      expect run.stderr.contains("warning: {name}:3: \"{name}\" isn't defined")
-    }
-  })
+  names = ["a", "b", "c", "d", "e"]
+  dishes = names.map(name => "dish {name}; guests: 1; 1 g {name}")
+  outcome = run(List.filled_by(names.size, at => (names[at][..], dishes[at][..])), "--only cards")
+  expect outcome.exit_code == 0 and outcome.stderr.lines().size == names.size
+  for name in names {
+    expect outcome.stdout.contains("UNKNOWN  may be in {name}\n")
+    expect outcome.stderr.contains("warning: {name}:3: \"{name}\" isn't defined")
+  }
 }
 
-const pantry = "ingredient butter; allergens: milk; ingredient oil; allergens: none; "
-  + "ingredient flour; allergens: wheat"
-
-const dairy_free_pie =
-  "dish Pie, no dairy; guests: 10; 20 g roux; 5 g butter; replace: butter -> oil"
-
-fn roux_of(fat: Str) -> Text { "recipe roux; yield: 200 g; 100 g {fat}; 100 g flour" }
-
-// Runs the command on the pantry and these two files. In each, "; " ends a line.
-fn run_with_pantry(sauces: Str, dishes: Str, options: Str) -> CommandResult {
-  write_file("pantry", pantry.replace("; ", "\n"))
-  write_file("sauces", sauces.replace("; ", "\n"))
-  write_file("dishes", dishes.replace("; ", "\n"))
-  run_command("pantry sauces dishes {options}")
-}
+fn roux_of(fat: Str) -> Text { roux.replace("butter", fat) }
 
 fn warning(place: Str, name: Str) -> Text {
   "banquet: warning: {place}: \"{name}\" isn't defined, so it's taken as an ingredient with "
@@ -148,19 +156,17 @@ fn warning(place: Str, name: Str) -> Text {
 }
 
 fn refusal(place: Str, name: Str, dish: Str) -> Text {
-  "banquet: {place}: \"{name}\" isn't defined, and it goes into \"{dish}\", which has a "
-    + "substitution. Correct the name, or give it an ingredient or recipe heading\n"
+  "{place}: \"{name}\" isn't defined, and it goes into \"{dish}\", which has a substitution. "
+    + "Correct the name, or give it an ingredient or recipe heading"
 }
 
 test "butter under an undefined name isn't served in a dish that replaces butter" with scenarios {
-  options = each("", "--only cards", "--only sheets")
-  with_tool(() => {
-    name = "butter, softened"
-    expect run_with_pantry(roux_of(name), dairy_free_pie, options) == CommandResult {
-      exit_code: 1,
-      stderr: warning("sauces:3", name) + refusal("sauces:3", name, "Pie, no dairy"),
-    }
-  })
+  name = "butter, softened"
+  expect_refused(
+    [pantry, ("sauces", roux_of(name)), ("dishes", dairy_free_pie)],
+    refusal("sauces:3", name, "Pie, no dairy"),
+    warnings: warning("sauces:3", name),
+  )
 }
 
 test "once the butter's name is corrected, it's replaced at every level" with scenarios {
@@ -197,10 +203,7 @@ test "once the butter's name is corrected, it's replaced at every level" with sc
       Ingredients: flour, oil
 
     """
-  with_tool(() => {
-    expect run_with_pantry(roux_of("butter"), dairy_free_pie, "")
-      == CommandResult { stdout: output }
-  })
+  expect_printed([pantry, ("sauces", roux), ("dishes", dairy_free_pie)], "", output)
 }
 
 test "an undefined plural is refused, however deep it is" with scenarios {
@@ -208,35 +211,31 @@ test "an undefined plural is refused, however deep it is" with scenarios {
     + "recipe ravioli; yield: 10 portions; 500 g pasta; 2 each egg; "
     + "ingredient egg; allergens: egg; ingredient flax; allergens: none"
   ravioli = "dish Ravioli; guests: 6; 1 portion ravioli; replace: 1 each egg -> 10 g flax"
-  with_tool(() => {
-    expect run_with_pantry(sauces, ravioli, "--only cards") == CommandResult {
-      exit_code: 1,
-      stderr: warning("sauces:4", "eggs") + refusal("sauces:4", "eggs", "Ravioli"),
-    }
-  })
+  expect_refused(
+    [pantry, ("sauces", sauces), ("dishes", ravioli)],
+    refusal("sauces:4", "eggs", "Ravioli"),
+    warnings: warning("sauces:4", "eggs"),
+  )
 }
 
 const margarine_gravy = "dish Gravy; guests: 4; 20 g roux; replace: butter -> margarine"
 
 test "a replacement needs a heading, and a dish's isn't one" with scenarios {
   other_dish = each("", "; dish margarine; guests: 1; 1 g oil")
-  with_tool(() => {
-    expect run_with_pantry(roux_of("butter"), margarine_gravy + other_dish, "--only sheets")
-      == CommandResult {
-        exit_code: 1,
-        stderr: warning("dishes:4", "margarine") + refusal("dishes:4", "margarine", "Gravy"),
-      }
-  })
+  expect_refused(
+    [pantry, ("sauces", roux), ("dishes", margarine_gravy + other_dish)],
+    refusal("dishes:4", "margarine", "Gravy"),
+    warnings: warning("dishes:4", "margarine"),
+  )
 }
 
 test "what goes into a replacement needs a heading too" with scenarios {
-  sauces = "recipe margarine; yield: 1 kg; 1 kg whey; {roux_of("butter")}"
-  with_tool(() => {
-    expect run_with_pantry(sauces, margarine_gravy, "") == CommandResult {
-      exit_code: 1,
-      stderr: warning("sauces:3", "whey") + refusal("sauces:3", "whey", "Gravy"),
-    }
-  })
+  sauces = "recipe margarine; yield: 1 kg; 1 kg whey; {roux}"
+  expect_refused(
+    [pantry, ("sauces", sauces), ("dishes", margarine_gravy)],
+    refusal("sauces:3", "whey", "Gravy"),
+    warnings: warning("sauces:3", "whey"),
+  )
 }
 
 test "every warning comes before the refusal, which gives the line in its own dish" with scenarios {
@@ -244,12 +243,11 @@ test "every warning comes before the refusal, which gives the line in its own di
     + "dish Tea; guests: 1; 1 g tea"
   warnings =
     warning("dishes:3", "salt") + warning("dishes:4", "leeks") + warning("dishes:13", "tea")
-  with_tool(() => {
-    expect run_with_pantry(roux_of("butter"), dishes, "") == CommandResult {
-      exit_code: 1,
-      stderr: warnings + refusal("dishes:10", "salt", "Pie, no dairy"),
-    }
-  })
+  expect_refused(
+    [pantry, ("sauces", roux), ("dishes", dishes)],
+    refusal("dishes:10", "salt", "Pie, no dairy"),
+    warnings,
+  )
 }
 
 fn chapter_of(card: Str) -> Text { "ALLERGEN CARDS\n==============\n\n{card}" }
@@ -263,11 +261,12 @@ test "a heading with nothing under it is enough" with scenarios {
       Ingredients: flour, margarine
 
     """
-  with_tool(() => {
-    sauces = "ingredient margarine; {roux_of("butter")}"
-    expect run_with_pantry(sauces, margarine_gravy, "--only cards")
-      == CommandResult { stdout: chapter_of(card) }
-  })
+  sauces = "ingredient margarine; {roux}"
+  expect_printed(
+    [pantry, ("sauces", sauces), ("dishes", margarine_gravy)],
+    "--only cards",
+    chapter_of(card),
+  )
 }
 
 test "a dish with no substitution only gets a warning, beside one that has one" with scenarios {
@@ -286,22 +285,24 @@ test "a dish with no substitution only gets a warning, beside one that has one" 
       Ingredients: butter, flour, house seasoning
 
     """
-  with_tool(() => {
-    expect run_with_pantry(roux_of("butter"), dishes, "--only cards") == CommandResult {
-      stdout: chapter_of(both_cards),
-      stderr: warning("dishes:9", "house seasoning"),
-    }
-  })
+  expect_printed(
+    [pantry, ("sauces", roux), ("dishes", dishes)],
+    "--only cards",
+    chapter_of(both_cards),
+    warnings: warning("dishes:9", "house seasoning"),
+  )
 }
 
 test "a name that's replaced, or only in a replaced recipe, needs no heading" with scenarios {
   flatbread = "dish Flatbread; guests: 8; 20 g roux; 5 g lard; "
     + "replace: roux -> flour; replace: lard -> oil"
   card = "Flatbread\n  Allergens:\n    wheat  in flour\n  Ingredients: flour, oil\n"
-  with_tool(() => {
-    expect run_with_pantry(roux_of("butter, softened"), flatbread, "--only cards")
-      == CommandResult { stdout: chapter_of(card) }
-  })
+  sauces = roux_of("butter, softened")
+  expect_printed(
+    [pantry, ("sauces", sauces), ("dishes", flatbread)],
+    "--only cards",
+    chapter_of(card),
+  )
 }
 
 test "two names with headings are two things, and any words can be an allergen" with scenarios {
@@ -315,49 +316,50 @@ test "two names with headings are two things, and any words can be an allergen" 
       Ingredients: flour, oil, unsalted butter
 
     """
-  with_tool(() => {
-    expect run_with_pantry(sauces, dairy_free_pie, "--only cards")
-      == CommandResult { stdout: chapter_of(card) }
-  })
+  expect_printed(
+    [pantry, ("sauces", sauces), ("dishes", dairy_free_pie)],
+    "--only cards",
+    chapter_of(card),
+  )
 }
 
-test "a mistake stops the command with nothing printed" with scenarios {
-  with_tool(() => {
-    write_file("more", "\nrecipe roux\n1 g lard")
-    expect run_command("recipes menu more")
-      == stopped(1, "more:2: \"roux\" is already defined at recipes:6")
-    write_file("unclear", "dish Soup\n\nguests: many")
-    expect run_command("recipes unclear")
-      == stopped(1, "unclear:3: guests has to be a whole number from 1 up, but found \"many\"")
-    expect run_command("recipes")
-      == stopped(1, "these files have no dish, so there's nothing to make")
-    expect run_command("recipes x") == stopped(2, "\"x\": no such file or folder")
-    expect run_command("").exit_code == 2
-  })
+test "a name that two files define stops the command" with scenarios {
+  expect_refused(
+    [pantry, recipes, menu, ("more", "\nrecipe roux\n1 g lard")],
+    "more:2: \"roux\" is already defined at recipes:1",
+  )
+}
+
+test "a line that can't be read stops the command" with scenarios {
+  expect_refused(
+    [pantry, recipes, ("unclear", "dish Soup\n\nguests: many")],
+    "unclear:3: guests has to be a whole number from 1 up, but found \"many\"",
+  )
+}
+
+test "files with no dish stop the command" with scenarios {
+  expect_refused([pantry, recipes], "these files have no dish, so there's nothing to make")
+}
+
+test "a file that's missing, or none at all, ends the tool with 2" with scenarios {
+  expect run([recipes], "x")
+    == CommandResult { exit_code: 2, stderr: "banquet: \"x\": no such file or folder\n" }
+  expect run([], "").exit_code == 2
 }
 
 test "pounds and ounces on one line stop the command" with scenarios {
-  with_tool(() => {
-    write_file("mash", "dish Mash\n  guests: 10\n  1 lb 8 oz butter\n")
-    message =
-      "mash:3: \"1 lb 8 oz butter\" has two amounts. Write them as one, or if the second is "
-        + "a size, put it after the name"
-    expect run_command("recipes mash --units us") == stopped(1, message)
-  })
+  expect_refused(
+    [pantry, ("mash", "dish Mash; guests: 10; 1 lb 8 oz butter")],
+    "mash:3: \"1 lb 8 oz butter\" has two amounts. Write them as one, or if the second is a size, "
+      + "put it after the name",
+  )
 }
 
 test "a reader that goes away ends the tool with 141" with scenarios {
-  with_tool(() => {
-    process = start_command("recipes menu")
+  with_files([pantry, recipes, menu], () => {
+    process = start_command("pantry recipes menu")
     process.close_output()
     expect process.wait_for_exit(1m) == 141
-  })
-}
-
-fn expect_printed(kitchen: Str, options: Str, output: Str) {
-  with_tool(() => {
-    write_file("kitchen", kitchen)
-    expect run_command("kitchen {options}") == CommandResult { stdout: output }
   })
 }
 
@@ -422,16 +424,14 @@ test "spare plates are made with the guests', and a percentage is rounded up" wi
          1 each  43 each  roll
 
     """
-  expect_printed(kitchen, "--only sheets", output)
+  expect_printed([("kitchen", kitchen)], "--only sheets", output)
 }
 
 test "there's no limit to the plates" with scenarios {
   dish = "dish d; guests: 9223372036854775807; spare: 1000%; 1 each oil"
-  with_tool(() => {
-    output = run_with_pantry("", dish, "").stdout
-    expect output.contains("807 guests + 92,233,720,368,547,758,070 spare\n")
-    expect output.contains("  101457092405402533877 each  oil\n")
-  })
+  output = run([pantry, ("dishes", dish)], "").stdout
+  expect output.contains("807 guests + 92,233,720,368,547,758,070 spare\n")
+  expect output.contains("  101457092405402533877 each  oil\n")
 }
 
 test "a shared step is raised once, and the steps before it cover that" with scenarios {
@@ -496,7 +496,7 @@ test "a shared step is raised once, and the steps before it cover that" with sce
       1 portion  9 portions  wellington, from step 2
 
     """
-  expect_printed(kitchen, "--only sheets", output)
+  expect_printed([("kitchen", kitchen)], "--only sheets", output)
 }
 
 test "a step reaches its minimum, and is a whole number of multiples" with scenarios {
@@ -580,7 +580,7 @@ test "a step reaches its minimum, and is a whole number of multiples" with scena
          100 ml     1 l  coulis, from step 4
 
     """
-  expect_printed(kitchen, "--only sheets", output)
+  expect_printed([("kitchen", kitchen)], "--only sheets", output)
 }
 
 test "each version of a recipe is raised by itself, and a replacement by its own lines"
@@ -678,22 +678,18 @@ test "each version of a recipe is raised by itself, and a replacement by its own
       Ingredients: flour, leek, oil
 
     """
-  expect_printed(kitchen, "", output)
+  expect_printed([("kitchen", kitchen)], "", output)
 }
 
 test "a minimum that takes a guess stops the command, however far the need is above it"
     with scenarios {
-  options = each("", "--only cards", "--only sheets")
   kitchen = "ingredient butter; allergens: milk; density: 0.91 g/ml; "
     + "ingredient flour; allergens: wheat; density: 125 g per cup; "
     + "recipe roux; yield: 200 g; minimum: 1 cup; 100 g butter; 100 g flour; "
     + "dish Gravy; guests: 400; 10 g roux"
   message = "kitchen:9: \"roux\" is measured by volume here, but its yield (kitchen:7) is by "
     + "weight, and no density is stated for it"
-  with_tool(() => {
-    write_file("kitchen", kitchen.replace("; ", "\n"))
-    expect run_command("kitchen {options}") == stopped(1, message)
-  })
+  expect_refused([("kitchen", kitchen)], message)
 }
 
 test "the pull list has the fewest whole packs that cover the menu" with scenarios {
@@ -762,7 +758,7 @@ test "the pull list has the fewest whole packs that cover the menu" with scenari
          3 each  21 each  egg
 
     """
-  expect_printed(kitchen, "--only sheets", output)
+  expect_printed([("kitchen", kitchen)], "--only sheets", output)
 }
 
 test "spare plates, multiples and packs work together, in US units" with scenarios {
@@ -827,24 +823,20 @@ test "spare plates, multiples and packs work together, in US units" with scenari
       1 portion  12 portions  gratin [oat cream for cream], from step 2
 
     """
-  expect_printed(kitchen, "--only sheets --units us", output)
+  expect_printed([("kitchen", kitchen)], "--only sheets --units us", output)
 }
 
 test "a pack that takes a guess stops the command" with scenarios {
-  options = each("", "--only cards", "--only sheets")
   kitchen =
     "ingredient salt; allergens: none; pack: 1 kg; dish Crust; guests: 10; 50 g salt; 1 tsp salt"
   message = "kitchen:3: \"salt\" is packed by weight here, but its use (kitchen:7) is by volume, "
     + "and no density is stated for it"
-  with_tool(() => {
-    write_file("kitchen", kitchen.replace("; ", "\n"))
-    expect run_command("kitchen {options}") == stopped(1, message)
-  })
+  expect_refused([("kitchen", kitchen)], message)
 }
 
 test "a dish that replaces butter is never served the roux that's on hand" with scenarios {
-  sauces = "{roux_of("butter")}; on hand: 5 kg"
-  dishes = "{dairy_free_pie}; dish Gravy; guests: 30; 10 g roux"
+  sauces = "{roux}; on hand: 5 kg"
+  dishes = "{dairy_free_pie}; {gravy}"
   steps = """
     Step 1: roux [oil for butter]
       For: Pie, no dairy
@@ -859,37 +851,23 @@ test "a dish that replaces butter is never served the roux that's on hand" with 
 
     PLATING
     """
-  with_tool(() => {
-    expect run_with_pantry(sauces, dishes, "").stdout.contains(steps)
-  })
+  expect run([pantry, ("sauces", sauces), ("dishes", dishes)], "").stdout.contains(steps)
 }
 
 test "a mistake in a step that makes nothing still stops the command" with scenarios {
   (line, place) =
     each(("minimum: 1 l", "sauces:6"), ("1 l glaze", "sauces:6"), ("1 g egg", "sauces:8"))
-  sauces = "{roux_of("butter")}; on hand: 5 kg; {line}; ingredient egg; pack: 6 each; "
+  sauces = "{roux}; on hand: 5 kg; {line}; ingredient egg; pack: 6 each; "
     + "recipe glaze; yield: 1 kg; 1 kg butter"
-  with_tool(() => {
-    run = run_with_pantry(sauces, "dish Gravy; guests: 30; 10 g roux", "")
-    expect run.exit_code == 1 and run.stdout == "" and run.stderr.starts_with("banquet: {place}: ")
-  })
+  outcome = run([pantry, ("sauces", sauces), ("dishes", gravy)], "")
+  expect outcome.exit_code == 1 and outcome.stdout == ""
+  expect outcome.stderr.starts_with("banquet: {place}: ")
 }
-
-// The last section is the cream's.
-const stores = """
-  ingredient bones
-    allergens: none
-  ingredient celery
-    allergens: celery
-  ingredient water
-    allergens: none
-  ingredient cream
-    allergens: milk
-
-  """
 
 test "what's on hand is taken off the need, and the step makes the rest" with scenarios {
   kitchen = """
+    ingredient cream
+      allergens: milk
     recipe stock
       yield: 4 l
       on hand: 3 l
@@ -959,11 +937,14 @@ test "what's on hand is taken off the need, and the step makes the rest" with sc
       Ingredients: bones, celery, cream, water
 
     """
-  expect_printed(stores + kitchen, "", output)
+  expect_printed([pantry, ("kitchen", kitchen)], "", output)
 }
 
 test "the minimum and the multiple apply to what isn't on hand" with scenarios {
   kitchen = """
+    ingredient cream
+      allergens: milk
+      pack: 1 l
     recipe stock
       yield: 4 l
       on hand: 1 l
@@ -1018,11 +999,13 @@ test "the minimum and the multiple apply to what isn't on hand" with scenarios {
           50 ml     2 l  sauce, from step 2
 
     """
-  expect_printed(stores + "  pack: 1 l\n" + kitchen, "--only sheets", output)
+  expect_printed([pantry, ("kitchen", kitchen)], "--only sheets", output)
 }
 
 test "a step with nothing to make lists no lines, and nor do the steps before it" with scenarios {
   kitchen = """
+    ingredient cream
+      allergens: milk
     recipe stock
       yield: 4 l
       on hand: 1 l
@@ -1077,7 +1060,7 @@ test "a step with nothing to make lists no lines, and nor do the steps before it
       Ingredients: bones, celery, cream, water
 
     """
-  expect_printed(stores + kitchen, "", output)
+  expect_printed([pantry, ("kitchen", kitchen)], "", output)
 }
 
 test "an empty pull list is left out" with scenarios {
@@ -1118,7 +1101,7 @@ test "an empty pull list is left out" with scenarios {
       Ingredients: bones, celery, water
 
     """
-  expect_printed(stores + kitchen, "", output)
+  expect_printed([pantry, ("kitchen", kitchen)], "", output)
 }
 
 test "what's on hand is shown in the yield's measure or in batches, in US units" with scenarios {
@@ -1171,51 +1154,44 @@ test "what's on hand is shown in the yield's measure or in batches, in US units"
       0.0625 batches  2 batches  garnish, from step 2
 
     """
-  expect_printed(stores + kitchen, "--only sheets --units us", output)
-}
-
-fn expect_stopped(kitchen: Str, message: Str) {
-  expect_refused(stores + kitchen.replace("; ", "\n"), message)
+  expect_printed([pantry, ("kitchen", kitchen)], "--only sheets --units us", output)
 }
 
 const stock_for_soup = "2 kg bones; 200 g celery; 6 l water; dish Soup; guests: 20; 200 ml stock"
 
 test "an amount on hand that takes a guess stops the command" with scenarios {
-  expect_stopped(
-    "recipe stock; yield: 4 l; on hand: 3 kg; {stock_for_soup}",
-    "kitchen:11: \"stock\" is measured by weight here, but its yield (kitchen:9) is by volume, and "
+  expect_refused(
+    [pantry, ("kitchen", "recipe stock; yield: 4 l; on hand: 3 kg; {stock_for_soup}")],
+    "kitchen:3: \"stock\" is measured by weight here, but its yield (kitchen:1) is by volume, and "
       + "no density is stated for it",
   )
 }
 
 test "a second amount on hand stops the command" with scenarios {
-  expect_stopped(
-    "recipe stock; yield: 4 l; on hand: 1 l; on hand: 2 l; {stock_for_soup}",
-    "kitchen:12: this is already given in this section",
+  expect_refused(
+    [pantry, ("kitchen", "recipe stock; yield: 4 l; on hand: 1 l; on hand: 2 l; {stock_for_soup}")],
+    "kitchen:4: this is already given in this section",
   )
 }
 
 test "an ingredient can't be on hand" with scenarios {
-  expect_stopped(
-    "on hand: 1 l; recipe stock; yield: 4 l; {stock_for_soup}",
-    "kitchen:9: an ingredient takes only allergens:, density: and pack:",
+  expect_refused(
+    [
+      pantry,
+      (
+        "kitchen",
+        "ingredient cream; allergens: milk; on hand: 1 l; recipe stock; yield: 4 l; {stock_for_soup}",
+      ),
+    ],
+    "kitchen:3: an ingredient takes only allergens:, density: and pack:",
   )
 }
 
 test "an amount on hand that can't be read stops the command" with scenarios {
-  expect_stopped(
-    "recipe stock; yield: 4 l; on hand: plenty; {stock_for_soup}",
-    "kitchen:11: what's on hand is one amount, as in \"2 l\" or \"30 each\", but found \"plenty\"",
+  expect_refused(
+    [pantry, ("kitchen", "recipe stock; yield: 4 l; on hand: plenty; {stock_for_soup}")],
+    "kitchen:3: what's on hand is one amount, as in \"2 l\" or \"30 each\", but found \"plenty\"",
   )
-}
-
-// Runs the command on one file, which it has to refuse whatever it's asked to print.
-fn expect_refused(kitchen: Str, message: Str) {
-  options = each("", "--only cards", "--only sheets")
-  with_tool(() => {
-    write_file("kitchen", kitchen)
-    expect run_command("kitchen {options}") == stopped(1, message)
-  })
 }
 
 test "a note that begins with \"Recipe\" doesn't hide the peanuts below it" with scenarios {
@@ -1234,7 +1210,7 @@ test "a note that begins with \"Recipe\" doesn't hide the peanuts below it" with
       100 g satay
     """
   expect_refused(
-    kitchen,
+    [("kitchen", kitchen)],
     "kitchen:8: this line reads as a heading, but it's indented further than the heading above it "
       + "(kitchen:5). If it's a note, begin it with #. If it's a heading, line it up with that one, "
       + "below all of that section's lines",
@@ -1250,7 +1226,7 @@ test "mix # 2 doesn't get the allergens of mix # 1" with scenarios {
       allergens: none
     """
   expect_refused(
-    kitchen,
+    [("kitchen", kitchen)],
     "kitchen:3: \"# 2\" could be a comment or the end of a name. If it's part of the name, write "
       + "\"#2\". If it's a comment, add a word to it",
   )
@@ -1264,17 +1240,13 @@ test "the 8 oz steak isn't served in a dish that replaces it" with scenarios {
       2 oz steak
       replace: 8 oz steak -> 6 oz tofu
     """
-  meats = "ingredient 8 OZ Steak\ningredient 6 oz tofu\ningredient steak\ningredient tofu\n"
-  arguments = each("menu pantry", "pantry menu", "menu pantry --only cards")
-  with_tool(() => {
-    write_file("menu", grill)
-    write_file("pantry", meats)
-    message = "menu:5: \"8 oz steak\" is defined at pantry:1, but here it reads as an amount of "
-      + "\"steak\". To replace \"8 oz steak\", put a count before it, as in "
-      + "\"replace: 1 each 8 oz steak -> 1 each 6 oz tofu\". To replace \"steak\", write its amount "
-      + "another way"
-    expect run_command(arguments) == stopped(1, message)
-  })
+  meats = "ingredient 8 OZ Steak; ingredient 6 oz tofu; ingredient steak; ingredient tofu"
+  message = "menu:5: \"8 oz steak\" is defined at meats:1, but here it reads as an amount of "
+    + "\"steak\". To replace \"8 oz steak\", put a count before it, as in "
+    + "\"replace: 1 each 8 oz steak -> 1 each 6 oz tofu\". To replace \"steak\", write its amount "
+    + "another way"
+  expect_refused([("menu", grill), ("meats", meats)], message)
+  expect_refused([("meats", meats), ("menu", grill)], message)
 }
 
 test "a sauce is made once, though one dish gives its stock in batches" with scenarios {
@@ -1332,7 +1304,7 @@ test "a sauce is made once, though one dish gives its stock in batches" with sce
          100 ml     1 l  sauce [veg stock for stock], from step 2
 
     """
-  expect_printed(kitchen, "--only sheets", output)
+  expect_printed([("kitchen", kitchen)], "--only sheets", output)
 }
 
 test "a roux is made once, and its oil is measured as the first dish has it" with scenarios {
@@ -1396,7 +1368,7 @@ test "a roux is made once, and its oil is measured as the first dish has it" wit
          100 ml     2 l  gravy [oil for butter], from step 2
 
     """
-  expect_printed(kitchen, "--only sheets", output)
+  expect_printed([("kitchen", kitchen)], "--only sheets", output)
 }
 
 test "a label's brackets stay whole on the card, and a doubt in them shows" with scenarios {
@@ -1432,12 +1404,14 @@ test "a label's brackets stay whole on the card, and a doubt in them shows" with
       Ingredients: crumbs, praline
 
     """
-  expect_printed(kitchen, "--only cards", output)
+  expect_printed([("kitchen", kitchen)], "--only cards", output)
 }
 
 test "a bracket that's never closed stops the command" with scenarios {
+  kitchen =
+    "ingredient crumbs; allergens: gluten (wheat, milk; dish Crumble; guests: 10; 30 g crumbs"
   expect_refused(
-    "ingredient crumbs\n  allergens: gluten (wheat, milk\ndish Crumble\n  guests: 10\n  30 g crumbs\n",
+    [("kitchen", kitchen)],
     "kitchen:2: a ( is never closed. Write a ) where its list ends, as in "
       + "\"allergens: gluten (wheat, rye), milk\"",
   )
@@ -1528,9 +1502,5 @@ test "lines that only resemble the refused ones still work" with scenarios {
       Ingredients: 6 oz tofu, mix #2, oil
 
     """
-  with_tool(() => {
-    write_file("kitchen", kitchen)
-    write_file("dishes", dishes)
-    expect run_command("kitchen dishes") == CommandResult { stdout: output }
-  })
+  expect_printed([("kitchen", kitchen), ("dishes", dishes)], "", output)
 }
