@@ -156,3 +156,62 @@ test "lines that only resemble the refused ones still work" with scenarios {
     """
   expect_printed([("kitchen", kitchen), ("dishes", dishes)], "", output)
 }
+
+test "a rate that's also a name comes before an earlier dish's missing density" with scenarios {
+  menu = """
+    dish Soup
+      guests: 10
+      1 cup roux
+    dish Grill
+      guests: 10
+      2 oz steak
+      yield: 1 l
+      replace: 8 oz steak -> 6 oz tofu
+    """
+  kitchen = """
+    recipe roux
+      yield: 200 g
+      200 g butter
+    recipe 8 oz steak
+      8 oz beef
+    """
+  expect_refused(
+    [("menu", menu), ("kitchen", kitchen)],
+    "menu:8: \"8 oz steak\" is defined at kitchen:4, but here it reads as an amount of "
+      + "\"steak\". To replace \"8 oz steak\", put a count before it, as in \"replace: 1 each 8 oz "
+      + "steak -> 1 each 6 oz tofu\". To replace \"steak\", write its amount another way",
+  )
+}
+
+test "tabs, CR LF, a byte order mark and other spellings of a name are all read" with scenarios {
+  menu = "dish Nog\n\tguests: 16\n\t1 1/2 CUPS  CRE\u{300}ME\n\t2 fl oz r\u{ad}um\n"
+    + "\t.5 tablespoons crème\n"
+  kitchen =
+    "\u{feff}ingredient crème\r\n  allergens: Milk\r\ningredient rum\r\n  allergens: none\r\n"
+  output = """
+    PULL LIST
+    =========
+
+      1.531 gal  crème
+           1 qt  rum
+
+    PLATING
+    =======
+
+    Nog: 16 guests
+      per guest   in all
+       1.5 cups  1.5 gal  crème
+         4 tbsp     1 qt  rum
+        1.5 tsp   8 tbsp  crème
+
+    ALLERGEN CARDS
+    ==============
+
+    Nog
+      Allergens:
+        milk  in crème
+      Ingredients: crème, rum
+
+    """
+  expect_printed([("menu", menu), ("kitchen", kitchen)], "--units us", output)
+}

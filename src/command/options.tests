@@ -81,3 +81,8 @@ test "a reader that goes away ends the tool with 141" with scenarios {
     expect process.wait_for_exit(1m) == 141
   })
 }
+
+test "a missing file stops the command, even if the others make a whole menu" with scenarios {
+  expect run([("kitchen", "ingredient rice; dish Rice; guests: 2; 80 g rice")], "missing.txt")
+    == CommandResult { exit_code: 2, stderr: "banquet: \"missing.txt\": no such file or folder\n" }
+}
