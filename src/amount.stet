@@ -150,7 +150,7 @@ pub spec fn is_crossing(one: Measure, other: Measure) -> Bool {
 }
 
 // Returns how many times `other` goes into this amount.
-pub fn Amount.multiple_of(self, other: Amount, density: Density?) -> Fraction {
+pub fn Amount.ratio_to(self, other: Amount, density: Density?) -> Fraction {
   claim if succeeds and density is none { @measure == other.measure }
   claim match @value().size_in(other.measure, density) {
     some(size) => succeeds and result.value() == size.over(other.value().size)

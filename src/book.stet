@@ -124,7 +124,7 @@ pub spec fn Item.measured(self, quantity: Quantity) -> Quantity {
 }
 
 // How many times `basis` of an item goes into `quantity` of it, going only by its own density.
-pub spec fn Item.multiple(self, quantity: Quantity, basis: Quantity) -> Rational? {
+pub spec fn Item.ratio(self, quantity: Quantity, basis: Quantity) -> Rational? {
   unit = @measured(basis)
   (try @measured(quantity).size_in(unit.measure, @density)).over(unit.size)
 }
@@ -142,7 +142,7 @@ pub fn Book.without_batches(self, item: ItemId, amount: Amount) -> Amount? {
 
 // Returns how many times `basis` goes into the line's amount, both being amounts of the line's
 // item. `basis_name` and `basis_place` tell the chef about `basis` if the two can't be compared.
-pub fn Book.multiple(
+pub fn Book.ratio(
   self,
   line: Line,
   basis: Amount,
@@ -150,8 +150,8 @@ pub fn Book.multiple(
   basis_place: Place,
 ) -> Fraction {
   spec called_for = @items[line.item]
-  claim match called_for.multiple(line.amount.value(), basis.value()) {
-    some(multiple) => succeeds and result.value() == multiple
+  claim match called_for.ratio(line.amount.value(), basis.value()) {
+    some(ratio) => succeeds and result.value() == ratio
     none => fails Problem(problem) and problem.blames(line, called_for)
   }
 
@@ -163,7 +163,7 @@ pub fn Book.multiple(
   item = @items[line.item]
   wanted = @without_batches(line.item, line.amount) else line.amount
   unit = @without_batches(line.item, basis) else basis
-  wanted.multiple_of(unit, item.density) catch mismatch {
+  wanted.ratio_to(unit, item.density) catch mismatch {
     fail Problem {
       place: line.place,
       message: "\"{item.name}\" is measured {wanted.measure.description} here, but "
@@ -191,7 +191,7 @@ pub fn Book.packs(self, line: Line) -> Fraction? {
 
   item = @items[line.item]
   pack = try item.pack
-  line.amount.multiple_of(pack.amount, item.density) catch mismatch {
+  line.amount.ratio_to(pack.amount, item.density) catch mismatch {
     fail Problem {
       place: pack.place,
       message: "\"{item.name}\" is packed {pack.amount.measure.description} here, but its use "

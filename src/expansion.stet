@@ -49,8 +49,8 @@ pub spec fn quantity_used(book: Book, dish: Dish, line: Line) -> Quantity? {
   written = line.amount.value()
   substitution = dish.substitutions.by_original.get(line.item) else return written
   if substitution.rate is some(rate) {
-    multiple = try book.item(line.item)?.multiple(written, rate.original.value())
-    return rate.replacement.value().scaled(multiple)
+    ratio = try book.item(line.item)?.ratio(written, rate.original.value())
+    return rate.replacement.value().scaled(ratio)
   }
 
   if written.measure is not :batches { return written }
@@ -69,9 +69,7 @@ pub fn substituted(book: Book, dish: Dish, line: Line) -> Line {
 
   substitution = dish.substitutions.by_original.get(line.item) else return line
   amount = if substitution.rate is some(rate) {
-    rate.replacement.scaled(
-      book.multiple(line, rate.original, "its substitution", substitution.place)
-    )
+    rate.replacement.scaled(book.ratio(line, rate.original, "its substitution", substitution.place))
   } else {
     // A batch of the replacement may be any size, so it's the yield that carries over.
     book.without_batches(line.item, line.amount) else fail Problem {

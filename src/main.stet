@@ -9,7 +9,7 @@ import ./report
 // Expands banquet recipes into prep sheets and allergen cards.
 data Options {
   files: Files,                    // ingredients, recipes and the menu's dishes, in any order
-  only: report.Section?,           // print just the prep sheets, or just the allergen cards
+  only: report.Selection?,         // print just the prep sheets, or just the allergen cards
   units: amount.System = :metric,  // the units to print amounts in
 }
 

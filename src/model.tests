@@ -305,7 +305,7 @@ fn Entry.extras(self) -> List<(Text, Measured)> {
 
 // Fails if one of the extras of the line's item would take a guess.
 fn Kitchen.compare_extra(self, line: Measured, stated: Measured) {
-  _ = if line.item < ingredient_count { @multiple(line, stated) } else { @batches(stated) }
+  _ = if line.item < ingredient_count { @ratio(line, stated) } else { @batches(stated) }
 }
 
 // Returns the number of a section's first line in the text.
@@ -333,13 +333,13 @@ pub fn Kitchen.number_in(self, line: Measured, base: Str) -> F64 {
   }
 }
 
-fn Kitchen.multiple(self, line: Measured, basis: Measured) -> F64 {
+fn Kitchen.ratio(self, line: Measured, basis: Measured) -> F64 {
   plain = @unbatched(basis)
   @number_in(line, plain.unit) / plain.number
 }
 
 pub fn Kitchen.batches(self, line: Measured) -> F64 {
-  @multiple(line, Measured { item: line.item, number: 1.0, unit: "batch" })
+  @ratio(line, Measured { item: line.item, number: 1.0, unit: "batch" })
 }
 
 // Returns all that goes into a course, or fails if the program should stop.
@@ -378,11 +378,8 @@ fn Kitchen.swapped(self, course: Course, written: Measured) -> Measured {
   line = @unbatched(written)
   swap = course.swap_of(written.item) else return line
   if swap.has_rate {
-    multiple = @multiple(line, swap.original)
-    return Measured {
-      ..swap.replacement,
-      number: swap.replacement.number * multiple,
-    }.in_base_unit()
+    ratio = @ratio(line, swap.original)
+    return Measured { ..swap.replacement, number: swap.replacement.number * ratio }.in_base_unit()
   }
 
   if line.unit == "batch" { fail Refused {} }
@@ -442,8 +439,8 @@ fn Kitchen.comes_out_alike(self, item: Int, one: Course, other: Course) -> Bool 
     line = @swapped(one, written)
     other_line = @swapped(other, written)
     if line.item != other_line.item { return false }
-    multiple = @multiple(line, other_line) catch _ { return false }
-    (multiple - 1.0).abs() < 1e-12 and @comes_out_alike(line.item, one, other)
+    ratio = @ratio(line, other_line) catch _ { return false }
+    (ratio - 1.0).abs() < 1e-12 and @comes_out_alike(line.item, one, other)
   })
 }
 

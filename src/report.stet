@@ -6,9 +6,10 @@ import ./expansion
 import ./schedule
 import ./sheets { Sheets }
 
-pub type Section = sheets | cards
+// The part that `--only` asks for.
+pub type Selection = sheets | cards
 
-pub fn written(book: Book, units: System, only: Section?) -> Text {
+pub fn written(book: Book, units: System, only: Selection?) -> Text {
   // Whatever is asked for, nothing is written for a menu that can't be scheduled.
   claim if schedule.for_menu(book) fails Problem(problem) {
     fails Problem(reported) and reported == problem

@@ -141,7 +141,7 @@ spec fn is_in_packs(book: Book, part: Part) -> Bool {
 spec fn batches_for(book: Book, item: ItemId, quantity: Quantity) -> Rational? {
   if quantity.measure is :batches { return quantity.size }
   yield = try (try recipe_of(book, item)).yield
-  (try book.item(item)).multiple(quantity, yield.value())
+  (try book.item(item)).ratio(quantity, yield.value())
 }
 
 // The item whose amount can't be worked out for this line without a guess, if there is one.
@@ -630,5 +630,5 @@ fn in_batches(book: Book, line: Line) -> Fraction {
     message: "\"{item.name}\" has no yield, so it can only be called for in batches",
   }
 
-  book.multiple(line, yield, "its yield", item.place)
+  book.ratio(line, yield, "its yield", item.place)
 }

@@ -3,7 +3,7 @@ import unicode
 import ./amount { Amount, System }
 import ./book { Book, ItemId }
 import ./fraction { Fraction }
-import ./schedule { Part, Schedule }
+import ./schedule { Part, Schedule, for_menu }
 import ./totals { Totals }
 
 // `changes` has the substitutions that affect each step, which tell a recipe's versions apart.
@@ -19,19 +19,19 @@ pub type Sheets {
 type Change { original: ItemId, replacement: ItemId }
 
 pub fn Sheets.new(book: Book, units: System) -> Sheets {
-  steps = schedule.for_menu(book)
+  schedule = for_menu(book)
   Sheets {
     book,
-    totals: totals.for_schedule(book, steps),
-    changes: changes_by_step(steps),
-    schedule: steps,
+    totals: totals.for_schedule(book, schedule),
+    changes: changes_by_step(schedule),
+    schedule,
     units,
   }
 }
 
-fn changes_by_step(steps: Schedule) -> List<List<Change>> {
+fn changes_by_step(schedule: Schedule) -> List<List<Change>> {
   var changes = List<List<Change>>()
-  for step in steps.steps {
+  for step in schedule.steps {
     var found = Set<Change>()
     for part in step.parts {
       if part.replaces is some(original) { found.add(Change { original, replacement: part.item }) }
@@ -76,24 +76,26 @@ pub fn Sheets.steps(self) -> List<Text> {
 }
 
 // Returns the names of all the dishes that draw on each step, in the menu's order.
-fn dishes_by_step(book: Book, menu: Schedule) -> List<List<Text>> {
-  proved require menu.plates.size == book.dishes.size
-  claim result.size == menu.steps.size
-  claim every step, names in result { names == dishes_using(book, menu, step, menu.plates.size) }
+fn dishes_by_step(book: Book, schedule: Schedule) -> List<List<Text>> {
+  proved require schedule.plates.size == book.dishes.size
+  claim result.size == schedule.steps.size
+  claim every step, names in result {
+    names == dishes_using(book, schedule, step, schedule.plates.size)
+  }
 
-  var dishes = List.filled(menu.steps.size, List<Text>())
-  for at, plate in menu.plates {
-    invariant dishes.size == menu.steps.size
-    invariant every step, names in dishes { names == dishes_using(book, menu, step, at) }
+  var dishes = List.filled(schedule.steps.size, List<Text>())
+  for at, plate in schedule.plates {
+    invariant dishes.size == schedule.steps.size
+    invariant every step, names in dishes { names == dishes_using(book, schedule, step, at) }
 
     for _, used in plate.step_of {
-      invariant dishes.size == menu.steps.size
+      invariant dishes.size == schedule.steps.size
       invariant every step, names in dishes {
         names == dishes_using(
           book,
-          menu,
+          schedule,
           step,
-          if _rest.has(menu.steps[step].recipe) { at } else { at + 1 },
+          if _rest.has(schedule.steps[step].recipe) { at } else { at + 1 },
         )
       }
 
@@ -105,10 +107,10 @@ fn dishes_by_step(book: Book, menu: Schedule) -> List<List<Text>> {
 }
 
 // The names of those of the first `count` dishes that draw on the step.
-spec fn dishes_using(book: Book, menu: Schedule, step: Int, count: Int) -> [Text] {
-  plate = menu.plates.get(count - 1) else return []
+spec fn dishes_using(book: Book, schedule: Schedule, step: Int, count: Int) -> [Text] {
+  plate = schedule.plates.get(count - 1) else return []
   dish = book.dishes.get(count - 1) else return []
-  earlier = dishes_using(book, menu, step, count - 1)
+  earlier = dishes_using(book, schedule, step, count - 1)
   if any _, used in plate.step_of { used == step } { earlier + [dish.name] } else { earlier }
 }
 

@@ -22,7 +22,7 @@ pub data Packs { count: Fraction, left_over: Fraction? }
 spec fn are_packs_for(pulled: Packs?, used: Rational) -> Bool {
   packs = pulled else return used == zero()
   packs.count.value() == used.ceiling()
-    and packs.count.value() == used.plus(packs.left_over?.value() else zero())
+    and packs.count.value() == used.plus(or_zero(packs.left_over))
 }
 
 // What a part can draw on: a step's batches, an ingredient in one measure, or its packs.
@@ -106,9 +106,9 @@ type Demand {
 
 spec fn Demand.on(self, source: Source) -> Rational {
   match source {
-    :step(at) => @batches.get(at)?.value() else zero()
+    :step(at) => or_zero(@batches.get(at))
     :ingredient(item, measure) => size_in(@ingredients.get(item) else [], measure)
-    :packs(item) => @packs.get(item)?.value() else zero()
+    :packs(item) => or_zero(@packs.get(item))
   }
 }
 
