@@ -1,8 +1,10 @@
 // Reads one line of a chef's file. README.md describes the format.
 import unicode
+import ./allergen_syntax { parse_allergens }
 import ./amount { Amount, Density, Unit }
 import ./book { Allergens, Spare }
 import ./fraction { Fraction }
+import ./mistake { Mistake }
 import ./substitutions { Rate }
 
 pub type Statement =
@@ -26,9 +28,6 @@ pub data Measured { amount: Amount, name: Text }
 
 // `left_side` is all that comes before the arrow, including any amount.
 pub data Replacement { left_side: Text, original: Text, replacement: Text, rate: Rate? }
-
-// What's wrong with a line, for the chef to read.
-pub data Mistake { message: Text }
 
 // Returns none for a line that's blank, or has only a comment.
 pub fn parse_line(line: Str) -> Statement? {
@@ -118,111 +117,6 @@ fn parse_measured(text: Str) -> Measured {
       + "\"3 each egg\", but found \"{text}\". The units are "
       + Unit.all.map(unit => unit.symbol).join(", "),
   }
-}
-
-fn parse_allergens(text: Str) -> Allergens {
-  // Only the word "none" makes an ingredient free of allergens.
-  claim if succeeds {
-    (result.is_complete and result.listed.is_empty()) == (text.lower_ascii() == "none")
-  }
-
-  // Every entry is listed, apart from those that say there may be more.
-  claim if succeeds and not text.is_empty() and text.lower_ascii() != "none" {
-    entries_of(text) returns stated
-      and result.listed == stated.whole.filter(entry => not is_doubt(entry))
-      and result.is_complete
-        == not (stated.whole.any(entry => is_doubt(entry))
-          or stated.in_brackets.any(entry => is_doubt(entry)))
-  }
-
-  if text.lower_ascii() == "none" { return Allergens { listed: [], is_complete: true } }
-  if text.is_empty() { return Allergens { listed: [], is_complete: false } }
-
-  entries = entries_of(text)
-  var allergens = Allergens { listed: [], is_complete: not entries.in_brackets.any(says_unknown) }
-  for allergen in entries.whole {
-    match allergen {
-      "" => fail Mistake { message: "an allergen is missing beside a comma" }
-      "none" => fail Mistake { message: "\"none\" can't be listed with other allergens" }
-      _ if says_unknown(allergen) => allergens.is_complete = false
-      else => allergens.listed.push(allergen)
-    }
-  }
-
-  allergens
-}
-
-// "nuts (almond, tbd)" is one whole entry. `in_brackets` has each thing that's listed in brackets,
-// at any depth, and has no brackets of its own.
-type Entries { whole: List<Text> = [], in_brackets: List<Text> = [] }
-
-fn entries_of(text: Str) -> Entries {
-  claim fails == (open_brackets(text.bytes) > 0)
-  claim if succeeds { result.whole.size == commas_outside_brackets(text.bytes) + 1 }
-
-  var entries = Entries {}, depth = 0, start = 0, inner_start: Int? = none
-  for at, byte in text.bytes {
-    if byte is ',' | ')' and inner_start is some(inner) {
-      entries.in_brackets.push(unicode.name_key(text[inner..at]))
-    }
-
-    match byte {
-      '(' => {
-        depth += 1
-        inner_start = at + 1
-      }
-      ')' if depth > 0 => {
-        depth -= 1
-        inner_start = none
-      }
-      ',' if depth > 0 => inner_start = at + 1
-      ',' => {
-        entries.whole.push(unicode.name_key(text[start..at]))
-        start = at + 1
-      }
-      else => {}
-    }
-  }
-
-  if depth > 0 {
-    fail Mistake {
-      message: "a ( is never closed. Write a ) where its list ends, as in "
-        + "\"allergens: gluten (wheat, rye), milk\"",
-    }
-  }
-
-  entries.whole.push(unicode.name_key(text[start..]))
-  entries
-}
-
-// A ) that closes nothing is just a character.
-spec fn open_brackets(text: [u8]) -> Int {
-  claim result >= 0
-
-  last = text.last() else return 0
-  before = open_brackets(text[..text.size - 1])
-  if last == '(' { before + 1 } else if last == ')' { max(before - 1, 0) } else { before }
-}
-
-spec fn commas_outside_brackets(text: [u8]) -> Int {
-  claim result >= 0
-
-  last = text.last() else return 0
-  before = text[..text.size - 1]
-  commas_outside_brackets(before) + if last == ',' and open_brackets(before) == 0 { 1 } else { 0 }
-}
-
-fn says_unknown(entry: Text) -> Bool {
-  entry is "unknown" | "n/a" | "tbd" | "tbc" or is_only_punctuation(entry)
-}
-
-spec fn is_doubt(entry: Text) -> Bool {
-  entry is "unknown" | "n/a" | "tbd" | "tbc" or is_only_punctuation(entry)
-}
-
-// Numbers and pictures aren't punctuation, and some kitchens mark their allergens with them.
-fn is_only_punctuation(text: Str) -> Bool {
-  text.char_list().all(c => c.is_space() or unicode.category(c).label.starts_with("P"))
 }
 
 fn parse_density(text: Str) -> Density {
