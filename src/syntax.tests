@@ -1,8 +1,4 @@
-fn amount_of(numerator: Int, denominator: Int, unit: Unit) -> Amount {
-  Amount(fraction.ratio(numerator, denominator), unit)
-}
-
-fn component(amount: Amount, name: Str) -> Statement { :component(Measured { amount, name }) }
+import ./helpers { amount_of }
 
 test "a heading's name keeps its case, and loses extra spaces" {
   expect parse_line("Recipe \t Crème\u{a0} anglaise ") == :recipe("Crème anglaise")
@@ -13,18 +9,6 @@ test "a heading's name keeps its case, and loses extra spaces" {
 test "comments are skipped, but a name can have a # in it" {
   expect parse_line(each("", "  ", "#note", "  # note")) is none
   expect parse_line("ingredient flour #1 # strong") == :ingredient("flour #1")
-}
-
-test "a component is a number, a unit and a name" {
-  expect parse_line(each("  1 1/2 kg beef", "1.5kg beef", "3/2 KG beef", "1500 grams beef"))
-    == component(amount_of(3, 2, :kilogram), "beef")
-  expect parse_line("2 fl oz rum") == component(amount_of(2, 1, :fluid_ounce), "rum")
-  expect parse_line(".5 cup 00 flour") == component(amount_of(1, 2, :cup), "00 flour")
-}
-
-// Every kind of line that has an amount and a name.
-fn any_line_with(measured: Str) -> Text {
-  each("{measured}", "replace: {measured} -> 1 g oil", "replace: 1 g oil -> {measured}")
 }
 
 // Every kind of line that can end in a name.
@@ -60,64 +44,6 @@ test "every other comment stays a comment" {
 test "a line with no name can have a number as its comment" {
   line = each("", "guests: 10", "spare: 1", "yield: 2 l", "allergens: soy", "pack: 1 kg")
   expect parse_line("{line} # 12") == parse_line(line)
-}
-
-fn is_weight_or_volume(unit: Unit) -> Bool { unit.measure is :weight | :volume }
-
-test "no part of an amount is ever taken for part of a name" (first: Unit, second: Unit) {
-  link = each(" ", " + ", " +", " & ", " plus ", " AND ", " minus ", " less ", " or ", " to ")
-  number = each("8 ", "8", ".5 ", "1 1/2 ", "½ ")
-  line = any_line_with("1 {first.symbol}{link}{number}{second.symbol} butter")
-
-  // In "2 each 8 oz steak", the second amount can only be a size.
-  if link == " " and not (is_weight_or_volume(first) and is_weight_or_volume(second)) {
-    expect parse_line(line) is not none
-  } else {
-    expect parse_line(line) fails Mistake { .. }
-  }
-}
-
-test "a name can have a number or a unit in it" (unit: Unit) {
-  name = each("00 flour", "2% milk", "5 grain bread", "pound cake", "steak 8 oz", "to go cup")
-  expect parse_line("1 {unit.symbol} {name}") == component(amount_of(1, 1, unit), name)
-}
-
-test "a density is a weight for a volume" {
-  density =
-    Density.of(amount_of(4, 5, :gram), amount_of(1, 1, :milliliter)) else panic("no density")
-  written = each("0.8 g/ml", "800g / l", "4/5 kg per l", "80 g per 100 ml", "1.25 ml/g")
-  expect parse_line("density: {written}") == :density(density)
-}
-
-test "yields and guest counts are read" {
-  expect parse_line("yield: 10 portions") == :yield(amount_of(10, 1, :portion))
-  expect parse_line("Guests : 120") == :guests(120)
-}
-
-test "spare plates are a whole number or a percentage" {
-  expect parse_line("Spare : 4") == :spare(:plates(fraction.whole(4)))
-  expect parse_line("spare: {each("2.5%", "2.5 %", "2 1/2%", "5/2%")}")
-    == :spare(:percent(fraction.ratio(5, 2)))
-
-  unclear = each("", "0", "0%", "-1", "+1", "2.5", "4/2", "1 1/2", "%", "5%%", "4 plates", "5% + 1")
-  expect parse_line("spare: {unclear}") fails Mistake { .. }
-}
-
-test "a pack, a minimum or a multiple is one amount" {
-  expect parse_line("pack: 30 each") == :pack(amount_of(30, 1, :piece))
-  expect parse_line("Minimum: 1 1/2 l") == :minimum(amount_of(3, 2, :liter))
-  expect parse_line("multiple: 1/3 batch") == :multiple(amount_of(1, 3, :batch))
-
-  unclear = each("", "2", "l", "0 l", "-1 l", "2 l stock", "1 lb 8 oz", "5%")
-  expect parse_line("{each("pack", "minimum", "multiple")}: {unclear}") fails Mistake { .. }
-}
-
-test "what's on hand is one amount, written as a minimum is" {
-  expect parse_line("on hand: 3 l") == :on_hand(amount_of(3, 1, :liter))
-  expect parse_line("  On \t Hand : 1/2 batch # Friday's") == :on_hand(amount_of(1, 2, :batch))
-
-  unclear = each("", "2", "l", "0 l", "-1 l", "2 l stock", "1 lb 8 oz", "5%")
-  expect parse_line("on hand: {unclear}") fails Mistake { .. }
 }
 
 test "a substitution has amounts on both sides, or on neither" {
