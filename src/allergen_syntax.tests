@@ -1,7 +1,7 @@
 import ./syntax { Statement, parse_line }
 
 fn allergens(listed: List<Text>, is_complete: Bool) -> Statement {
-  :allergens(Allergens { listed, is_complete })
+  :detail(:allergens(Allergens { listed, is_complete }))
 }
 
 test "allergens are only complete if the chef says what they are" {

@@ -1,7 +1,9 @@
 import ./helpers { amount_of }
 import ./syntax { Statement, parse_line }
 
-fn component(amount: Amount, name: Str) -> Statement { :component(Measured { amount, name }) }
+fn component(amount: Amount, name: Str) -> Statement {
+  :detail(:component(Measured { amount, name }))
+}
 
 test "a component is a number, a unit and a name" {
   expect parse_line(each("  1 1/2 kg beef", "1.5kg beef", "3/2 KG beef", "1500 grams beef"))
@@ -39,35 +41,36 @@ test "a density is a weight for a volume" {
   density =
     Density.of(amount_of(4, 5, :gram), amount_of(1, 1, :milliliter)) else panic("no density")
   written = each("0.8 g/ml", "800g / l", "4/5 kg per l", "80 g per 100 ml", "1.25 ml/g")
-  expect parse_line("density: {written}") == :density(density)
+  expect parse_line("density: {written}") == :detail(:density(density))
 }
 
 test "yields and guest counts are read" {
-  expect parse_line("yield: 10 portions") == :yield(amount_of(10, 1, :portion))
-  expect parse_line("Guests : 120") == :guests(120)
+  expect parse_line("yield: 10 portions") == :detail(:yield(amount_of(10, 1, :portion)))
+  expect parse_line("Guests : 120") == :detail(:guests(120))
 }
 
 test "spare plates are a whole number or a percentage" {
-  expect parse_line("Spare : 4") == :spare(:plates(fraction.whole(4)))
+  expect parse_line("Spare : 4") == :detail(:spare(:plates(fraction.whole(4))))
   expect parse_line("spare: {each("2.5%", "2.5 %", "2 1/2%", "5/2%")}")
-    == :spare(:percent(fraction.ratio(5, 2)))
+    == :detail(:spare(:percent(fraction.ratio(5, 2))))
 
   unclear = each("", "0", "0%", "-1", "+1", "2.5", "4/2", "1 1/2", "%", "5%%", "4 plates", "5% + 1")
   expect parse_line("spare: {unclear}") fails Mistake { .. }
 }
 
 test "a pack, a minimum or a multiple is one amount" {
-  expect parse_line("pack: 30 each") == :pack(amount_of(30, 1, :piece))
-  expect parse_line("Minimum: 1 1/2 l") == :minimum(amount_of(3, 2, :liter))
-  expect parse_line("multiple: 1/3 batch") == :multiple(amount_of(1, 3, :batch))
+  expect parse_line("pack: 30 each") == :detail(:pack(amount_of(30, 1, :piece)))
+  expect parse_line("Minimum: 1 1/2 l") == :detail(:minimum(amount_of(3, 2, :liter)))
+  expect parse_line("multiple: 1/3 batch") == :detail(:multiple(amount_of(1, 3, :batch)))
 
   unclear = each("", "2", "l", "0 l", "-1 l", "2 l stock", "1 lb 8 oz", "5%")
   expect parse_line("{each("pack", "minimum", "multiple")}: {unclear}") fails Mistake { .. }
 }
 
 test "what's on hand is one amount, written as a minimum is" {
-  expect parse_line("on hand: 3 l") == :on_hand(amount_of(3, 1, :liter))
-  expect parse_line("  On \t Hand : 1/2 batch # Friday's") == :on_hand(amount_of(1, 2, :batch))
+  expect parse_line("on hand: 3 l") == :detail(:on_hand(amount_of(3, 1, :liter)))
+  expect parse_line("  On \t Hand : 1/2 batch # Friday's")
+    == :detail(:on_hand(amount_of(1, 2, :batch)))
 
   unclear = each("", "2", "l", "0 l", "-1 l", "2 l stock", "1 lb 8 oz", "5%")
   expect parse_line("on hand: {unclear}") fails Mistake { .. }

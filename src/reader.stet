@@ -1,53 +1,29 @@
-// Gathers the lines of the chef's files into a Book. The files and their sections can be in any
+// Gathers the sections of the chef's files into a Book. The files and their sections can be in any
 // order, so a name gets its id when it's first seen, and its meaning when its section is read.
 import ./amount { Amount, Density }
 import ./book {
   Allergens, Book, Dish, Item, ItemId, Kind, Line, Place, Problem, Recipe, Spare, Stated,
 }
+import ./outline { Entry, Outline, Section }
 import ./substitutions { Conflict, Substitution, Substitutions }
-import ./syntax { Statement }
-
-const byte_order_mark = "\u{feff}"
+import ./syntax { Detail, Heading, Replacement, SectionKind }
 
 pub data Source { name: Text, contents: List<u8> }
 
 pub fn read(sources: [Source]) -> Book {
-  files = sources.map(source => entries_of(source))
+  files = sources.map(source => Outline(source.name, source.contents))
   var reader = Reader { definitions: definitions_in(files) }
-  for entries in files { reader.read_file(entries) }
+  for file in files { reader.read_file(file) }
   reader.book
 }
 
-// A line that isn't blank. If it can't be read, that's reported when its turn comes.
-type Entry { place: Place, indent: Int, content: Content }
-type Content = statement(Statement) | mistake(Text)
-
-fn entries_of(source: Source) -> List<Entry> {
-  var entries = List<Entry>(), place = Place { file: source.name, line: 0 }
-  contents = source.contents.strip_prefix(byte_order_mark) else source.contents[..]
-  for bytes in contents.split('\n') {
-    place.line += 1
-    if bytes.trim_end().utf8() is some(line) {
-      content = Content.statement(syntax.parse_line(line) else continue) catch mistake {
-        :mistake(mistake.message)
-      }
-
-      entries.push(Entry { place, indent: syntax.indent_of(line), content })
-    } else {
-      entries.push(Entry { place, indent: 0, content: :mistake("this line isn't UTF-8 text") })
-    }
-  }
-
-  entries
-}
-
 // Returns the first heading of each ingredient and recipe.
-fn definitions_in(files: [List<Entry>]) -> Map<Text, Place> {
+fn definitions_in(files: [Outline]) -> Map<Text, Place> {
   var definitions = Map<Text, Place>()
-  for entries in files {
-    for entry in entries {
-      if entry.content is :statement(:ingredient(name) | :recipe(name)) {
-        _ = definitions.get_or_insert(syntax.key_of(name), entry.place)
+  for file in files {
+    for Section { heading, place, .. } in file.sections {
+      if heading.kind is not :dish {
+        _ = definitions.get_or_insert(syntax.key_of(heading.name), place)
       }
     }
   }
@@ -55,13 +31,7 @@ fn definitions_in(files: [List<Entry>]) -> Map<Text, Place> {
   definitions
 }
 
-table Heading | takes: Str {
-  ingredient  | "an ingredient takes only allergens:, density: and pack:"
-  recipe      | "a recipe takes only yield:, density:, minimum:, multiple:, on hand: and what goes into it"
-  dish        | "a dish takes only guests:, spare:, replace: and what each guest is served"
-}
-
-table allows(heading: Heading, statement: Statement) -> Bool {
+table allows(kind: SectionKind, detail: Detail) -> Bool {
   :ingredient | :allergens(_) or :density(_) or :pack(_)  => true
   :recipe     | :component(_) or :yield(_) or :density(_) => true
   :recipe     | :minimum(_) or :multiple(_) or :on_hand(_) => true
@@ -69,12 +39,14 @@ table allows(heading: Heading, statement: Statement) -> Bool {
   _           | _                                         => false
 }
 
-// A heading, and what has been read below it so far.
-type Section {
-  heading: Heading,
-  name: Text,
-  place: Place,
-  indent: Int,
+table what_it_takes(kind: SectionKind) -> Str {
+  :ingredient => "an ingredient takes only allergens:, density: and pack:"
+  :recipe     => "a recipe takes only yield:, density:, minimum:, multiple:, on hand: and what goes into it"
+  :dish       => "a dish takes only guests:, spare:, replace: and what each guest is served"
+}
+
+// What a section's lines have said so far.
+type Draft {
   lines: List<Line> = [],
   allergens: Allergens? = none,
   density: Density? = none,
@@ -94,28 +66,34 @@ type Reader {
   book: Book = Book {},
   item_ids: Map<Text, ItemId> = Map(),
   dish_places: Map<Text, Place> = Map(),
-  section: Section? = none,
 }
 
-fn Reader.read_file(edit self, entries: [Entry]) {
-  for at, Entry { place, indent, content } in entries {
-    match content {
-      :statement(statement) => @add(statement, place, indent)
-      :mistake(message) => fail Problem { place, message }
-    }
+// Only the first mistake is reported, so the order of these checks matters. An unclear rate or an
+// indented heading comes before the mistakes that misreading it would cause.
+fn Reader.read_file(edit self, file: Outline) {
+  if file.strays.first() is some(stray) { fail stray_problem(stray) }
 
-    if content is :statement(:dish(_)) { @refuse_unclear_rates(entries[at + 1..]) }
+  for at, section in file.sections {
+    if section.heading.kind is :dish { @refuse_unclear_rates(section) }
+    draft = @draft_of(section)
+    if file.sections.get(at + 1) is some(next) { refuse_nested(next, section) }
+    @define(section, draft)
+  }
+}
+
+fn stray_problem(entry: Entry) -> Problem {
+  message: Text = match entry.content {
+    :detail(_) => "this line needs an ingredient, recipe or dish heading above it"
+    :mistake(mistake) => mistake
   }
 
-  @end_section()
+  Problem { place: entry.place, message }
 }
 
-// "8 oz steak" may be a name, or an amount of steak. This looks ahead to the end of the dish, since
-// the wrong reading can cause its other mistakes.
-fn Reader.refuse_unclear_rates(self, below_heading: [Entry]) {
-  for entry in below_heading {
-    if entry.content is :statement(:ingredient(_) | :recipe(_) | :dish(_)) { return }
-    if entry.content is :statement(:replace(names))
+// "8 oz steak" may be a name, or an amount of steak.
+fn Reader.refuse_unclear_rates(self, dish: Section) {
+  for entry in dish.entries {
+    if entry.content is :detail(:replace(names))
         and names.rate is not none
         and @definitions.get(syntax.key_of(names.left_side)) is some(heading) {
       fail Problem {
@@ -129,41 +107,63 @@ fn Reader.refuse_unclear_rates(self, below_heading: [Entry]) {
   }
 }
 
-fn Reader.add(edit self, statement: Statement, place: Place, indent: Int) {
-  match statement {
-    :ingredient(name) => @begin_section(Section { heading: :ingredient, name, place, indent })
-    :recipe(name) => @begin_section(Section { heading: :recipe, name, place, indent })
-    :dish(name) => @begin_section(Section { heading: :dish, name, place, indent })
-    :component(measured) => {
-      line = Line { amount: measured.amount, item: @id_of(measured.name, place), place }
-      @section_for(statement, place).lines.push(line)
+// It would take the lines below it from the section that it seems to be a part of.
+fn refuse_nested(section: Section, above: Section) {
+  if section.indent > above.indent {
+    fail Problem {
+      place: section.place,
+      message: "this line reads as a heading, but it's indented further than the heading above it "
+        + "({above.place}). If it's a note, begin it with #. If it's a heading, line it up with that "
+        + "one, below all of that section's lines",
     }
-    :allergens(value) => set_once(edit @section_for(statement, place).allergens, value, place)
-    :density(value) => set_once(edit @section_for(statement, place).density, value, place)
-    :pack(amount) =>
-      set_once(edit @section_for(statement, place).pack, Stated { amount, place }, place)
-    :yield(value) => set_once(edit @section_for(statement, place).yield, value, place)
-    :minimum(amount) =>
-      set_once(edit @section_for(statement, place).minimum, Stated { amount, place }, place)
-    :multiple(amount) =>
-      set_once(edit @section_for(statement, place).multiple, Stated { amount, place }, place)
-    :on_hand(amount) =>
-      set_once(edit @section_for(statement, place).on_hand, Stated { amount, place }, place)
-    :guests(value) => set_once(edit @section_for(statement, place).guests, value, place)
-    :spare(value) => set_once(edit @section_for(statement, place).spare, value, place)
-    :replace(names) => {
-      original = @id_of(names.original, place)
-      substitution = Substitution {
-        replacement: @id_of(names.replacement, place),
-        rate: names.rate,
-        place,
-      }
+  }
+}
 
-      @section_for(statement, place).substitutions
-          .add(original, substitution) catch Conflict(conflict) {
-        fail Problem { place, message: @describe(conflict, names.original) }
-      }
+fn Reader.draft_of(edit self, section: Section) -> Draft {
+  kind = section.heading.kind
+  var draft = Draft {}
+  for Entry { place, content } in section.entries {
+    match content {
+      :detail(detail) if allows(kind, detail) => @add(edit draft, detail, place)
+      :detail(_) => fail Problem { place, message: what_it_takes(kind) }
+      :mistake(message) => fail Problem { place, message }
     }
+  }
+
+  draft
+}
+
+fn Reader.add(edit self, edit draft: Draft, detail: Detail, place: Place) {
+  match detail {
+    :component(measured) =>
+      draft.lines.push(Line { amount: measured.amount, item: @id_of(measured.name, place), place })
+    :replace(names) => @add_substitution(edit draft.substitutions, names, place)
+    :allergens(value) => set_once(edit draft.allergens, value, place)
+    :density(value) => set_once(edit draft.density, value, place)
+    :pack(amount) => set_once(edit draft.pack, Stated { amount, place }, place)
+    :yield(value) => set_once(edit draft.yield, value, place)
+    :minimum(amount) => set_once(edit draft.minimum, Stated { amount, place }, place)
+    :multiple(amount) => set_once(edit draft.multiple, Stated { amount, place }, place)
+    :on_hand(amount) => set_once(edit draft.on_hand, Stated { amount, place }, place)
+    :guests(value) => set_once(edit draft.guests, value, place)
+    :spare(value) => set_once(edit draft.spare, value, place)
+  }
+}
+
+fn Reader.add_substitution(
+  edit self,
+  edit substitutions: Substitutions,
+  names: Replacement,
+  place: Place,
+) {
+  original = @id_of(names.original, place)
+  replacement = @id_of(names.replacement, place)
+  substitutions.add(original, Substitution {
+    replacement,
+    rate: names.rate,
+    place,
+  }) catch conflict {
+    fail Problem { place, message: @describe(conflict, names.original) }
   }
 }
 
@@ -174,20 +174,6 @@ fn Reader.describe(self, conflict: Conflict, original: Str) -> Text {
     :chained(item, other) => "\"{@book.name(item)}\" is both put in and taken out, here and at "
       + "{other}. Name the final replacement in each line"
   }
-}
-
-// Returns the section that's being read, if the statement belongs in it.
-fn Reader.section_for(edit self, statement: Statement, place: Place) -> edit Section fails Problem {
-  edit section = @section else fail Problem {
-    place,
-    message: "this line needs an ingredient, recipe or dish heading above it",
-  }
-
-  if not allows(section.heading, statement) {
-    fail Problem { place, message: section.heading.takes }
-  }
-
-  section
 }
 
 fn set_once<T>(edit field: T?, take value: T, place: Place) {
@@ -208,65 +194,49 @@ fn Reader.id_of(edit self, name: Str, place: Place) -> ItemId {
   id
 }
 
-fn Reader.begin_section(edit self, take section: Section) {
-  // It would take the lines below it from the section that it seems to be a part of.
-  if @section is some(above) and section.indent > above.indent {
-    fail Problem {
-      place: section.place,
-      message: "this line reads as a heading, but it's indented further than the heading above it "
-        + "({above.place}). If it's a note, begin it with #. If it's a heading, line it up with that "
-        + "one, below all of that section's lines",
-    }
-  }
-
-  @end_section()
-  @section = section
-}
-
-fn Reader.end_section(edit self) {
-  section = @section.take() else return
+fn Reader.define(edit self, section: Section, take draft: Draft) {
+  Heading { kind, name } = section.heading
 
   // If this were allowed, its card would say that it has no allergens.
-  if section.heading is not :ingredient and section.lines.is_empty() {
-    fail Problem { place: section.place, message: "nothing goes into \"{section.name}\"" }
+  if kind is not :ingredient and draft.lines.is_empty() {
+    fail Problem { place: section.place, message: "nothing goes into \"{name}\"" }
   }
 
-  match section.heading {
+  match kind {
     :ingredient => {
       unknown = Allergens { listed: [], is_complete: false }
-      @declare(section, :ingredient(section.allergens else unknown))
+      @declare(section, draft, :ingredient(draft.allergens else unknown))
     }
     :recipe => {
-      Section { yield, minimum, multiple, on_hand, lines, .. } = section
-      @declare(section, :recipe(Recipe { yield, minimum, multiple, on_hand, lines }))
+      Draft { yield, minimum, multiple, on_hand, lines, .. } = draft
+      @declare(section, draft, :recipe(Recipe { yield, minimum, multiple, on_hand, lines }))
     }
-    :dish => @add_dish(section)
+    :dish => @add_dish(section, draft)
   }
 }
 
-fn Reader.declare(edit self, section: Section, take kind: Kind) {
-  id = @id_of(section.name, section.place)
+fn Reader.declare(edit self, section: Section, draft: Draft, take kind: Kind) {
+  Section { heading: Heading { name, .. }, place, .. } = section
+  id = @id_of(name, place)
   edit item = @book.items[id]
   if item.kind is not :undeclared { fail duplicate(section, item.place) }
-  item = Item {
-    name: section.name,
-    place: section.place,
-    kind,
-    density: section.density,
-    pack: section.pack,
-  }
+  item = Item { name, place, kind, density: draft.density, pack: draft.pack }
 }
 
-fn Reader.add_dish(edit self, section: Section) {
-  Section { name, place, spare, lines, substitutions, .. } = section
+fn Reader.add_dish(edit self, section: Section, take draft: Draft) {
+  Section { heading: Heading { name, .. }, place, .. } = section
   key = syntax.key_of(name)
   if @dish_places.get(key) is some(first) { fail duplicate(section, first) }
-  guests = section.guests else fail Problem { place, message: "\"{name}\" needs a guests: line" }
+  guests = draft.guests else fail Problem { place, message: "\"{name}\" needs a guests: line" }
 
+  Draft { spare, lines, substitutions, .. } = take draft
   @dish_places[key] = place
   @book.dishes.push(Dish { name, guests, spare, lines, substitutions })
 }
 
 fn duplicate(section: Section, first: Place) -> Problem {
-  Problem { place: section.place, message: "\"{section.name}\" is already defined at {first}" }
+  Problem {
+    place: section.place,
+    message: "\"{section.heading.name}\" is already defined at {first}",
+  }
 }

@@ -134,17 +134,17 @@ table Space | text: Str {
   wide      | "\u{3000}"
 }
 
-data Block { heading: Heading, indent: List<Space>, line_indent: List<Space>, begins_file: Bool }
+data Block { kind: SectionKind, indent: List<Space>, line_indent: List<Space>, begins_file: Bool }
 
 fn Block.text(self, name: Str) -> Text {
-  lines: List<Text> = match @heading {
+  lines: List<Text> = match @kind {
     :ingredient => ["allergens: peanut"]
     :recipe => ["1 g peanuts"]
     :dish => ["guests: 1", "1 g peanuts"]
   }
 
   margin = @line_indent.map(space => space.text).join("")
-  "{@indent.map(space => space.text).join("")}{@heading.name} {name}\n\n#\n"
+  "{@indent.map(space => space.text).join("")}{@kind.name} {name}\n\n#\n"
     + lines.map(line => "{margin}{line}\n").join("")
 }
 
@@ -239,4 +239,19 @@ test "a rate that's also a name comes before its dish's other mistakes" {
   // An earlier section's are still found first.
   expect refusal("dish a; 1 g x; dish d; {unclear}; ingredient 8 oz steak")
     == "in:1: \"a\" needs a guests: line"
+}
+
+test "a rate that's also a name doesn't come before the mistakes of another section" {
+  unclear = "replace: 8 oz steak -> 6 oz tofu; ingredient 8 oz steak"
+  expect refusal("dish a; salt to taste; dish d; {unclear}").starts_with("in:2: can't read")
+  expect refusal("recipe r; {unclear}").starts_with("in:2: a recipe takes only")
+
+  // A heading that can't be read doesn't end the dish.
+  expect refusal("dish d; recipe; {unclear}").starts_with("in:3: \"8 oz steak\" is defined")
+}
+
+test "a line above the first heading is refused for its own mistake, if it has one" {
+  expect refusal("1 g salt; ingredient salt")
+    == "in:1: this line needs an ingredient, recipe or dish heading above it"
+  expect refusal("salt to taste; ingredient salt").starts_with("in:1: can't read")
 }

@@ -11,10 +11,14 @@ import ./book { Allergens, Spare }
 import ./mistake { Mistake }
 import ./substitutions { Rate }
 
-pub type Statement =
-  | ingredient(name: Text)
-  | recipe(name: Text)
-  | dish(name: Text)
+pub type Statement = heading(Heading) | detail(Detail)
+
+// A line that begins a section, such as "recipe roux".
+pub data Heading { kind: SectionKind, name: Text }
+pub type SectionKind = ingredient | recipe | dish
+
+// A line below a heading.
+pub type Detail =
   | component(Measured)
   | allergens(Allergens)
   | density(Density)
@@ -39,12 +43,9 @@ pub fn parse_line(line: Str) -> Statement? {
 
   (words, comment) = split_comment(unicode.words(line))
   [first, ..] = words else return none
-  after_first = words[1..].join(" ")
-  statement: Statement = match first.lower_ascii() {
-    "ingredient" => :ingredient(parse_name(after_first))
-    "recipe" => :recipe(parse_name(after_first))
-    "dish" => :dish(parse_name(after_first))
-    else => parse_detail(words.join(" "))
+  statement: Statement = match SectionKind.from_name(first.lower_ascii()) {
+    some(kind) => :heading(Heading { kind, name: parse_name(words[1..].join(" ")) })
+    none => :detail(parse_detail(words.join(" ")))
   }
 
   // Or else "mix # 1" and "mix # 2" would be the same thing.
@@ -61,7 +62,7 @@ pub fn parse_line(line: Str) -> Statement? {
 }
 
 fn ends_in_name(statement: Statement) -> Bool {
-  statement is :ingredient(_) | :recipe(_) | :dish(_) | :component(_) | :replace(_)
+  statement is :heading(_) | :detail(:component(_) | :replace(_))
 }
 
 // Each tab or space, of any kind, counts as one.
@@ -84,7 +85,7 @@ fn split_comment(take words: List<Str>) -> (List<Str>, Text) {
   (words[..mark], as_seen(words[mark + 1..].join(" ")))
 }
 
-fn parse_detail(text: Str) -> Statement {
+fn parse_detail(text: Str) -> Detail {
   if text[0].is_digit() or text[0] == '.' { return :component(parse_measured(text)) }
 
   (field, after_colon) = text.cut(':')

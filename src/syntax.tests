@@ -1,14 +1,16 @@
 import ./helpers { amount_of }
 
+fn heading(kind: SectionKind, name: Str) -> Statement { :heading(Heading { kind, name }) }
+
 test "a heading's name keeps its case, and loses extra spaces" {
-  expect parse_line("Recipe \t Crème\u{a0} anglaise ") == :recipe("Crème anglaise")
-  expect parse_line("dish Course 1: soup") == :dish("Course 1: soup")
-  expect parse_line("ingredient 00 flour") == :ingredient("00 flour")
+  expect parse_line("Recipe \t Crème\u{a0} anglaise ") == heading(:recipe, "Crème anglaise")
+  expect parse_line("dish Course 1: soup") == heading(:dish, "Course 1: soup")
+  expect parse_line("ingredient 00 flour") == heading(:ingredient, "00 flour")
 }
 
 test "comments are skipped, but a name can have a # in it" {
   expect parse_line(each("", "  ", "#note", "  # note")) is none
-  expect parse_line("ingredient flour #1 # strong") == :ingredient("flour #1")
+  expect parse_line("ingredient flour #1 # strong") == heading(:ingredient, "flour #1")
 }
 
 // Every kind of line that can end in a name.
@@ -47,20 +49,20 @@ test "a line with no name can have a number as its comment" {
 }
 
 test "a substitution has amounts on both sides, or on neither" {
-  expect parse_line("replace: 00 flour->rice flour") == :replace(Replacement {
+  expect parse_line("replace: 00 flour->rice flour") == :detail(:replace(Replacement {
     left_side: "00 flour",
     original: "00 flour",
     replacement: "rice flour",
     rate: none,
-  })
+  }))
 
   rate = Rate { original: amount_of(1, 1, :piece), replacement: amount_of(3, 1, :tablespoon) }
-  expect parse_line("replace: 1 each egg -> 3 tbsp aquafaba") == :replace(Replacement {
+  expect parse_line("replace: 1 each egg -> 3 tbsp aquafaba") == :detail(:replace(Replacement {
     left_side: "1 each egg",
     original: "egg",
     replacement: "aquafaba",
     rate,
-  })
+  }))
 }
 
 test "a line that's unclear is refused" {
