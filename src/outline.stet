@@ -1,6 +1,6 @@
 // Splits a file into its sections. A line that can't be read is kept as a mistake, so that the
 // reader can report it when its turn comes.
-import ./book { Place }
+import ./book { Place, Problem }
 import ./mistake { Mistake }
 import ./syntax { Detail, Heading }
 
@@ -15,6 +15,14 @@ pub data Section { heading: Heading, place: Place, indent: Int, entries: List<En
 // A line that's neither blank nor a heading.
 pub data Entry { place: Place, content: Content }
 pub type Content = detail(Detail) | mistake(Text)
+
+// Fails if the line couldn't be read.
+pub fn Entry.detail(self) -> read Detail {
+  match @content {
+    :detail(detail) => detail
+    :mistake(message) => fail Problem { place: @place, message }
+  }
+}
 
 pub fn Outline.new(file: Str, contents: [u8]) -> Outline {
   var outline = Outline {}, place = Place { file, line: 0 }

@@ -4,7 +4,7 @@ import ./amount { Amount, Density }
 import ./book {
   Allergens, Book, Dish, Item, ItemId, Kind, Line, Place, Problem, Recipe, Spare, Stated,
 }
-import ./outline { Entry, Outline, Section }
+import ./outline { Outline, Section }
 import ./substitutions { Conflict, Substitution, Substitutions }
 import ./syntax { Detail, Heading, Replacement, SectionKind }
 
@@ -71,7 +71,13 @@ type Reader {
 // Only the first mistake is reported, so the order of these checks matters. An unclear rate or an
 // indented heading comes before the mistakes that misreading it would cause.
 fn Reader.read_file(edit self, file: Outline) {
-  if file.strays.first() is some(stray) { fail stray_problem(stray) }
+  if file.strays.first() is some(stray) {
+    _ = stray.detail()  // Its own mistake comes first.
+    fail Problem {
+      place: stray.place,
+      message: "this line needs an ingredient, recipe or dish heading above it",
+    }
+  }
 
   for at, section in file.sections {
     if section.heading.kind is :dish { @refuse_unclear_rates(section) }
@@ -79,15 +85,6 @@ fn Reader.read_file(edit self, file: Outline) {
     if file.sections.get(at + 1) is some(next) { refuse_nested(next, section) }
     @define(section, draft)
   }
-}
-
-fn stray_problem(entry: Entry) -> Problem {
-  message: Text = match entry.content {
-    :detail(_) => "this line needs an ingredient, recipe or dish heading above it"
-    :mistake(mistake) => mistake
-  }
-
-  Problem { place: entry.place, message }
 }
 
 // "8 oz steak" may be a name, or an amount of steak.
@@ -121,13 +118,20 @@ fn refuse_nested(section: Section, above: Section) {
 
 fn Reader.draft_of(edit self, section: Section) -> Draft {
   kind = section.heading.kind
-  var draft = Draft {}
-  for Entry { place, content } in section.entries {
-    match content {
-      :detail(detail) if allows(kind, detail) => @add(edit draft, detail, place)
-      :detail(_) => fail Problem { place, message: what_it_takes(kind) }
-      :mistake(message) => fail Problem { place, message }
+  var draft = Draft {}, given = List<Str>()
+  for entry in section.entries {
+    place = entry.place
+    detail = entry.detail()
+    if not allows(kind, detail) { fail Problem { place, message: what_it_takes(kind) } }
+    if not detail.can_repeat {
+      if given.has(detail.label) {
+        fail Problem { place, message: "this is already given in this section" }
+      }
+
+      given.push(detail.label)
     }
+
+    @add(edit draft, detail, place)
   }
 
   draft
@@ -138,15 +142,15 @@ fn Reader.add(edit self, edit draft: Draft, detail: Detail, place: Place) {
     :component(measured) =>
       draft.lines.push(Line { amount: measured.amount, item: @id_of(measured.name, place), place })
     :replace(names) => @add_substitution(edit draft.substitutions, names, place)
-    :allergens(value) => set_once(edit draft.allergens, value, place)
-    :density(value) => set_once(edit draft.density, value, place)
-    :pack(amount) => set_once(edit draft.pack, Stated { amount, place }, place)
-    :yield(value) => set_once(edit draft.yield, value, place)
-    :minimum(amount) => set_once(edit draft.minimum, Stated { amount, place }, place)
-    :multiple(amount) => set_once(edit draft.multiple, Stated { amount, place }, place)
-    :on_hand(amount) => set_once(edit draft.on_hand, Stated { amount, place }, place)
-    :guests(value) => set_once(edit draft.guests, value, place)
-    :spare(value) => set_once(edit draft.spare, value, place)
+    :allergens(value) => draft.allergens = value
+    :density(value) => draft.density = value
+    :pack(amount) => draft.pack = Stated { amount, place }
+    :yield(value) => draft.yield = value
+    :minimum(amount) => draft.minimum = Stated { amount, place }
+    :multiple(amount) => draft.multiple = Stated { amount, place }
+    :on_hand(amount) => draft.on_hand = Stated { amount, place }
+    :guests(value) => draft.guests = value
+    :spare(value) => draft.spare = value
   }
 }
 
@@ -158,11 +162,8 @@ fn Reader.add_substitution(
 ) {
   original = @id_of(names.original, place)
   replacement = @id_of(names.replacement, place)
-  substitutions.add(original, Substitution {
-    replacement,
-    rate: names.rate,
-    place,
-  }) catch conflict {
+  substitution = Substitution { replacement, rate: names.rate, place }
+  substitutions.add(original, substitution) catch conflict {
     fail Problem { place, message: @describe(conflict, names.original) }
   }
 }
@@ -174,14 +175,6 @@ fn Reader.describe(self, conflict: Conflict, original: Str) -> Text {
     :chained(item, other) => "\"{@book.name(item)}\" is both put in and taken out, here and at "
       + "{other}. Name the final replacement in each line"
   }
-}
-
-fn set_once<T>(edit field: T?, take value: T, place: Place) {
-  if field is not none {
-    fail Problem { place, message: "this is already given in this section" }
-  }
-
-  field = value
 }
 
 fn Reader.id_of(edit self, name: Str, place: Place) -> ItemId {

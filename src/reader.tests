@@ -120,6 +120,15 @@ test "a minimum, a multiple or what's on hand is given once, and only in a recip
   expect refusal("{each("dish", "ingredient")} x; {line}").contains("takes only")
 }
 
+test "a yield, a density or a guest count is given once, whatever comes between" {
+  text = each(
+    "recipe r; yield: 1 l; 1 g x; Yield: 2 l",
+    "recipe r; density: 1 g/ml; yield: 1 l; density: 1 g/ml",
+    "dish d; guests: 1; spare: 1; guests: 2",
+  )
+  expect refusal(text) == "in:4: this is already given in this section"
+}
+
 test "a pack is given once, and only for an ingredient" {
   expect refusal("ingredient x; pack: 1 l; pack: 1 kg")
     == "in:3: this is already given in this section"

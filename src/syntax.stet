@@ -17,19 +17,20 @@ pub type Statement = heading(Heading) | detail(Detail)
 pub data Heading { kind: SectionKind, name: Text }
 pub type SectionKind = ingredient | recipe | dish
 
-// A line below a heading.
-pub type Detail =
-  | component(Measured)
-  | allergens(Allergens)
-  | density(Density)
-  | pack(Amount)
-  | yield(Amount)
-  | minimum(Amount)
-  | multiple(Amount)
-  | on_hand(Amount)
-  | guests(Int)
-  | spare(Spare)
-  | replace(Replacement)
+// A line below a heading. One that can't repeat is a field, which a section gives at most once.
+pub table Detail       | can_repeat: Bool = false | label: Str = name {
+  component(Measured)  | true
+  replace(Replacement) | true
+  allergens(Allergens)
+  density(Density)
+  pack(Amount)
+  yield(Amount)
+  minimum(Amount)
+  multiple(Amount)
+  on_hand(Amount)
+  guests(Int)
+  spare(Spare)
+}
 
 // `left_side` is all that comes before the arrow, including any amount.
 pub data Replacement { left_side: Text, original: Text, replacement: Text, rate: Rate? }
