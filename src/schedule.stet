@@ -1,13 +1,16 @@
 // Decides what's made and in which order. How much is made is left to totals.stet.
 part proofs/schedule
 
-import ./amount { Amount, Quantity }
-import ./book { Book, Dish, ItemId, Line, Problem, Recipe, Stated }
+import ./amount { Amount }
+import ./book { Book, Dish, ItemId, Line, Problem, Recipe }
 import ./card
 import ./expansion
 import ./fraction { Fraction }
 import ./limits { Limits }
-import ./rational { Rational }
+import ./measuring {
+  Part, are_measured_for, batches_for, follows, is_as_much, is_counted, is_guess_among,
+  is_guessed_amount, is_in_batches, is_part_for, parts_for, recipe_of, stated_in_batches,
+}
 
 // One batch of a recipe. `is_substituted` says whether a substitution changes it, at any level, and
 // `on_hand` is how many batches of it are already made.
@@ -21,13 +24,6 @@ pub data Step {
 
 // What one guest is served, and the step that makes each recipe in it, at any level.
 pub data Plate { parts: List<Part>, step_of: Map<ItemId, Size> }
-
-// A line, after any substitution. An ingredient has no supply, and `packs` is how many of its packs
-// the part uses, if it has a pack.
-pub data Part { item: ItemId, amount: Amount, replaces: ItemId?, supply: Supply?, packs: Fraction? }
-
-// The step that makes a part, and how many of its batches the part takes.
-pub data Supply { step: Size, batches: Fraction }
 
 // There's a plate for each of the book's dishes. `positions` is keyed by `Step.comparable`.
 pub type Schedule {
@@ -69,120 +65,6 @@ spec fn is_supplied(parts: [Part], steps_done: Int) -> Bool {
   }
 }
 
-// Whether the parts are just what the lines call for in this dish, with each recipe among them
-// drawn from the step that makes it for this dish.
-spec fn follows(
-  book: Book,
-  dish: Dish,
-  parts: [Part],
-  lines: [Line],
-  step_of: Map<ItemId, Size>,
-) -> Bool {
-  parts.size == lines.size
-    and every at, part in parts { is_part_for(book, dish, part, lines[at], step_of) }
-}
-
-spec fn is_part_for(
-  book: Book,
-  dish: Dish,
-  part: Part,
-  line: Line,
-  step_of: Map<ItemId, Size>,
-) -> Bool {
-  part.item == dish.substitutions.stand_in(line.item)
-    and (part.replaces is not none) == dish.substitutions.by_original.has(line.item)
-    and (dish.substitutions.by_original.has(line.item) or part.amount == line.amount)
-    and expansion.quantity_used(book, dish, line) is some(quantity)
-    and is_as_much(book, part.item, quantity, part.amount.value())
-    and is_counted(book, part)
-    and if part.supply is some(supply) {
-      step_of.has(part.item) and step_of[part.item] == supply.step
-    }
-}
-
-// Whether two amounts of an item are exactly equal, going only by its own yield and density.
-spec fn is_as_much(book: Book, item: ItemId, one: Quantity, other: Quantity) -> Bool {
-  if one == other { return true }
-  if recipe_of(book, item) is not none {
-    return batches_for(book, item, one) is some(batches)
-      and batches_for(book, item, other) == batches
-  }
-
-  density = book.item(item)?.density
-  one.size_in(:weight, density) is some(grams) and other.size_in(:weight, density) == grams
-}
-
-// Whether the parts also have the very measures that the lines have in this dish.
-spec fn are_measured_for(book: Book, dish: Dish, parts: [Part], lines: [Line]) -> Bool {
-  parts.size == lines.size and every at, part in parts {
-    expansion.quantity_used(book, dish, lines[at]) == part.amount.value()
-  }
-}
-
-// Whether the part's batches and packs are what its amount comes to.
-spec fn is_counted(book: Book, part: Part) -> Bool {
-  is_in_packs(book, part) and match part.supply {
-    some(supply) => recipe_of(book, part.item) is not none
-      and batches_for(book, part.item, part.amount.value()) == supply.batches.value()
-    none => recipe_of(book, part.item) is none
-  }
-}
-
-// Whether the part has its amount in packs, just if its item has a pack.
-spec fn is_in_packs(book: Book, part: Part) -> Bool {
-  item = book.item(part.item) else return false
-  match part.packs {
-    some(packs) => item.packs_for(part.amount.value()) == packs.value()
-    none => item.pack is none
-  }
-}
-
-// How many batches of a recipe make this much of it, or none if that would take a guess.
-spec fn batches_for(book: Book, item: ItemId, quantity: Quantity) -> Rational? {
-  if quantity.measure is :batches { return quantity.size }
-  yield = try (try recipe_of(book, item)).yield
-  (try book.item(item)).ratio(quantity, yield.value())
-}
-
-// The item whose amount can't be worked out for this line without a guess, if there is one.
-spec fn unmeasurable(book: Book, dish: Dish, line: Line) -> ItemId? {
-  quantity = expansion.quantity_used(book, dish, line) else return line.item
-  used = dish.substitutions.stand_in(line.item)
-  if recipe_of(book, used) is not none and batches_for(book, used, quantity) is none {
-    used
-  } else {
-    none
-  }
-}
-
-// The line that would take a guess, with the item to blame, if there is one. It's either this line,
-// or the pack of what goes in for it.
-spec fn guess_for(book: Book, dish: Dish, line: Line) -> Line? {
-  if unmeasurable(book, dish, line) is some(item) { return Line { ..line, item } }
-  used = dish.substitutions.stand_in(line.item)
-  found = try book.item(used)
-  quantity = try expansion.quantity_used(book, dish, line)
-  if found.packs_for(quantity) is none { found.pack?.as_line(used) } else { none }
-}
-
-// Whether the problem is at one of the lines that would take a guess, and names the item there.
-spec fn is_guess_among(book: Book, dish: Dish, lines: [Line], problem: Problem) -> Bool {
-  any line in lines {
-    guess_for(book, dish, line) is some(guess)
-      and book.item(guess.item) is some(item)
-      and problem.blames(guess, item)
-  }
-}
-
-// Whether `batches` is what a recipe's minimum, multiple or amount on hand comes to.
-spec fn is_in_batches(book: Book, item: ItemId, stated: Stated?, batches: Fraction?) -> Bool {
-  match (stated, batches) {
-    (some(limit), some(count)) => batches_for(book, item, limit.amount.value()) == count.value()
-    (none, none) => true
-    else => false
-  }
-}
-
 spec fn are_limits_of(book: Book, item: ItemId, recipe: Recipe, limits: Limits) -> Bool {
   is_in_batches(book, item, recipe.minimum, limits.minimum)
     and is_in_batches(book, item, recipe.multiple, limits.multiple)
@@ -199,19 +81,6 @@ spec fn has_on_hand_of(book: Book, recipe: Recipe, step: Step) -> Bool {
     and if recipe.on_hand is some(stated) {
       batches_for(book, step.recipe, stated.amount.value()) is not none
     }
-}
-
-// Whether a recipe's minimum, multiple or amount on hand would take a guess, and the problem is at
-// its line and names the recipe.
-spec fn is_guessed_amount(book: Book, id: ItemId, stated: Stated?, problem: Problem) -> Bool {
-  stated is some(limit)
-    and batches_for(book, id, limit.amount.value()) is none
-    and book.item(id) is some(item)
-    and problem.blames(limit.as_line(id), item)
-}
-
-spec fn recipe_of(book: Book, item: ItemId) -> Recipe? {
-  if book.item(item) is some(found) and found.kind is :recipe(recipe) { recipe } else { none }
 }
 
 // Whether every step that the dish draws on is its recipe with this dish's substitutions alone.
@@ -549,86 +418,12 @@ fn Step.comparable(self, book: Book) -> Step {
   proved require every part in @parts { is_counted(book, part) }
   claim are_alike(book, result, self)
 
-  Step { ..self, parts: @parts.map(part => Part { ..part, amount: part.comparable_amount(book) }) }
+  Step { ..self, parts: @parts.map(part => Part { ..part, amount: comparable_amount(book, part) }) }
 }
 
 // A replacement is compared in batches if it's a recipe, and otherwise by weight if it can be.
-fn Part.comparable_amount(self, book: Book) -> Amount {
-  if @replaces is none { return @amount }
-  if @supply is some(supply) { return Amount(supply.batches, :batch) }
-  @amount.converted(:weight, book.items[@item].density) catch _ { @amount }
-}
-
-fn parts_for(book: Book, dish: Dish, lines: [Line], step_of: Map<ItemId, Size>) -> List<Part> {
-  claim if succeeds { follows(book, dish, result, lines, step_of) }
-  claim if succeeds { are_measured_for(book, dish, result, lines) }
-  claim if fails Problem(problem) { is_guess_among(book, dish, lines, problem) }
-
-  lines.map(line => part_for(book, dish, line, step_of))
-}
-
-fn part_for(book: Book, dish: Dish, written: Line, step_of: Map<ItemId, Size>) -> Part {
-  claim if succeeds { is_part_for(book, dish, result, written, step_of) }
-  claim if succeeds {
-    expansion.quantity_used(book, dish, written) == result.amount.value()
-  }
-
-  claim match guess_for(book, dish, written) {
-    some(guess) => fails Problem(problem)
-      and book.item(guess.item) is some(blamed)
-      and problem.blames(guess, blamed)
-    none => succeeds
-  }
-
-  line = expansion.substituted(book, dish, written)
-  substitution = dish.substitutions.by_original.get(written.item)
-  (supply, packs) = (supply_for(book, line, step_of), book.packs(line)) catch problem {
-    cause = substitution else fail problem
-    note = "It replaces \"{book.name(written.item)}\" ({cause.place})"
-    fail Problem { ..problem, message: "{problem.message}. {note}" }
-  }
-
-  replaces: ItemId? = if substitution is none { none } else { written.item }
-  Part { item: line.item, amount: line.amount, replaces, supply, packs }
-}
-
-fn supply_for(book: Book, line: Line, step_of: Map<ItemId, Size>) -> Supply? {
-  claim if recipe_of(book, line.item) is none {
-    succeeds and result is none
-  } else if batches_for(book, line.item, line.amount.value()) is some(batches) {
-    succeeds
-      and result is some(supply)
-      and supply.batches.value() == batches
-      and step_of.get(line.item) == supply.step
-  } else {
-    fails Problem(problem) and problem.blames(line, book.items[line.item])
-  }
-
-  if book.items[line.item].kind is not :recipe(_) { return none }
-
-  step = step_of.get(line.item) else panic("a recipe comes before those that call for it")
-  Supply { step, batches: in_batches(book, line) }
-}
-
-fn stated_in_batches(book: Book, item: ItemId, stated: Stated?) -> Fraction? {
-  claim if succeeds { is_in_batches(book, item, stated, result) }
-  claim if fails Problem(problem) { is_guessed_amount(book, item, stated, problem) }
-
-  in_batches(book, (try stated).as_line(item))
-}
-
-fn in_batches(book: Book, line: Line) -> Fraction {
-  claim match batches_for(book, line.item, line.amount.value()) {
-    some(batches) => succeeds and result.value() == batches
-    none => fails Problem(problem) and problem.blames(line, book.items[line.item])
-  }
-
-  item = book.items[line.item]
-  if line.amount.batch_count() is some(batches) { return batches }
-  yield = book.yield(line.item) else fail Problem {
-    place: line.place,
-    message: "\"{item.name}\" has no yield, so it can only be called for in batches",
-  }
-
-  book.ratio(line, yield, "its yield", item.place)
+fn comparable_amount(book: Book, part: Part) -> Amount {
+  if part.replaces is none { return part.amount }
+  if part.supply is some(supply) { return Amount(supply.batches, :batch) }
+  part.amount.converted(:weight, book.items[part.item].density) catch _ { part.amount }
 }

@@ -1,4 +1,5 @@
 import ./helpers { book_of }
+import ./measuring { Supply }
 
 fn recipes_made(text: Str) -> List<Text> {
   found = book_of(text)

@@ -3,7 +3,8 @@ import unicode
 import ./amount { Amount, System }
 import ./book { Book, ItemId }
 import ./fraction { Fraction }
-import ./schedule { Part, Schedule, for_menu }
+import ./measuring { Part }
+import ./schedule { Schedule, for_menu }
 import ./totals { Totals }
 
 // `changes` has the substitutions that affect each step, which tell a recipe's versions apart.

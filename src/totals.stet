@@ -4,8 +4,9 @@ part proofs/totals
 import ./amount { Amount, Density, Measure }
 import ./book { Book, ItemId }
 import ./fraction { Fraction, or_zero }
+import ./measuring { Part }
 import ./rational { Rational, zero }
-import ./schedule { Part, Plate, Schedule, Step }
+import ./schedule { Plate, Schedule, Step }
 import ./sourcing { Sourcing }
 
 // An ingredient has one amount for each measure that it's called for in.
