@@ -1,31 +1,21 @@
 // Decides what's made and in which order. How much is made is left to totals.stet.
-part proofs/schedule
+part sharing, specs/sharing, proofs/schedule
 
 import ./amount { Amount }
-import ./book { Book, Dish, ItemId, Line, Problem, Recipe }
+import ./book { Book, Dish, ItemId, Line, Problem }
 import ./card
 import ./expansion
-import ./fraction { Fraction }
-import ./limits { Limits }
 import ./measuring {
-  Part, are_measured_for, batches_for, follows, is_as_much, is_counted, is_guess_among,
-  is_guessed_amount, is_in_batches, is_part_for, parts_for, recipe_of, stated_in_batches,
+  Part, are_measured_for, follows, is_as_much, is_counted, is_guess_among, is_guessed_amount,
+  is_part_for, parts_for, recipe_of,
 }
-
-// One batch of a recipe. `is_substituted` says whether a substitution changes it, at any level, and
-// `on_hand` is how many batches of it are already made.
-pub data Step {
-  recipe: ItemId,
-  parts: List<Part>,
-  limits: Limits,
-  is_substituted: Bool,
-  on_hand: Fraction?,
-}
+import ./step { Step, are_limits_of, has_on_hand_of, has_substitution, step_for }
 
 // What one guest is served, and the step that makes each recipe in it, at any level.
 pub data Plate { parts: List<Part>, step_of: Map<ItemId, Size> }
 
-// There's a plate for each of the book's dishes. `positions` is keyed by `Step.comparable`.
+// There's a plate for each of the book's dishes. `positions` is keyed by `comparable`, in
+// sharing.stet.
 pub type Schedule {
   pub readonly steps: List<Step> = [],
   pub readonly plates: List<Plate> = [],
@@ -52,35 +42,10 @@ pub type Schedule {
     }
   }
 
-spec fn has_substitution(steps: [Step], parts: [Part]) -> Bool {
-  any part in parts {
-    part.replaces is not none
-      or (part.supply is some(supply) and steps.get(supply.step)?.is_substituted == true)
-  }
-}
-
 spec fn is_supplied(parts: [Part], steps_done: Int) -> Bool {
   every part in parts {
     if part.supply is some(supply) { supply.step < steps_done }
   }
-}
-
-spec fn are_limits_of(book: Book, item: ItemId, recipe: Recipe, limits: Limits) -> Bool {
-  is_in_batches(book, item, recipe.minimum, limits.minimum)
-    and is_in_batches(book, item, recipe.multiple, limits.multiple)
-}
-
-// Whether the step has all that's on hand of its recipe, or none if a substitution changes it.
-// Either way, the amount takes no guess.
-spec fn has_on_hand_of(book: Book, recipe: Recipe, step: Step) -> Bool {
-  if not step.is_substituted {
-    return is_in_batches(book, step.recipe, recipe.on_hand, step.on_hand)
-  }
-
-  step.on_hand is none
-    and if recipe.on_hand is some(stated) {
-      batches_for(book, step.recipe, stated.amount.value()) is not none
-    }
 }
 
 // Whether every step that the dish draws on is its recipe with this dish's substitutions alone.
@@ -115,30 +80,6 @@ spec fn is_step_for(book: Book, dish: Dish, steps: [Step], at: Int) -> Bool {
   steps.get(at) is some(step)
     and recipe_of(book, step.recipe) is some(recipe)
     and are_measured_for(book, dish, step.parts, recipe.lines)
-}
-
-// Whether the steps differ at most in how they measure their replacements.
-spec fn are_alike(book: Book, one: Step, other: Step) -> Bool {
-  one.recipe == other.recipe
-    and one.limits == other.limits
-    and one.is_substituted == other.is_substituted
-    and one.on_hand == other.on_hand
-    and one.parts.size == other.parts.size
-    and every at, part in one.parts { are_parts_alike(book, part, other.parts[at]) }
-}
-
-spec fn are_parts_alike(book: Book, one: Part, other: Part) -> Bool {
-  one == Part { ..other, amount: one.amount }
-    and (one.replaces is not none or one.amount == other.amount)
-    and (one.supply is not none
-      or is_as_much(book, one.item, one.amount.value(), other.amount.value()))
-}
-
-// The Schedule's own claims can't say this, since it doesn't hold the book.
-spec fn Schedule.is_indexed(self, book: Book) -> Bool {
-  every key, at in @positions {
-    are_alike(book, key, @steps[at]) and every part in @steps[at].parts { is_counted(book, part) }
-  }
 }
 
 // Whether the plate has a step for each recipe among the dish's contents, and for nothing else.
@@ -344,86 +285,4 @@ fn Schedule.add_dish(edit self, book: Book, dish: Dish) {
   }
 
   @plates.push(Plate { parts: parts_for(book, dish, dish.lines, step_of), step_of })
-}
-
-fn step_for(
-  book: Book,
-  item: ItemId,
-  recipe: Recipe,
-  take parts: List<Part>,
-  earlier: [Step],
-) -> Step {
-  claim if succeeds {
-    result.recipe == item
-      and result.parts == old parts
-      and are_limits_of(book, item, recipe, result.limits)
-      and result.is_substituted == has_substitution(earlier, result.parts)
-      and has_on_hand_of(book, recipe, result)
-  }
-
-  claim if fails Problem(problem) {
-    is_guessed_amount(book, item, recipe.minimum, problem)
-      or is_guessed_amount(book, item, recipe.multiple, problem)
-      or is_guessed_amount(book, item, recipe.on_hand, problem)
-  }
-
-  limits = Limits {
-    minimum: stated_in_batches(book, item, recipe.minimum),
-    multiple: stated_in_batches(book, item, recipe.multiple),
-  }
-
-  as_written = stated_in_batches(book, item, recipe.on_hand)
-  is_substituted = parts.any(
-    part => part.replaces is not none
-      or (part.supply is some(supply) and earlier[supply.step].is_substituted)
-  )
-
-  // What's on hand was made as the recipe is written, so it has in it what a substitution takes
-  // out.
-  on_hand: Fraction? = if is_substituted { none } else { as_written }
-  Step { recipe: item, parts, limits, is_substituted, on_hand }
-}
-
-// Dishes share a step if it comes out the same in every part, down to the steps that supply it. It
-// stays measured as the first of them has it.
-fn Schedule.find_or_add(edit self, book: Book, step: Step) -> Size {
-  proved require is_supplied(step.parts, @steps.size)
-  proved require step.is_substituted == has_substitution(@steps, step.parts)
-  proved require @is_indexed(book), every part in step.parts { is_counted(book, part) }
-  claim @is_indexed(book)
-  claim result < @steps.size and are_alike(book, @steps[result], step)
-  claim every part in @steps[result].parts { is_counted(book, part) }
-  claim every at in (old @steps).size..@steps.size { at == result and @steps[at] == step }
-  claim @steps.size >= (old @steps).size and every at, kept in old @steps { @steps[at] == kept }
-
-  key = step.comparable(book)
-  if @positions.get(key) is some(position) { return position }
-
-  if step.on_hand is not none {
-    if @recipes_on_hand.has(step.recipe) {
-      panic("a recipe has only one step that's as it's written")
-    }
-
-    @recipes_on_hand.add(step.recipe)
-  }
-
-  position = @steps.size
-  @steps.push(step)
-  @positions[key] = position
-  position
-}
-
-// Returns the step in a form that doesn't depend on how its substitutions were measured.
-fn Step.comparable(self, book: Book) -> Step {
-  proved require every part in @parts { is_counted(book, part) }
-  claim are_alike(book, result, self)
-
-  Step { ..self, parts: @parts.map(part => Part { ..part, amount: comparable_amount(book, part) }) }
-}
-
-// A replacement is compared in batches if it's a recipe, and otherwise by weight if it can be.
-fn comparable_amount(book: Book, part: Part) -> Amount {
-  if part.replaces is none { return part.amount }
-  if part.supply is some(supply) { return Amount(supply.batches, :batch) }
-  part.amount.converted(:weight, book.items[part.item].density) catch _ { part.amount }
 }

@@ -1,3 +1,4 @@
+import ./fraction
 import ./helpers { book_of }
 import ./measuring { Supply }
 

@@ -6,8 +6,9 @@ import ./book { Book, ItemId }
 import ./fraction { Fraction, or_zero }
 import ./measuring { Part }
 import ./rational { Rational, zero }
-import ./schedule { Plate, Schedule, Step }
+import ./schedule { Plate, Schedule }
 import ./sourcing { Sourcing }
+import ./step { Step }
 
 // An ingredient has one amount for each measure that it's called for in.
 pub data Totals {

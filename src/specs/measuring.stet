@@ -1,4 +1,4 @@
-// What the claims in measuring.stet mean. Only claims use these, and they never call its code.
+// What the claims in measuring.stet mean.
 part of measuring
 
 // Whether the parts are just what the lines call for in this dish, with each recipe among them
