@@ -1,5 +1,5 @@
 // Decides what's made and in which order. How much is made is left to totals.stet.
-part sharing, specs/sharing, proofs/schedule
+part sharing, theorems, specs/schedule, specs/sharing, proofs/schedule
 
 import ./amount { Amount }
 import ./book { Book, Dish, ItemId, Line, Problem }
@@ -41,69 +41,6 @@ pub type Schedule {
       }
     }
   }
-
-spec fn is_supplied(parts: [Part], steps_done: Int) -> Bool {
-  every part in parts {
-    if part.supply is some(supply) { supply.step < steps_done }
-  }
-}
-
-// Whether every step that the dish draws on is its recipe with this dish's substitutions alone.
-spec fn are_steps_for(book: Book, dish: Dish, steps: [Step], step_of: Map<ItemId, Size>) -> Bool {
-  every item, at in step_of {
-    at < steps.size
-      and steps[at].recipe == item
-      and recipe_of(book, item) is some(recipe)
-      and follows(book, dish, steps[at].parts, recipe.lines, step_of)
-      and are_limits_of(book, item, recipe, steps[at].limits)
-      and has_on_hand_of(book, recipe, steps[at])
-  }
-}
-
-spec fn serves(book: Book, dish: Dish, steps: [Step], plate: Plate) -> Bool {
-  follows(book, dish, plate.parts, dish.lines, plate.step_of)
-    and are_measured_for(book, dish, plate.parts, dish.lines)
-    and are_steps_for(book, dish, steps, plate.step_of)
-}
-
-// Whether each of a dish's steps is measured as that dish has it, unless an earlier dish shares it.
-spec fn measures_own_steps(book: Book, steps: [Step], plates: [Plate], at: Int) -> Bool {
-  plates.get(at) is some(plate)
-    and book.dishes.get(at) is some(dish)
-    and every item, step in plate.step_of {
-      is_step_for(book, dish, steps, step)
-        or any earlier in 0..at { plates[earlier].step_of.get(item) == step }
-    }
-}
-
-spec fn is_step_for(book: Book, dish: Dish, steps: [Step], at: Int) -> Bool {
-  steps.get(at) is some(step)
-    and recipe_of(book, step.recipe) is some(recipe)
-    and are_measured_for(book, dish, step.parts, recipe.lines)
-}
-
-// Whether the plate has a step for each recipe among the dish's contents, and for nothing else.
-spec fn makes_just(book: Book, contents: Set<ItemId>, plate: Plate) -> Bool {
-  (every item, _ in plate.step_of { contents.has(item) }) and every item in contents {
-    plate.step_of.has(item) == (recipe_of(book, item) is not none)
-  }
-}
-
-// A dish is only refused for an undefined name beside a substitution, an idle substitution, a loop,
-// or a line, a minimum, a multiple, an amount on hand or a pack that would take a guess.
-spec fn is_reason_to_stop(book: Book, dish: Dish, problem: Problem) -> Bool {
-  (expansion.refuse_undefined_names(book, dish) fails Problem(undefined) and undefined == problem)
-    or (expansion.refuse_idle_substitutions(book, dish) fails Problem(idle) and idle == problem)
-    or (expansion.cooking_order(book, dish) fails Problem(endless) and endless == problem)
-    or is_guess_among(book, dish, dish.lines, problem)
-    or any item in expansion.contents(book, dish) {
-      recipe_of(book, item) is some(recipe)
-        and (is_guess_among(book, dish, recipe.lines, problem)
-          or is_guessed_amount(book, item, recipe.minimum, problem)
-          or is_guessed_amount(book, item, recipe.multiple, problem)
-          or is_guessed_amount(book, item, recipe.on_hand, problem))
-    }
-}
 
 pub fn for_menu(book: Book) -> Schedule {
   // Each dish gets its own substitutions at every level, and none of any other dish's.
@@ -157,91 +94,7 @@ pub fn for_menu(book: Book) -> Schedule {
   schedule
 }
 
-// If a line of a scheduled dish, at any level, `crosses` between weight and volume, the item that
-// it calls for has a stated density. `user` is the recipe that has the line, or none for the plate.
-pub proof fn never_guesses_density(book: Book, at: Size, user: ItemId?, position: Size) {
-  require at < book.dishes.size
-
-  spec dish = book.dishes[at]
-  spec lines = if user is some(id) { recipe_of(book, id)?.lines else [] } else { dish.lines }
-  claim if for_menu(book) returns _
-      and expansion.contents(book, dish) returns found
-      and (if user is some(id) { found.has(id) })
-      and lines.get(position) is some(line)
-      and crosses(book, dish, line) {
-    book.item(line.item) is some(item) and item.density is not none
-  }
-
-  if for_menu(book) returns schedule and lines.get(position) is some(line) {
-    plate = schedule.plates[at]
-    if user is some(id) {
-      if plate.step_of.get(id) is some(step) {
-        has_density(book, dish, schedule.steps[step].parts[position], line, plate.step_of)
-      }
-    } else {
-      // The plate's own lines are like any step's.
-      has_density(book, dish, plate.parts[position], line, plate.step_of)
-    }
-  }
-}
-
-// Whether the line is a weight and its substitution's rate or its recipe's yield is a volume, or
-// the reverse.
-spec fn crosses(book: Book, dish: Dish, line: Line) -> Bool {
-  basis: Amount? = match dish.substitutions.by_original.get(line.item) {
-    some(substitution) => substitution.rate?.original
-    none => recipe_of(book, line.item)?.yield
-  }
-
-  basis is some(stated) and amount.is_crossing(line.amount.measure, stated.measure)
-}
-
-// If a dish draws on what's on hand of a recipe, it replaces nothing that went into that, however
-// long the chain of recipes, as they're written, that leads there.
-pub proof fn on_hand_hides_nothing_replaced(book: Book, at: Size, chain: [ItemId]) {
-  require at < book.dishes.size, chain.size > 0
-  require every link in 1..chain.size { is_written_in(book, chain[link - 1], chain[link]) }
-  claim if for_menu(book) returns schedule
-      and schedule.plates[at].step_of.get(chain[0]) is some(step)
-      and schedule.steps[step].on_hand is not none {
-    every link in 1..chain.size {
-      not book.dishes[at].substitutions.by_original.has(chain[link])
-    }
-  }
-
-  if for_menu(book) returns schedule
-      and schedule.plates[at].step_of.get(chain[0]) is some(step)
-      and schedule.steps[step].on_hand is not none {
-    nothing_is_replaced(book, book.dishes[at], schedule, schedule.plates[at].step_of, chain)
-  }
-}
-
-spec fn is_written_in(book: Book, user: ItemId, item: ItemId) -> Bool {
-  recipe_of(book, user) is some(recipe) and any line in recipe.lines { line.item == item }
-}
-
-// A cook who follows a dish's sheets uses every ingredient on its card, and no other.
-pub proof fn sheets_match_card(book: Book, at: Size, item: ItemId) {
-  require at < book.dishes.size
-  claim if for_menu(book) returns schedule and card.for_dish(book, book.dishes[at]) returns served {
-    served.ingredients.has(item) == goes_into(schedule.steps, schedule.plates[at], item)
-  }
-
-  dish = book.dishes[at]
-  if for_menu(book) returns schedule and expansion.contents(book, dish) returns found {
-    pulls_just_contents(book, dish, found, schedule.steps, schedule.plates[at], item)
-  }
-}
-
-spec fn goes_into(steps: [Step], plate: Plate, item: ItemId) -> Bool {
-  pulls(plate.parts, item)
-    or any _, at in plate.step_of { at < steps.size and pulls(steps[at].parts, item) }
-}
-
-spec fn pulls(parts: [Part], item: ItemId) -> Bool {
-  any part in parts { part.item == item and part.supply is none }
-}
-
+// Finds or adds a step for each recipe in the dish, and then builds its plate.
 fn Schedule.add_dish(edit self, book: Book, dish: Dish) {
   proved require @is_indexed(book)
   claim if succeeds { @is_indexed(book) }
@@ -252,7 +105,7 @@ fn Schedule.add_dish(edit self, book: Book, dish: Dish) {
       and serves(book, dish, @steps, plate)
       and makes_just(book, expansion.contents(book, dish), plate)
       and every at in (old @steps).size..@steps.size {
-        plate.step_of.get(@steps[at].recipe) == at and is_step_for(book, dish, @steps, at)
+        plate.step_of.get(@steps[at].recipe) == at and is_step_measured_for(book, dish, @steps, at)
       }
   }
 
@@ -268,9 +121,9 @@ fn Schedule.add_dish(edit self, book: Book, dish: Dish) {
   var step_of = Map<ItemId, Size>()
   order = expansion.cooking_order(book, dish)
   for done, item in order {
-    invariant are_steps_for(book, dish, @steps, step_of) and @is_indexed(book)
+    invariant steps_follow_recipes(book, dish, @steps, step_of) and @is_indexed(book)
     invariant every at in (old @steps).size..@steps.size {
-      step_of.get(@steps[at].recipe) == at and is_step_for(book, dish, @steps, at)
+      step_of.get(@steps[at].recipe) == at and is_step_measured_for(book, dish, @steps, at)
     }
 
     invariant every at in 0..done { recipe_of(book, order[at]) is none or step_of.has(order[at]) }

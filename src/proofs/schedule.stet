@@ -50,7 +50,7 @@ proof fn nothing_is_replaced(
   step_of: Map<ItemId, Size>,
   chain: [ItemId],
 ) {
-  require are_steps_for(book, dish, schedule.steps, step_of)
+  require steps_follow_recipes(book, dish, schedule.steps, step_of)
   require chain.size > 0,
     step_of.has(chain[0]),
     not schedule.steps[step_of[chain[0]]].is_substituted
