@@ -568,7 +568,8 @@ pub fn Kitchen.needs_only_headings(self) -> Bool {
   }.can_be_cooked()
 }
 
-fn Kitchen.can_be_cooked(self) -> Bool {
+// Whether the program should accept the kitchen.
+pub fn Kitchen.can_be_cooked(self) -> Bool {
   _ = @courses.map(course => @usage(course)) catch _ { return false }
   true
 }

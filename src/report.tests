@@ -1,112 +1,14 @@
 // Cooks from the printed text, as a kitchen would, and compares the result with the model's.
 import ./helpers { book_of }
-import ./model { Course, Kitchen, Measured, Usage }
-
-data Row { measured: Measured, step: Int?, label: Text }
-
-// A step and the dishes that it's for, or a dish with `batches` of 1.
-data Sheet {
-  recipe: Int?,
-  batches: F64,
-  rows: List<Row>,
-  left_over: F64 = 0.0,
-  used_on_hand: F64 = 0.0,
-  title: Text = "",
-  dishes: List<Text> = [],
-}
-
-fn number(text: Str) -> F64 { text.to_float() else panic("not a number: {text}") }
-
-fn numbered(word: Str) -> Int {
-  word.trim_chars(ascii_set("x,")).to_int() else panic("no number in {word}")
-}
-
-fn measured(item: Int, digits: Str, unit: Str) -> Measured {
-  singular: Text = match unit {
-    "batches" => "batch"
-    "cups" | "portions" => unit.trim_suffix("s")
-    else => unit
-  }
-
-  Measured { item, number: number(digits), unit: singular }.in_base_unit()
-}
-
-// Reads a row whose amount follows `skipped` words.
-fn row(line: Str, skipped: Int) -> Row {
-  words = line.words().list()[skipped..]
-  step = words.find("step").map(at => numbered(words[at + 1]) - 1)
-  Row {
-    measured: measured(numbered(words[2]), words[0], words[1]),
-    step,
-    label: words[2..].join(" "),
-  }
-}
-
-// Returns the lines of each entry in a chapter.
-fn entries(output: Str, title: Str) -> List<List<Str>> {
-  paragraphs = output.split_text("\n\n").list()
-  start = paragraphs.find_where(text => text.starts_with(title)) else return []
-  rest = paragraphs[start + 1..]
-  rest[..(rest.find_where(text => text.ends_with("=")) else rest.size)].map(text => text.lines())
-}
-
-fn step_sheet(kitchen: Kitchen, lines: [Str]) -> Sheet {
-  recipe = numbered(lines[0].words().list()[2])
-  if lines[2].strip_prefix("  Use on hand: ")?.words().list() is some([digits, unit]) {
-    used = measured(recipe, digits, unit)
-    expect used.number > 0.0
-      and used.unit == (kitchen.entries[recipe].yield?.in_base_unit().unit else "batch")
-    rest = step_sheet(kitchen, lines[..2] + lines[3..])
-    return Sheet { ..rest, used_on_hand: kitchen.batches(used) }
-  }
-
-  title = lines[0].words().list()[2..].join(" ")
-  dishes = lines[1].trim_prefix("  For: ").split_text("; ").map(name => "{name}")
-  if lines[2..] == ["  Make: nothing"] {
-    return Sheet { recipe, batches: 0.0, rows: [], title, dishes }
-  }
-
-  made = lines[2].words().list()
-  has_yield = kitchen.entries[recipe].yield is not none
-  expect made.size == if has_yield { 5 } else { 3 }
-  batches = number(made[made.size - 2].trim_prefix("("))
-  expect is_near(kitchen.batches(measured(recipe, made[1], made[2])), batches, 2)
-  sheet = Sheet { recipe, batches, rows: [], title, dishes }
-  [number_left, unit_left] = (lines[3].strip_prefix("  Left over: ") else "").words().list()
-    else return Sheet { ..sheet, rows: lines[3..].map(line => row(line, 0)) }
-
-  extra = measured(recipe, number_left, unit_left)
-  expect extra.number > 0.0 and extra.unit == measured(recipe, made[1], made[2]).unit
-  Sheet { ..sheet, rows: lines[4..].map(line => row(line, 0)), left_over: kitchen.batches(extra) }
-}
-
-fn plate_sheet(lines: [Str], dish: Int, course: Course) -> Sheet {
-  guests = course.guests
-  spare = course.spare_plates()
-  heading = "d{dish}: {guests} {if guests == 1 { "guest" } else { "guests" }}"
-  expect lines[0] == if spare == 0 { heading } else { "{heading} + {spare} spare" }
-  for line in lines[2..] {
-    words = line.words().list()
-    per_guest = measured(0, words[0], words[1])
-    in_all = measured(0, words[2], words[3])
-    expect in_all.unit == per_guest.unit
-      and is_near(in_all.number, per_guest.number * F64(guests + spare), 2)
-  }
-
-  Sheet { recipe: none, batches: 1.0, rows: lines[2..].map(line => row(line, 2)) }
-}
-
-// Each number that was read from the sheets may have been rounded by 0.05%.
-fn is_near(found: F64, expected: F64, roundings: Int) -> Bool {
-  (found - expected).abs() <= expected * 0.000501 * F64(roundings)
-}
+import ./model { Kitchen, Measured, Usage }
+import ./printout { Printout, Row, StepSheet, is_near, measured, number, numbered }
 
 fn is_at_most(found: F64, limit: F64) -> Bool { found <= limit or is_near(found, limit, 1) }
 
 // The longest path reads a row of the plate, and then two numbers at each of four steps.
 const roundings_on_a_path = 9
 
-fn cook(kitchen: Kitchen, steps: [Sheet], rows: [Row], share: F64, edit usage: Usage) {
+fn cook(kitchen: Kitchen, steps: [StepSheet], rows: [Row], share: F64, edit usage: Usage) {
   for Row { measured: line, step, .. } in rows {
     if step is some(at) {
       // Only the steps before this one are passed on, so a row can't draw on a later step.
@@ -129,9 +31,13 @@ fn expect_same(found: Usage, expected: Usage, roundings: Int) {
   for key, amount in expected { expect is_near(found.get(key) else 0.0, amount, roundings) }
 }
 
-fn expect_no_shortage_or_waste(kitchen: Kitchen, steps: [Sheet], plates: [Sheet]) {
-  rows = steps.flat_map(sheet => sheet.rows) + plates.flat_map(sheet => sheet.rows)
-  for at, step in steps {
+fn all_rows(sheets: Printout) -> List<Row> {
+  sheets.steps.flat_map(step => step.rows) + sheets.plates.flat_map(plate => plate.rows)
+}
+
+fn expect_no_shortage_or_waste(kitchen: Kitchen, sheets: Printout) {
+  rows = all_rows(sheets)
+  for at, step in sheets.steps {
     drawn = rows.filter(row => row.step == at).map(row => kitchen.batches(row.measured)).sum()
     expect is_near(drawn + step.left_over, step.used_on_hand + step.batches, 2)
     expect is_near(step.used_on_hand, min(drawn, on_hand_for(kitchen, step)), 2)
@@ -143,14 +49,14 @@ fn expect_no_shortage_or_waste(kitchen: Kitchen, steps: [Sheet], plates: [Sheet]
 }
 
 // What's on hand was made without substitutions.
-fn on_hand_for(kitchen: Kitchen, step: Sheet) -> F64 {
+fn on_hand_for(kitchen: Kitchen, step: StepSheet) -> F64 {
   if not changes_in(step.title).is_empty() { return 0.0 }
-  recipe = kitchen.entries[step.recipe else panic("a step makes a recipe")]
+  recipe = kitchen.entries[step.recipe]
   recipe.on_hand.map(stated => kitchen.batches(stated)) else 0.0
 }
 
-fn expect_limits_met(kitchen: Kitchen, step: Sheet) {
-  recipe = kitchen.entries[step.recipe else panic("a step makes a recipe")]
+fn expect_limits_met(kitchen: Kitchen, step: StepSheet) {
+  recipe = kitchen.entries[step.recipe]
   minimum = recipe.minimum.map(stated => kitchen.batches(stated)) else 0.0
   multiple = recipe.multiple.map(stated => kitchen.batches(stated)) else 0.0
   expect is_at_most(minimum, step.batches)
@@ -163,7 +69,7 @@ fn expect_limits_met(kitchen: Kitchen, step: Sheet) {
 }
 
 // Returns all that goes into the steps' leftovers.
-fn cook_leftovers(kitchen: Kitchen, steps: [Sheet]) -> Usage {
+fn cook_leftovers(kitchen: Kitchen, steps: [StepSheet]) -> Usage {
   var usage = Map<(Int, Text), F64>()
   for step in steps {
     if step.left_over > 0.0 {
@@ -203,7 +109,7 @@ fn expect_packs(kitchen: Kitchen, line: Str, usages: [Usage], roundings: Int) {
   expect is_near(total, count * pack.number, roundings)
 }
 
-fn expect_pull_list(kitchen: Kitchen, lines: [Str], usages: [Usage], roundings: Int) {
+fn expect_pull_list(kitchen: Kitchen, lines: [Text], usages: [Usage], roundings: Int) {
   var packed = Set<Int>()
   var expected = Map<(Int, Text), F64>(), found = Map<(Int, Text), F64>()
   for usage in usages {
@@ -245,11 +151,12 @@ fn expect_pull_list(kitchen: Kitchen, lines: [Str], usages: [Usage], roundings: 
 }
 
 // Whether the rows draw on a step, either themselves or through other steps.
-fn draws_on(steps: [Sheet], rows: [Row], step: Int) -> Bool {
+fn draws_on(steps: [StepSheet], rows: [Row], step: Int) -> Bool {
   rows.any(row => row.step is some(at) and (at == step or draws_on(steps, steps[at].rows, step)))
 }
 
-fn expect_dishes_named(steps: [Sheet], plates: [Sheet]) {
+fn expect_dishes_named(sheets: Printout) {
+  Printout { steps, plates, .. } = sheets
   for at, step in steps {
     var served = List<Text>()
     for dish, plate in plates {
@@ -260,20 +167,20 @@ fn expect_dishes_named(steps: [Sheet], plates: [Sheet]) {
   }
 }
 
-fn expect_shared_when_alike(kitchen: Kitchen, steps: [Sheet], plates: [Sheet]) {
+fn expect_shared_when_alike(kitchen: Kitchen, sheets: Printout) {
+  Printout { steps, plates, .. } = sheets
   for at, plate in plates {
-    expect units_of(plate) == kitchen.measures(at, kitchen.courses[at].lines)
+    expect units_of(plate.rows) == kitchen.measures(at, kitchen.courses[at].lines)
   }
 
   for step in steps {
-    recipe = step.recipe else panic("a step makes a recipe")
     dishes = step.dishes.map(name => numbered(name.trim_prefix("d")))
-    expect dishes == kitchen.sharing(dishes[0], recipe)
-    expect units_of(step) == kitchen.measures(dishes[0], kitchen.entries[recipe].lines)
+    expect dishes == kitchen.sharing(dishes[0], step.recipe)
+    expect units_of(step.rows) == kitchen.measures(dishes[0], kitchen.entries[step.recipe].lines)
   }
 }
 
-fn units_of(sheet: Sheet) -> List<Text> { sheet.rows.map(row => row.measured.unit) }
+fn units_of(rows: [Row]) -> List<Text> { rows.map(row => row.measured.unit) }
 
 fn changes_in(title: Str) -> List<Text> {
   inside = title.cut('[').1 else return []
@@ -282,7 +189,7 @@ fn changes_in(title: Str) -> List<Text> {
 
 // Checks that each row names its step's version of a recipe, and what it stands in for. Returns all
 // the substitutions that affect the rows.
-fn expect_labels(steps: [Sheet], rows: [Row], lines: [Measured]) -> Set<Text> {
+fn expect_labels(steps: [StepSheet], rows: [Row], lines: [Measured]) -> Set<Text> {
   expect rows.size == lines.size
   var changes = Set<Text>()
   for at, Row { measured: used, step, label } in rows {
@@ -303,13 +210,14 @@ fn expect_labels(steps: [Sheet], rows: [Row], lines: [Measured]) -> Set<Text> {
   changes
 }
 
-fn expect_substitutions_marked(kitchen: Kitchen, steps: [Sheet], plates: [Sheet]) {
+fn expect_substitutions_marked(kitchen: Kitchen, sheets: Printout) {
+  Printout { steps, plates, .. } = sheets
   for at, plate in plates {
     _ = expect_labels(steps, plate.rows, kitchen.courses[at].lines)
   }
 
   for step in steps {
-    recipe = kitchen.entries[step.recipe else panic("a step makes a recipe")]
+    recipe = kitchen.entries[step.recipe]
     changes = expect_labels(steps, step.rows, recipe.lines)
     expect changes_in(step.title).sorted() == changes.keys().sorted()
   }
@@ -318,7 +226,7 @@ fn expect_substitutions_marked(kitchen: Kitchen, steps: [Sheet], plates: [Sheet]
 fn item_names(items: Set<Int>) -> Text { items.map(item => "x{item}").sorted().join(", ") }
 
 // Compares every word of a card, but not the spaces between them.
-fn expect_card(kitchen: Kitchen, lines: [Str], dish: Int, usage: Usage) {
+fn expect_card(kitchen: Kitchen, lines: [Text], dish: Int, usage: Usage) {
   allergens = kitchen.allergens(usage)
   var expected: List<Text> = ["d{dish}"]
   expected.push(if allergens.is_empty() { "Allergens: none" } else { "Allergens:" })
@@ -378,40 +286,40 @@ fn expect_refusal(kitchen: Kitchen, units: System) {
   }
 }
 
-// Returns false if the kitchen is one that has to be refused.
-fn check_kitchen(kitchen: Kitchen, units: System) -> Bool {
-  _ = kitchen.courses.map(course => kitchen.usage(course)) catch _ {
+// Returns none if the kitchen is one that has to be refused.
+fn printout_or_refusal(kitchen: Kitchen, units: System) -> Printout? {
+  if not kitchen.can_be_cooked() {
     expect_refusal(kitchen, units)
-    return false
+    return none
   }
 
-  usages = List.filled_by(kitchen.courses.size, dish => kitchen.usage_as_shared(dish))
-  output = printed(kitchen, units)
-  steps = entries(output, "PREP").map(lines => step_sheet(kitchen, lines))
-  plating = entries(output, "PLATING")
-  cards = entries(output, "ALLERGEN CARDS")
-  expect plating.size == usages.size and cards.size == usages.size
+  sheets = Printout(kitchen, printed(kitchen, units))
+  expect_units(sheets.text, units)
+  sheets
+}
 
-  plates = List.filled_by(plating.size, at => plate_sheet(plating[at], at, kitchen.courses[at]))
-  expect_shared_when_alike(kitchen, steps, plates)
+// Returns the sheets that it checked, or none if the kitchen has to be refused.
+fn check_kitchen(kitchen: Kitchen, units: System) -> Printout? {
+  sheets = try printout_or_refusal(kitchen, units)
+  usages = List.filled_by(kitchen.courses.size, dish => kitchen.usage_as_shared(dish))
+  expect_shared_when_alike(kitchen, sheets)
   for at, expected in usages {
     var cooked = Map<(Int, Text), F64>()
-    cook(kitchen, steps, plates[at].rows, 1.0, edit cooked)
+    cook(kitchen, sheets.steps, sheets.plates[at].rows, 1.0, edit cooked)
     expect_same(cooked, expected, roundings_on_a_path)
-    expect_card(kitchen, cards[at], at, expected)
+    expect_card(kitchen, sheets.cards[at], at, expected)
   }
 
-  expect_no_shortage_or_waste(kitchen, steps, plates)
+  expect_no_shortage_or_waste(kitchen, sheets)
 
   // Only the leftovers are worked out from printed numbers.
-  leftovers = cook_leftovers(kitchen, steps)
+  leftovers = cook_leftovers(kitchen, sheets.steps)
   roundings = if leftovers.is_empty() { 1 } else { 1 + roundings_on_a_path }
-  expect_pull_list(kitchen, entries(output, "PULL LIST")[0], usages + [leftovers], roundings)
-  expect_dishes_named(steps, plates)
-  expect_substitutions_marked(kitchen, steps, plates)
-  expect_units(output, units)
+  expect_pull_list(kitchen, sheets.pull_list, usages + [leftovers], roundings)
+  expect_dishes_named(sheets)
+  expect_substitutions_marked(kitchen, sheets)
   expect_warnings(kitchen, usages)
-  true
+  sheets
 }
 
 test "cooking from the sheets gives each dish what it would have had alone" {
@@ -420,7 +328,7 @@ test "cooking from the sheets gives each dish what it would have had alone" {
   var short_of_a_heading = 0
   for seed in 0..2000 {
     kitchen = model.random_kitchen(u64(seed))
-    if check_kitchen(kitchen, units) {
+    if check_kitchen(kitchen, units) is not none {
       accepted += 1
       if kitchen.courses.size > 3 { long_menus += 1 }
       if kitchen.courses.size > 1 and kitchen.courses.any(course => not course.swaps.is_empty()) {
@@ -442,29 +350,26 @@ test "any other kitchen agrees with the model too" (seed: u64, units: System) {
   _ = check_kitchen(model.random_kitchen(seed), units)
 }
 
-// Returns the steps that two dishes share, though they measure some line differently.
-fn shared_across_measures(kitchen: Kitchen) -> List<Sheet> {
-  entries(printed(kitchen, :metric), "PREP")
-    .map(lines => step_sheet(kitchen, lines))
-    .filter(step => {
-      lines = kitchen.entries[step.recipe else panic("a step makes a recipe")].lines
-      step.dishes.any(
-        name => kitchen.measures(numbered(name.trim_prefix("d")), lines) != units_of(step)
-      )
-    })
+// Whether the step is shared by dishes that measure some line differently.
+fn is_shared_across_measures(kitchen: Kitchen, step: StepSheet) -> Bool {
+  lines = kitchen.entries[step.recipe].lines
+  step.dishes.any(
+    name => kitchen.measures(numbered(name.trim_prefix("d")), lines) != units_of(step.rows)
+  )
 }
 
 fn is_replaced_by_recipe(row: Row) -> Bool { row.step is not none and row.label.ends_with(")") }
 
 test "dishes share a step whenever it comes out the same, and never otherwise" {
-  var shared = List<Sheet>()
+  var shared = List<StepSheet>()
   for seed in 0..6000 {
     kitchen = model.random_kitchen_with_extras(u64(seed))
     if kitchen.courses.all(course => course.swaps.is_empty()) { continue }
-    _ = kitchen.courses.map(course => kitchen.usage(course)) catch _ { continue }
+    if not kitchen.can_be_cooked() { continue }
     for variant in 0..4 {
       twins = kitchen.with_twins(u64(4 * seed + variant))
-      if check_kitchen(twins, :metric) { shared.extend(shared_across_measures(twins)) }
+      sheets = check_kitchen(twins, :metric) else continue
+      shared.extend(sheets.steps.filter(step => is_shared_across_measures(twins, step)))
     }
   }
 
@@ -487,8 +392,7 @@ test "spare plates, minimums, multiples and packs add just what they force" {
   for seed in 0..2000 {
     kitchen = model.random_kitchen_with_extras(u64(seed))
     plain = printed(model.random_kitchen(u64(seed)), units) catch _ { continue }
-    if check_kitchen(kitchen, units) {
-      output = printed(kitchen, units)
+    if check_kitchen(kitchen, units)?.text is some(output) {
       expect step_headings(output) == step_headings(plain)
       if output.contains("Left over:") { raised += 1 }
       if output.contains(" pack") { packed += 1 }
@@ -505,7 +409,7 @@ test "any kitchen with extras agrees with the model" (seed: u64, units: System) 
 }
 
 // Checks that a step makes the same food as it did with nothing on hand.
-fn expect_same_recipe(step: Sheet, plain: Sheet) {
+fn expect_same_recipe(step: StepSheet, plain: StepSheet) {
   expect step.rows.map(row => row.label) == plain.rows.map(row => row.label)
   for at, Row { measured: line, .. } in step.rows {
     expect line.unit == plain.rows[at].measured.unit
@@ -514,9 +418,9 @@ fn expect_same_recipe(step: Sheet, plain: Sheet) {
 }
 
 // Returns what the sheets' own rows take from stores.
-fn taken_from_stores(sheets: [Sheet]) -> Usage {
+fn taken_from_stores(sheets: Printout) -> Usage {
   var usage = Map<(Int, Text), F64>()
-  for Row { measured: line, step, .. } in sheets.flat_map(sheet => sheet.rows) {
+  for Row { measured: line, step, .. } in all_rows(sheets) {
     if step is none {
       usage.get_or_insert((line.item, line.unit), 0.0) += line.number
     }
@@ -527,25 +431,20 @@ fn taken_from_stores(sheets: [Sheet]) -> Usage {
 
 // Puts some recipes on hand, and compares the sheets with those that the tests above check. Returns
 // the steps, or none if the kitchen has to be refused.
-fn check_stocked_kitchen(seed: u64, units: System) -> List<Sheet>? {
+fn check_stocked_kitchen(seed: u64, units: System) -> List<StepSheet>? {
   bare = model.random_kitchen_with_extras(seed)
   kitchen = bare.stocked(seed)
-  _ = kitchen.courses.map(course => kitchen.usage(course)) catch _ {
-    expect_refusal(kitchen, units)
-    return none
+  sheets = try printout_or_refusal(kitchen, units)
+  plain = Printout(bare, printed(bare, units))
+  expect step_headings(sheets.text) == step_headings(plain.text)
+  expect sheets.text.cut_text("PLATING").1 == plain.text.cut_text("PLATING").1
+
+  steps = sheets.steps
+  for at, step in steps {
+    if step.batches > 0.0 { expect_same_recipe(step, plain.steps[at]) }
   }
 
-  output = printed(kitchen, units)
-  plain = printed(bare, units)
-  expect step_headings(output) == step_headings(plain)
-  expect output.cut_text("PLATING").1 == plain.cut_text("PLATING").1
-
-  steps = entries(output, "PREP").map(lines => step_sheet(kitchen, lines))
-  for at, lines in entries(plain, "PREP") {
-    if steps[at].batches > 0.0 { expect_same_recipe(steps[at], step_sheet(bare, lines)) }
-  }
-
-  for item in Set.of(steps.filter_map(step => step.recipe)) {
+  for item in Set.of(steps.map(step => step.recipe)) {
     used = steps.filter(step => step.recipe == item).map(step => step.used_on_hand).sum()
     expect is_at_most(
       used,
@@ -553,23 +452,17 @@ fn check_stocked_kitchen(seed: u64, units: System) -> List<Sheet>? {
     )
   }
 
-  plating = entries(output, "PLATING")
-  plates = List.filled_by(plating.size, at => plate_sheet(plating[at], at, kitchen.courses[at]))
-  expect_no_shortage_or_waste(kitchen, steps, plates)
+  expect_no_shortage_or_waste(kitchen, sheets)
 
-  taken = taken_from_stores(steps + plates)
-  expect output.starts_with("PULL LIST") == not taken.is_empty()
-  if not taken.is_empty() {
-    expect_pull_list(kitchen, entries(output, "PULL LIST")[0], [taken], 2)
-  }
-
-  expect_units(output, units)
+  taken = taken_from_stores(sheets)
+  expect sheets.text.starts_with("PULL LIST") == not taken.is_empty()
+  expect_pull_list(kitchen, sheets.pull_list, [taken], 2)
   steps
 }
 
 test "what's on hand is used first, and the sheets cover only the rest" {
   units = each(System.all)
-  var steps = List<Sheet>(), in_two_versions = 0
+  var steps = List<StepSheet>(), in_two_versions = 0
   for seed in 0..2000 {
     found = check_stocked_kitchen(u64(seed), units) else continue
     steps.extend(found)
