@@ -1,5 +1,6 @@
 // Random kitchens, and a slow, plain model of what goes into their dishes. It calls none of the
-// program's code, cooks each dish by itself, and works in floats.
+// program's code, and works in floats. It follows each dish down through its recipes by itself, and
+// only compares dishes to say which share a step, and so whose measures that step has.
 import random { Rng }
 
 // Items are numbered, and named x0, x1 and so on. The first few are ingredients.
@@ -174,7 +175,7 @@ pub fn random_kitchen_with_extras(seed: u64) -> Kitchen {
   }
 
   // A pack goes by one of its ingredient's uses, or nearly all would be refused.
-  uses = kitchen.courses.flat_map(course => kitchen.usage(course).keys()) catch _ { return kitchen }
+  uses = kitchen.usages(:alone).flat_map(usage => usage.keys()) catch _ { return kitchen }
   for item in 0..ingredient_count {
     if kitchen.entries[item].is_defined and rng.below(3) == 0 {
       base = uses.first_where(key => key.0 == item)?.1 else random_base(edit rng)
@@ -342,8 +343,13 @@ pub fn Kitchen.batches(self, line: Measured) -> F64 {
   @ratio(line, Measured { item: line.item, number: 1.0, unit: "batch" })
 }
 
-// Returns all that goes into a course, or fails if the program should stop.
-pub fn Kitchen.usage(self, course: Course) -> Usage {
+// Whose measures a recipe's lines are in: the dish's own, or those of the first dish that shares
+// the step. Sharing only has a meaning in a kitchen that can be cooked.
+pub type Cooking = alone | as_shared
+
+// Returns all that goes into a dish, or fails if the program should stop.
+fn Kitchen.usage(self, dish: Int, cooking: Cooking) -> Usage {
+  course = @courses[dish]
   for swap in course.swaps {
     if course.swaps.count(other => other.original.item == swap.original.item) > 1 {
       fail Refused {}
@@ -353,20 +359,25 @@ pub fn Kitchen.usage(self, course: Course) -> Usage {
   }
 
   var usage = Map<(Int, Text), F64>(), replaced = Set<Int>()
-  @cook(
-    course,
-    course.lines,
-    F64(course.guests + course.spare_plates()),
-    0,
-    edit usage,
-    edit replaced,
-  )
+  plates = F64(course.guests + course.spare_plates())
+  @cook(dish, cooking, course.lines, plates, 0, edit usage, edit replaced)
   if replaced.size < course.swaps.size { fail Refused {} }
   if not course.swaps.is_empty() and usage.keys().any(key => not @entries[key.0].is_defined) {
     fail Refused {}
   }
 
   usage
+}
+
+// Returns the usage of every dish, in the menu's order.
+pub fn Kitchen.usages(self, cooking: Cooking) -> List<Usage> {
+  List.filled_by(@courses.size, dish => @usage(dish, cooking))
+}
+
+// Whether the program should accept the kitchen.
+pub fn Kitchen.can_be_cooked(self) -> Bool {
+  _ = @usages(:alone) catch _ { return false }
+  true
 }
 
 fn Course.swap_of(self, item: Int) -> Swap? {
@@ -388,7 +399,8 @@ fn Kitchen.swapped(self, course: Course, written: Measured) -> Measured {
 
 fn Kitchen.cook(
   self,
-  course: Course,
+  dish: Int,
+  cooking: Cooking,
   lines: [Measured],
   times: F64,
   depth: Int,
@@ -397,14 +409,16 @@ fn Kitchen.cook(
 ) {
   if depth > item_count { fail Refused {} }  // Only a loop goes this deep.
   for written in lines {
-    line = @swapped(course, written)
+    line = @swapped(@courses[dish], written)
     if line.item != written.item { replaced.add(written.item) }
     for (_, stated) in @entries[line.item].extras() { @compare_extra(line, stated) }
     if line.item < ingredient_count {
       usage.get_or_insert((line.item, line.unit), 0.0) += line.number * times
     } else {
+      measured_for = if cooking is :as_shared { @sharing(dish, line.item)[0] } else { dish }
       @cook(
-        course,
+        measured_for,
+        cooking,
         @entries[line.item].lines,
         times * @batches(line),
         depth + 1,
@@ -451,27 +465,6 @@ pub fn Kitchen.measures(self, dish: Int, lines: [Measured]) -> List<Text> {
     line = if course.swap_of(written.item) is none { written } else { @swapped(course, written) }
     line.in_base_unit().unit
   })
-}
-
-// Returns all that goes into a dish, with each step measured as the first dish that shares it has
-// it.
-pub fn Kitchen.usage_as_shared(self, dish: Int) -> Usage {
-  var usage = Map<(Int, Text), F64>()
-  course = @courses[dish]
-  @cook_shared(dish, course.lines, F64(course.guests + course.spare_plates()), edit usage)
-  usage
-}
-
-fn Kitchen.cook_shared(self, dish: Int, lines: [Measured], times: F64, edit usage: Usage) {
-  for written in lines {
-    line = @swapped(@courses[dish], written)
-    if line.item < ingredient_count {
-      usage.get_or_insert((line.item, line.unit), 0.0) += line.number * times
-    } else {
-      first = @sharing(dish, line.item)[0]
-      @cook_shared(first, @entries[line.item].lines, times * @batches(line), edit usage)
-    }
-  }
 }
 
 // Returns each line of the text that can't be cooked for want of a density, by its number and the
@@ -566,12 +559,6 @@ pub fn Kitchen.needs_only_headings(self) -> Bool {
     ..self,
     entries: @entries.map(entry => Entry { ..entry, is_defined: true }),
   }.can_be_cooked()
-}
-
-// Whether the program should accept the kitchen.
-pub fn Kitchen.can_be_cooked(self) -> Bool {
-  _ = @courses.map(course => @usage(course)) catch _ { return false }
-  true
 }
 
 // Returns each of a card's allergens, including "UNKNOWN", with the ingredients that it comes from.

@@ -301,7 +301,7 @@ fn printout_or_refusal(kitchen: Kitchen, units: System) -> Printout? {
 // Returns the sheets that it checked, or none if the kitchen has to be refused.
 fn check_kitchen(kitchen: Kitchen, units: System) -> Printout? {
   sheets = try printout_or_refusal(kitchen, units)
-  usages = List.filled_by(kitchen.courses.size, dish => kitchen.usage_as_shared(dish))
+  usages = kitchen.usages(:as_shared)
   expect_shared_when_alike(kitchen, sheets)
   for at, expected in usages {
     var cooked = Map<(Int, Text), F64>()
