@@ -1,21 +1,17 @@
 # banquet
 
-Expands nested banquet recipes into prep sheets and allergen cards. Substitutions reach every level of their dish, and densities are never guessed.
+`banquet` is a command for a chef who cooks for many guests. You give it your recipes and a menu with guest counts, as text files. It prints what to pull from stores, what to make and in what order, how to plate each dish, and an allergen card for each dish.
 
-    stet build
-    tmp/main example/recipes.txt example/menu.txt
+Recipes can call for other recipes. A substitution, such as oil for butter, reaches every level of its own dish and leaves the other dishes alone. If an ingredient's allergens aren't known, the card says so, and the command stops rather than guess a density.
 
-That prints [example/output.txt](example/output.txt): a pull list of ingredients, the prep steps in order, the plating, and a card for each dish. Add `--only sheets` or `--only cards` to print one part, and `--units us` for pounds and cups.
+Those rules and the arithmetic are proved for every menu, from the point where its files have been read. Most of the reading, and most of the printing, is only tested. [The full lists](#whats-proved-and-whats-tested) are below.
 
-A mistake in the files stops the command with exit code 1, names the file and line, and prints no sheets or cards. It exits with 2 for a wrong option or a file that it can't read, and with 3 if it can't write its output.
+## An example
 
-## The format
-
-Give it one or more UTF-8 text files. Each has sections of three kinds, in any order.
+The file [example/gravy.txt](example/gravy.txt) has three ingredients, a recipe and a dish:
 
     ingredient butter
       allergens: milk
-      density: 0.91 g/ml
     ingredient olive oil
       allergens: none
     ingredient flour
@@ -32,20 +28,73 @@ Give it one or more UTF-8 text files. Each has sections of three kinds, in any o
       15 g roux
       replace: butter -> olive oil
 
+From the top of this project, build the program and give it that file:
+
+    stet build
+    tmp/main example/gravy.txt
+
+It prints this:
+
+    PULL LIST
+    =========
+
+      150 g  flour
+      150 g  olive oil
+
+    PREP, IN ORDER
+    ==============
+
+    Step 1: roux [olive oil for butter]
+      For: Gravy, no dairy
+      Make: 300 g (1.5 batches)
+        150 g  olive oil (in place of butter)
+        150 g  flour
+
+    PLATING
+    =======
+
+    Gravy, no dairy: 20 guests
+      per guest  in all
+           15 g   300 g  roux [olive oil for butter], from step 1
+
+    ALLERGEN CARDS
+    ==============
+
+    Gravy, no dairy
+      Allergens:
+        wheat  in flour
+      Ingredients: flour, olive oil
+
+Twenty guests need 300 g of roux, which is one and a half batches. The oil has taken the place of the butter inside the roux, so the card shows no milk.
+
+For a larger menu, whose dishes share their sauces, run `tmp/main example/recipes.txt example/menu.txt`. That prints [example/output.txt](example/output.txt).
+
+## Running it
+
+Name one or more files, in any order. Add `--only sheets` or `--only cards` to print just that part, and `--units us` to get pounds and cups.
+
+A mistake in the files stops the command with exit code 1. It names the file and the line, and prints no sheets or cards. The command exits with 2 for a wrong option or a file that it can't read, and with 3 if it can't write its output.
+
+## The format
+
+The files are UTF-8 text, and have sections of three kinds, in any order. A section begins with a heading, which is `ingredient`, `recipe` or `dish` and then a name. These lines can go below it:
+
 | Section | Line | Meaning |
 |-|-|-|
-| `ingredient` | `allergens: milk, soy` | All of its allergens, or `none`. See [Allergens](#allergens). |
-| `ingredient` | `pack: 25 kg` | It's pulled in whole packs of this size. Optional. |
-| `ingredient`, `recipe` | `density: 0.91 g/ml` | Any weight for any volume, such as `125 g per cup`. Optional. |
-| `recipe` | `yield: 2 l` | What one batch makes. Without it, the recipe can only be called for in batches. |
-| `recipe` | `minimum: 2 l` | The least that a step makes. Optional. |
-| `recipe` | `multiple: 1 batch` | A step makes a whole number of these. Optional. |
-| `recipe` | `on hand: 3 l` | How much is already made. It's used first. Optional. |
-| `recipe`, `dish` | `1 1/2 cups stock` | A number, a unit, and the name of an ingredient or a recipe. |
-| `dish` | `guests: 120` | How many are served, from 1 up. |
-| `dish` | `spare: 4` or `spare: 2.5%` | Plates to make besides the guests'. Optional. |
-| `dish` | `replace: butter -> oil` | Uses the same amount of oil wherever this dish, at any level, calls for butter. |
-| `dish` | `replace: 100 g butter -> 80 ml oil` | The same, at that rate. |
+| `ingredient` | `allergens: milk, soy` | This lists all of its allergens, or says `none`. See [Allergens](#allergens). |
+| `ingredient` | `pack: 25 kg` | It's pulled in whole packs of this size. |
+| `ingredient`, `recipe` | `density: 0.91 g/ml` | This can be any weight for any volume, such as `125 g per cup`. |
+| `recipe` | `yield: 2 l` | One batch makes this much. Without a yield, the recipe can only be called for in batches. |
+| `recipe` | `minimum: 2 l` | A step that makes any makes at least this much. |
+| `recipe` | `multiple: 1 batch` | A step makes a whole number of these. |
+| `recipe` | `on hand: 3 l` | This much is already made, and it's used first. |
+| `recipe`, `dish` | `1 1/2 cups stock` | This much of an ingredient or a recipe goes into one batch, or onto one guest's plate. |
+| `dish` | `guests: 120` | This many guests are served, from 1 up. |
+| `dish` | `spare: 4` or `spare: 2.5%` | These plates are made besides the guests'. |
+| `dish` | `replace: butter -> oil` | The dish gets the same amount of oil wherever it calls for butter, at any level. |
+| `dish` | `replace: 100 g butter -> 80 ml oil` | The butter is replaced in the same way, but at this rate. |
+
+A recipe or a dish needs at least one thing that goes into it, and a dish needs `guests:`. Every other line is optional.
 
 - **Numbers** are above zero, and look like `2`, `0.5`, `3/4` or `1 1/2`.
 - **Units** are `mg g kg oz lb` for weight, `ml cl dl l tsp tbsp cup pt qt gal` and `fl oz` for volume (US sizes, so a cup is 236.6 ml), and `each`, `portion` and `batch`. Every line needs one, as in `3 each egg`. A line has one amount, so `1 lb 8 oz butter` and `1 cup + 2 tbsp flour` are refused. Write `24 oz butter`.
@@ -169,15 +218,41 @@ The proofs rely on these. They're checked on every run, and the command crashes 
 
 ### Only tested
 
-- **Reading the files.** That includes the numbers, the units and their sizes, which spellings are the same name, which names have headings, and the refusals for an indented heading, a comment of digits and a rate that's also a name. It also includes the words of each entry of an `allergens:` line, finding what's listed in its brackets, telling punctuation from an allergen, and taking a missing line as unknown.
-- **Finding the steps to share.** It's only tested that two steps that come out the same are always made as one.
-- **Printing.** That includes turning the amounts into the rows, notes and `Use on hand:`, `Make:` and `Left over:` lines of the sheets, and choosing each number's unit and decimal point. It also includes numbering the steps, marking what's substituted, lining up the tables, putting the chapters together, `--units` and `--only`.
-- **Mistakes.** That's finding loops, the warnings, the wording of messages and the exit codes. For an undefined name, it's also which dish, name and line the message gives.
+These have no proof, and rest on the tests below.
 
-The main test cooks from the printed sheets of 2,000 random kitchens, in both systems of units. They have every unit, undefined names, recipes with no yield, and up to eight dishes. It compares the food, which dishes share each step, the pull list, the plating and every word of the cards with a plain model's. It also checks that the same kitchens are refused, that a refusal for a missing density names a line and an item that need one, and that a refusal for an undefined name gives a line that brings that name into that dish.
+- **Reading the files** is only tested. That includes the numbers, the units and their sizes, which spellings are the same name, which names have headings, and the refusals for an indented heading, a comment of digits and a rate that's also a name. It also includes the words of each entry of an `allergens:` line, finding what's listed in its brackets, telling punctuation from an allergen, and taking a missing line as unknown.
+- **Finding the steps to share** is only tested, so it isn't proved that two steps that come out the same are always made as one.
+- **Printing** is only tested. That includes turning the amounts into the rows, notes and `Use on hand:`, `Make:` and `Left over:` lines of the sheets, and choosing each number's unit and decimal point. It also includes numbering the steps, marking what's substituted, lining up the tables, putting the chapters together, `--units` and `--only`.
+- **Reporting mistakes** is only tested. That includes finding loops, the warnings, the wording of messages and the exit codes. For an undefined name, it also includes which dish, name and line the message gives.
 
-A second test adds spare plates, minimums, multiples and packs to those kitchens, and makes the same checks. The steps have to stay the same, each has to meet its minimum and multiple with no more left over than they force, and the pull list has to cover the plates and the leftovers.
+### What the tests check
 
-A third puts some of their recipes on hand, and compares the sheets with those that it gets without. The steps, the plating and the cards have to stay the same. What's on hand has to be used first, within its amount and never for a substituted version, and the pull list has to match the lines that are still printed.
+The tests make thousands of random kitchens, read the printed sheets back, and compare them with a slow, plain model that shares no code with the program. The kitchens use every kind of line and every unit, and the sheets are printed in both systems of units. The tests check these things:
 
-A fourth adds twins of the dishes, with their substitutions restated in other measures, rightly or a little wrongly. It makes the main test's checks.
+- Cooking from the sheets gives each dish the right food. The pull list, the plating and every word of the cards agree with the model.
+- Dishes share a step just when it comes out the same, even if their substitutions are written in different measures.
+- Each step meets its minimum and its multiple, with no more left over than they force, and the pull list covers the plates and the leftovers.
+- What's on hand is used first, within its amount, and never for a substituted version. It doesn't change which steps there are, the plating or the cards.
+- The program refuses the same kitchens as the model. A refusal for a missing density or an undefined name gives a line and a name that are really at fault.
+
+Other tests check that each kind of line is read correctly or refused, and that the command gives the exact output, message and exit code for worked examples, including those in example/. Two scripts run the built program, one of them on files far larger than any kitchen's.
+
+## Finding your way in the code
+
+To run the proofs and then the tests, use these commands:
+
+    stet prove --thorough
+    stet test --thorough --scripts
+
+A run passes through the files in src/ in this order:
+
+1. outline.stet splits each file into sections. It reads lines by syntax.stet, amounts by amount_syntax.stet and lists of allergens by allergen_syntax.stet.
+2. reader.stet gathers the sections into a `Book`, which is defined in book.stet.
+3. expansion.stet finds what goes into each dish, at every level and with its substitutions.
+4. schedule.stet decides the steps and the plates. For that, measuring.stet turns lines into batches and packs, step.stet puts a step together, and sharing.stet finds the steps that dishes share.
+5. totals.stet works out how much each step makes, and the pull list.
+6. sheets.stet and card.stet lay out the text, and report.stet puts it together.
+
+A `spec fn` says what a claim means, and it stays apart from the code that it checks even where the two look alike. Those about the schedule are in src/specs/, and theorems.stet draws three rules from its claims. The lemmas are in src/proofs/.
+
+A module's tests are beside it, and the tests of the whole command are in src/command/, with a file for each subject. The model is in model.tests, and report.tests compares the sheets with it. [NOTES.md](NOTES.md) has the rules that must always hold, and the finer rules that this page leaves out.

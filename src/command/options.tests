@@ -61,6 +61,21 @@ test "the example prints its output, with a version of each recipe for the dish 
   )
 }
 
+const readme: [u8] = embed "../../README.md"
+const example_gravy: [u8] = embed "../../example/gravy.txt"
+
+// Returns the text as a block of README.md shows it.
+fn as_block(text: Str) -> Text {
+  "\n\n{text.lines().map(line => if line.is_empty() { "\n" } else { "    {line}\n" }).join("")}\n"
+}
+
+test "README.md shows its example, and what that prints" with scenarios {
+  kitchen = example_gravy.utf8_lossy()
+  outcome = run([("gravy", kitchen)], "")
+  expect outcome.exit_code == 0 and outcome.stderr == ""
+  expect readme.contains(as_block(kitchen)) and readme.contains(as_block(outcome.stdout))
+}
+
 test "options choose what's printed, and in which units" with scenarios {
   files = [pantry, recipes, menu]
   expect_printed(files, "--only sheets", sheets)
